@@ -1,0 +1,32 @@
+// What the input files have in common: lines of words, comments after #, and lengths of time.
+import time
+
+// A mistake in an input file. It has no line if it's about the whole file.
+pub data Mistake { line: Int?, message: Text }
+
+pub data Line { number: Int, words: List<Text> }
+
+// A Duration stops growing at 36,000 years. These limits keep the simulated clock far from that.
+pub type Delay = Duration where 0s < it <= 24h, "must be more than 0s, and at most 24h"
+
+// Returns the lines that have any words.
+pub fn split(text: Str) -> List<Line> {
+  var lines = List<Line>()
+  for index, line in text.trim_prefix("\u{feff}").lines() {
+    (content, _) = line.cut('#')
+    words: List<Text> = content.words().map(word => copy word)
+    if not words.is_empty() { lines.push(Line { number: index + 1, words }) }
+  }
+
+  lines
+}
+
+pub fn Line.mistake(self, message: Str) -> Mistake { Mistake { line: @number, message } }
+
+pub fn Line.delay(self, word: Str) -> Delay {
+  duration = time.parse_duration(word) else fail @mistake("{word} isn't a time, such as 5ms")
+  Delay.of(duration) else fail @mistake("a delay must be more than 0s, and at most 24h")
+}
+
+expect split("\u{feff}a  b # c\r\n\n# d\n\te")
+  == [Line { number: 1, words: ["a", "b"] }, Line { number: 4, words: ["e"] }]
