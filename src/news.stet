@@ -1,0 +1,48 @@
+// What switches tell each other. Each piece of news replaces the last one from that neighbor.
+import bitset { BitSet }
+
+// What a switch tells its parents, or at the top level, the other top switches.
+pub data Report {
+  // The racks that it reaches by going down.
+  reach: BitSet,
+  // Its reach, and any racks that it or a switch below it was offered by a parent that has no
+  // default route. The top level may hear of those in no other way.
+  known: BitSet,
+}
+
+// What a switch tells its children that it can deliver to.
+pub type Offer =
+  | all_but(BitSet)  // A default route, and the exceptions to it.
+  | only(BitSet)     // No default route, since the switch has no way to the top.
+
+// News is frozen so that all the neighbors who hear it can share one copy.
+pub type News = from_child(Frozen<Report>) | from_peer(Frozen<Report>) | from_parent(Frozen<Offer>)
+
+pub fn Offer.has_default(self) -> Bool { self is :all_but(_) }
+
+pub fn Offer.covers(self, rack: Int) -> Bool {
+  match self {
+    :all_but(racks) => not racks.has(rack)
+    :only(racks) => racks.has(rack)
+  }
+}
+
+// Returns the racks that the offer names.
+pub fn Offer.racks(self) -> read BitSet {
+  match self {
+    :all_but(racks) | :only(racks) => racks
+  }
+}
+
+// Returns true if the offer is anything but a plain default route.
+pub fn Offer.is_exceptional(self) -> Bool { not @has_default() or not @racks().is_empty() }
+
+pub fn Offer.says_same(self, other: Offer) -> Bool {
+  @has_default() == other.has_default() and same_racks(@racks(), other.racks())
+}
+
+pub fn Report.says_same(self, other: Report) -> Bool {
+  same_racks(@reach, other.reach) and same_racks(@known, other.known)
+}
+
+pub fn same_racks(a: BitSet, b: BitSet) -> Bool { a.has_all(b) and b.has_all(a) }

@@ -1,0 +1,55 @@
+fn report_of(racks: [Size]) -> Frozen<Report> {
+  Frozen.of(Report { reach: BitSet.of(racks), known: BitSet.of(racks) })
+}
+
+fn child(id: Id, racks: [Size]) -> Input { :heard(id, :from_child(report_of(racks))) }
+fn peer(id: Id, racks: [Size]) -> Input { :heard(id, :from_peer(report_of(racks))) }
+fn parent(id: Id, offer: Offer) -> Input { :heard(id, :from_parent(Frozen.of(offer))) }
+fn all_but(racks: [Size]) -> Offer { :all_but(BitSet.of(racks)) }
+fn only(racks: [Size]) -> Offer { :only(BitSet.of(racks)) }
+
+fn switch_after(role: Role, inputs: [Input]) -> Switch {
+  var switch = Switch.new(role)
+  switch.receive(inputs)
+  switch
+}
+
+test "a top switch makes exceptions of the racks that only its peers reach" {
+  var top = switch_after(:top, [child(10, [0, 1]), peer(21, [0, 1, 2]), peer(22, [1, 3])])
+  expect top.offer.says_same(all_but([2, 3]))
+  top.receive([child(11, [2]), :lost(22)])
+  expect top.offer.says_same(all_but([]))
+}
+
+test "a top switch that reaches nothing offers nothing" {
+  expect switch_after(:top, [peer(21, [0])]).offer.says_same(only([]))
+}
+
+test "an exception is passed on only when all the parents have it" {
+  var middle = switch_after(:middle, [parent(20, all_but([1, 2])), parent(21, all_but([2, 3]))])
+  expect middle.offer.says_same(all_but([2]))
+  middle.receive([:lost(21)])
+  expect middle.offer.says_same(all_but([1, 2]))
+}
+
+test "an exception stops at a switch that has another way to the rack" {
+  inputs = [parent(20, all_but([1, 2, 3])), child(1, [1]), parent(21, only([2]))]
+  expect switch_after(:middle, inputs).offer.says_same(all_but([3]))
+}
+
+test "a switch with no way to the top lists what it can deliver" {
+  middle = switch_after(:middle, [child(1, [1]), parent(21, only([2]))])
+  expect middle.offer.says_same(only([1, 2]))
+}
+
+test "a rack tells its parents of racks that were offered without a default route" {
+  rack = switch_after(:rack(0), [parent(10, only([0, 1])), parent(11, all_but([2]))])
+  expect rack.report.reach.list() == [0] and rack.report.known.list() == [0, 1]
+}
+
+test "only what has changed is sent again" {
+  var middle = switch_after(:middle, [parent(20, all_but([])), parent(21, all_but([]))])
+  expect middle.receive([child(100, [100])]) == Changes { report: true, offer: false }
+  expect middle.receive([parent(20, all_but([200]))]) == Changes { report: false, offer: false }
+  expect middle.receive([:lost(21)]) == Changes { report: false, offer: true }
+}
