@@ -1,18 +1,4 @@
-fn report_of(racks: [Size]) -> Frozen<Report> {
-  Frozen.of(Report { reach: BitSet.of(racks), known: BitSet.of(racks) })
-}
-
-fn child(id: Id, racks: [Size]) -> Input { :heard(id, :from_child(report_of(racks))) }
-fn peer(id: Id, racks: [Size]) -> Input { :heard(id, :from_peer(report_of(racks))) }
-fn parent(id: Id, offer: Offer) -> Input { :heard(id, :from_parent(Frozen.of(offer))) }
-fn all_but(racks: [Size]) -> Offer { :all_but(BitSet.of(racks)) }
-fn only(racks: [Size]) -> Offer { :only(BitSet.of(racks)) }
-
-fn switch_after(role: Role, inputs: [Input]) -> Switch {
-  var switch = Switch.new(role)
-  switch.receive(inputs)
-  switch
-}
+import ./inputs { all_but, child, only, parent, peer, switch_after }
 
 test "a top switch makes exceptions of the racks that only its peers reach" {
   var top = switch_after(:top, [child(10, [0, 1]), peer(21, [0, 1, 2]), peer(22, [1, 3])])
