@@ -8,6 +8,7 @@ pub data Line { number: Int, words: List<Text> }
 
 // A Duration stops growing at 36,000 years. These limits keep the simulated clock far from that.
 pub type Delay = Duration where 0s < it <= 24h, "must be more than 0s, and at most 24h"
+pub type Time = Duration where 0s <= it <= 876_000h
 
 // Returns the lines that have any words.
 pub fn split(text: Str) -> List<Line> {
@@ -24,8 +25,15 @@ pub fn split(text: Str) -> List<Line> {
 pub fn Line.mistake(self, message: Str) -> Mistake { Mistake { line: @number, message } }
 
 pub fn Line.delay(self, word: Str) -> Delay {
-  duration = time.parse_duration(word) else fail @mistake("{word} isn't a time, such as 5ms")
-  Delay.of(duration) else fail @mistake("a delay must be more than 0s, and at most 24h")
+  Delay.of(@duration(word)) else fail @mistake("a delay must be more than 0s, and at most 24h")
+}
+
+pub fn Line.time(self, word: Str) -> Time {
+  Time.of(@duration(word)) else fail @mistake("a time must be from 0s to 100 years")
+}
+
+fn Line.duration(self, word: Str) -> Duration {
+  time.parse_duration(word) else fail @mistake("{word} isn't a time, such as 5ms")
 }
 
 expect split("\u{feff}a  b # c\r\n\n# d\n\te")

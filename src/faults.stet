@@ -1,0 +1,60 @@
+// Reads the faults file, in which each line breaks or mends one cable or switch.
+//
+//     100ms fail a s1    the cable between a and s1 breaks
+//     2s repair s2       the switch s2 starts again
+import ./lines { Line, Time }
+import ./wiring { Id, Wiring }
+
+// A cable is named by its position in the wiring's list.
+pub type Part = cable(Size) | switch(Id)
+
+pub table Action | word: Str {
+  failure        | "fail"
+  repair         | "repair"
+}
+
+pub data Fault { at: Time, action: Action, part: Part }
+
+// Returns the faults in order of time. Those at the same time keep the file's order.
+pub fn parse(text: Str, wiring: Wiring) -> List<Fault> {
+  entries = lines.split(text).map(line => (parse_fault(line, wiring), line))
+  var faults = List<Fault>(), broken = Set<Part>()
+  for (fault, line) in entries.sorted_by(((fault, _)) => fault.at) {
+    name = part_name(fault.part, wiring)
+    match fault.action {
+      :failure => if not broken.add(fault.part) { fail line.mistake("{name} has already failed") }
+      :repair => if not broken.swap_remove(fault.part) { fail line.mistake("{name} isn't broken") }
+    }
+
+    faults.push(fault)
+  }
+
+  faults
+}
+
+pub fn part_name(part: Part, wiring: Wiring) -> Text {
+  match part {
+    :switch(id) => "switch {wiring.name(id)}"
+    :cable(number) => {
+      cable = wiring.cables[number]
+      "cable {wiring.name(cable.lower)} {wiring.name(cable.upper)}"
+    }
+  }
+}
+
+const usage = "expected: TIME fail|repair SWITCH [SWITCH]"
+
+fn parse_fault(line: Line, wiring: Wiring) -> Fault {
+  [when, word, ..] = line.words else fail line.mistake(usage)
+  action = Action.all.first_where(action => action.word == word) else fail line.mistake(usage)
+  part: Part = match line.words[2..] {
+    [name] => :switch(wiring.id(name, line))
+    [a, b] => {
+      number = wiring.cable_between(wiring.id(a, line), wiring.id(b, line))
+      :cable(number else fail line.mistake("there's no cable between {a} and {b}"))
+    }
+    else => fail line.mistake(usage)
+  }
+
+  Fault { at: line.time(when), action, part }
+}

@@ -1,0 +1,37 @@
+import ./wiring as wirings
+
+fn small() -> Wiring { wirings.parse("level 0 a b\nlevel 1 t\ncable t a b") }
+
+test "faults are put in order of time, and ties keep the file's order" {
+  expect parse("2s repair b t\n2s fail t b\n1.5ms fail t b\n0s fail a", small()) == [
+    Fault { at: 0s, action: :failure, part: :switch(0) },
+    Fault { at: 1500us, action: :failure, part: :cable(1) },
+    Fault { at: 2s, action: :repair, part: :cable(1) },
+    Fault { at: 2s, action: :failure, part: :cable(1) },
+  ]
+}
+
+fn mistake_in(text: Str) -> Text {
+  wiring = small()
+  _ = parse(text, wiring) catch e {
+    return if e.line is some(line) { "{line}: {e.message}" } else { e.message }
+  }
+
+  "none"
+}
+
+test mistake_in {
+  ""                         => "none"
+  "100y fail a"              => "none"
+  "1s"                       => "1: expected: TIME fail|repair SWITCH [SWITCH]"
+  "1s fail"                  => "1: expected: TIME fail|repair SWITCH [SWITCH]"
+  "1s cut a t"               => "1: expected: TIME fail|repair SWITCH [SWITCH]"
+  "1s fail a t b"            => "1: expected: TIME fail|repair SWITCH [SWITCH]"
+  "5 fail a"                 => "1: 5 isn't a time, such as 5ms"
+  "-1s fail a"               => "1: a time must be from 0s to 100 years"
+  "101y fail a"              => "1: a time must be from 0s to 100 years"
+  "1s fail c"                => "1: there's no switch named c"
+  "1s fail a b"              => "1: there's no cable between a and b"
+  "2s fail a t\n1s fail t a" => "1: cable a t has already failed"
+  "2s fail t\n1s repair t"   => "2: switch t isn't broken"
+}
