@@ -1,0 +1,84 @@
+import ./forwarding
+import ./model { Model }
+import ./trials { each_trial }
+import ./wiring as wirings
+
+fn settled_step(model: Model, id: Id, rack: Id) -> forwarding.Step {
+  if id == rack { return :deliver }
+  children = model.children(id).filter(child => model.reaches(child, rack))
+  if not children.is_empty() { return :down(children.sorted()) }
+  parents = model.parents(id).filter(parent => model.can_deliver(parent, rack))
+  if parents.is_empty() { :drop } else { :up(parents.sorted()) }
+}
+
+test "once news settles, a switch uses just the neighbors that can deliver" (seed: u64) {
+  each_trial(seed, trial => {
+    trial.each_instant((model, network) => {
+      if not network.is_quiet() { return }
+      for id, switch in network.switches {
+        for rack in 0..model.rack_count() {
+          // With no way to deliver, a switch may still follow its default route.
+          step: forwarding.Step = match forwarding.step(switch, rack, :up) {
+            :down(ids) => :down(ids.sorted())
+            :up(ids) => if model.can_deliver(id, rack) { :up(ids.sorted()) } else { :drop }
+            :deliver => :deliver
+            :drop => :drop
+          }
+
+          expect step == settled_step(model, id, rack)
+        }
+      }
+    })
+  })
+}
+
+test "after full repair and settling, no exceptions remain" (seed: u64) {
+  each_trial(seed, trial => {
+    network = trial.each_instant((_, _) => {})
+    expect network.switches.all(switch => not switch.offer.is_exceptional())
+    expect network.switches.all(switch => forwarding.table_of(switch).exceptions.is_empty())
+  })
+}
+
+// News goes up, down, up again if a default was withdrawn, across the top, and down.
+test "news settles within four passes through the levels" (seed: u64) {
+  each_trial(seed, trial => {
+    last = trial.faults.last() else return
+    hops = 4 * trial.wiring.top_level + 1
+    trial.each_instant((_, network) => {
+      expect network.now <= last.at + trial.timing.detect + hops * 9ms
+    })
+  })
+}
+
+fn run_quietly(edit network: Network, faults: [Fault]) {
+  for fault in faults {
+    while network.next_time([]) is some(at) and at < fault.at { network.advance(at, []) }
+    network.advance(fault.at, [fault])
+  }
+
+  while network.next_time([]) is some(at) { network.advance(at, []) }
+}
+
+test "news that's lost in a flap too short to notice in time is sent again" {
+  wiring = wirings.parse("level 0 a b\nlevel 1 t u\ncable a t u\ncable b t u")
+  var network = Network.new(wiring, Timing { delay: 2ms, detect: 10ms })
+
+  // t sends its exception for a at 10ms, and the cable to b breaks while that's on its way.
+  run_quietly(edit network, faults.parse("0s fail a t\n11ms fail b t\n11.5ms repair b t", wiring))
+  expect forwarding.step(network.switches[1], 0, :up) == :up([3])
+}
+
+test "a rack that nobody can reach leaves no exceptions" {
+  wiring = wirings.parse("level 0 a b\nlevel 1 t u\ncable a t u\ncable b t u")
+  var network = Network.new(wiring, Timing { delay: 1ms, detect: 10ms })
+  run_quietly(edit network, faults.parse("0s fail a", wiring))
+  expect forwarding.table_of(network.switches[1]).exceptions.is_empty()
+}
+
+test "a rack that only a stranded switch reaches is still reached from its own pod" {
+  wiring = wirings.parse("level 0 a b\nlevel 1 r s\nlevel 2 t\ncable r a b t\ncable s a b t")
+  var network = Network.new(wiring, Timing { delay: 1ms, detect: 10ms })
+  run_quietly(edit network, faults.parse("0s fail a r\n0s fail s t", wiring))
+  expect forwarding.step(network.switches[1], 0, :up) == :up([3])
+}

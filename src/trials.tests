@@ -1,0 +1,33 @@
+// Made-up runs, in which the network and the model go through the same faults.
+import random
+import ./faults { Fault }
+import ./model { Model, random_model }
+import ./network { Network, Timing }
+import ./wiring { Wiring, parse }
+
+pub data Trial { model: Model, wiring: Wiring, timing: Timing, faults: List<Fault> }
+
+// Calls `check` with each of several trials, since one is small and quick.
+pub fn each_trial(seed: u64, check: fn(Trial)) {
+  var rng = random.new(seed)
+  for _ in 0..8 {
+    model = random_model(edit rng)
+    wiring = parse(model.wiring_text(edit rng)) catch e { panic("bad wiring: {e.message}") }
+    timing = Timing { delay: (1 + rng.below(3)) * 1ms, detect: rng.below(6) * 1ms }
+    check(Trial { model, wiring, timing, faults: model.random_faults(edit rng) })
+  }
+}
+
+// Calls `check` after each instant in which something happens, and returns the settled network.
+pub fn Trial.each_instant(self, check: fn(Model, Network)) -> ignorable Network {
+  var model = copy @model, network = Network.new(@wiring, @timing), coming = @faults[..]
+  while network.next_time(coming) is some(at) {
+    due = coming.filter(fault => fault.at == at)
+    coming = coming[due.size..]
+    for fault in due { model.apply(fault) }
+    network.advance(at, due)
+    check(model, network)
+  }
+
+  network
+}
