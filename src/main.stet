@@ -2,14 +2,23 @@
 import cli
 import io
 import system
-import ./lines { Mistake }
-import ./report
+import ./faults
+import ./lines { Delay, Mistake }
+import ./network { Timing }
+import ./simulation
 import ./wiring
 
 // Simulates how the switches of a layered network route around faults.
-data Options { wiring: cli.File }
+data Options {
+  wiring: cli.File,
+  faults: cli.File?,
+  delay: Delay = 1ms,        // how long news takes between neighbors
+  detect: Detection = 10ms,  // how long it takes to notice a fault or a repair
+}
 
-Options is cli.Cli { wiring as "WIRING" }
+type Detection = Duration where 0s <= it <= 24h, "must be from 0s to 24h"
+
+Options is cli.Cli { wiring as "WIRING", faults as "FAULTS" }
 
 data Failure { exit_code: u8, message: Text }
 
@@ -22,8 +31,15 @@ fn load<T: Owned>(file: cli.File, parse: fn(Str) -> T fails Mistake) -> T {
 }
 
 fn run(options: Options) {
-  network = load(options.wiring, text => wiring.parse(text))
-  io.with_stdout(print => print(report.summary(network))) catch e {
+  wired = load(options.wiring, text => wiring.parse(text))
+  schedule: List<faults.Fault> = if options.faults is some(file) {
+    load(file, text => faults.parse(text, wired))
+  } else {
+    []
+  }
+
+  timing = Timing { delay: options.delay, detect: options.detect }
+  io.with_stdout(print => simulation.run(wired, schedule, timing, text => print(text))) catch e {
     fail Failure { exit_code: 3, message: "the output is incomplete: {e.text()}" }
   }
 }

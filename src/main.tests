@@ -25,3 +25,80 @@ test "a mistake names its file and line" with scenarios {
       == CommandResult { exit_code: 2, stderr: "defroute: x: no such file or folder\n" }
   })
 }
+
+test "a cut cable brings an exception down its plane, and the repair removes it" with scenarios {
+  with_tool(() => {
+    write_file("f", "100ms fail a1 sa1\n2s repair a1 sa1")
+    expect run_command("pods f") == CommandResult {
+      stdout: """
+        4 racks, 12 switches in 3 levels, 16 cables
+
+        At the start
+          exceptions: none
+          table sizes:
+            level  running  smallest  largest  exception entries
+                0        4         2        2                  0
+                1        4         3        3                  0
+                2        4         4        4                  0
+
+        100ms: cable a1 sa1 fails
+        113ms: settled, after 15 messages
+          exceptions:
+            sa1 sb1 t1 t2: default, except a1
+          table sizes:
+            level  running  smallest  largest  exception entries
+                0        4         2        3                  3
+                1        4         3        4                  2
+                2        4         3        4                  0
+
+        2s: cable a1 sa1 is repaired
+        2.014s: settled, after 18 messages
+          exceptions: none
+          table sizes:
+            level  running  smallest  largest  exception entries
+                0        4         2        2                  0
+                1        4         3        3                  0
+                2        4         4        4                  0
+
+        """,
+    }
+  })
+}
+
+// Runs the example network through these faults, and returns the report.
+fn report_of(faults: Str, options: Str = "") -> Text {
+  write_file("f", faults)
+  outcome = run_command("pods f {options}")
+  expect outcome.exit_code == 0 and outcome.stderr == ""
+  outcome.stdout
+}
+
+test "an exception goes no further while another parent can deliver" with scenarios {
+  with_tool(() => {
+    expect report_of("0s fail sa1 t1")
+      .contains("exceptions:\n    t1: default, except a1 a2\n  table")
+  })
+}
+
+test "switches with no way to the top withdraw their default routes" with scenarios {
+  with_tool(() => {
+    text = report_of("0s fail t1\n0s fail t2\n0s fail t3\n0s fail t4")
+    expect text.contains("sa1 sa2: no default, only a1 a2\n    sb1 sb2: no default, only b1 b2\n")
+    expect text.contains("2        0         -        -                  0\n")
+  })
+}
+
+test "the options set the timing, within limits" with scenarios {
+  with_tool(() => {
+    expect report_of("0s fail a1 sa1", "--delay 5ms --detect 0s").contains("\n15ms: settled")
+    expect run_command("pods {each("--delay 0s", "--detect=-1s", "--detect 25h")}").exit_code == 2
+  })
+}
+
+test "a mistake in the faults stops the run before it prints anything" with scenarios {
+  with_tool(() => {
+    write_file("f", "1s fail t1\n2s repair t2")
+    expect run_command("pods f")
+      == CommandResult { exit_code: 1, stderr: "defroute: f:2: switch t2 isn't broken\n" }
+  })
+}

@@ -1,5 +1,11 @@
 // Words what the simulation finds.
-import ./wiring { Wiring }
+import time
+import unicode
+import ./faults { Fault }
+import ./forwarding
+import ./network { Network }
+import ./news { Offer }
+import ./wiring { Id, Wiring }
 
 pub fn summary(wiring: Wiring) -> Text {
   racks = wiring.rack_count.with_noun("rack", "racks")
@@ -7,3 +13,57 @@ pub fn summary(wiring: Wiring) -> Text {
   cables = wiring.cables.size.with_noun("cable", "cables")
   "{racks}, {switches} in {wiring.top_level + 1} levels, {cables}\n"
 }
+
+pub fn fault(fault: Fault, wiring: Wiring) -> Text {
+  verb = if fault.action is :failure { "fails" } else { "is repaired" }
+  "{time.format_duration(fault.at)}: {faults.part_name(fault.part, wiring)} {verb}\n"
+}
+
+pub fn settled(at: Duration, message_count: Int) -> Text {
+  "{time.format_duration(at)}: settled, after {message_count.with_noun("message", "messages")}\n"
+}
+
+// Lists the exceptions in force, with one line for all the switches that advertise the same.
+pub fn exceptions(network: Network, wiring: Wiring) -> Text {
+  var advertisers = Map<Text, List<Id>>()
+  for id in wiring.rack_count..network.switches.size {
+    offer = network.switches[id].offer
+    if network.is_running[id] and offer.is_exceptional() {
+      advertisers.get_or_insert(describe_offer(offer, wiring), []).push(id)
+    }
+  }
+
+  if advertisers.is_empty() { return "  exceptions: none\n" }
+  lines = advertisers.map((offer, ids) => "    {names(ids, wiring)}: {offer}\n")
+  "  exceptions:\n{lines.join("")}"
+}
+
+fn describe_offer(offer: Offer, wiring: Wiring) -> Text {
+  racks = names(offer.racks().list(), wiring)
+  match offer {
+    :all_but(_) => if racks.is_empty() { "default" } else { "default, except {racks}" }
+    :only(_) => if racks.is_empty() { "no routes" } else { "no default, only {racks}" }
+  }
+}
+
+// Sums up the routing tables of the running switches, level by level.
+pub fn table_sizes(network: Network, wiring: Wiring) -> Text {
+  var rows: List<List<Text>> = [["level", "running", "smallest", "largest", "exception entries"]]
+  for level in 0..=wiring.top_level {
+    running = wiring.at_level(level).filter(id => network.is_running[id])
+    tables = running.map(id => forwarding.table_of(network.switches[id]))
+    sizes = tables.map(routes => routes.entry_count())
+    rows.push([
+      "{level}",
+      "{running.size}",
+      sizes.min().map(size => "{size}") else "-",
+      sizes.max().map(size => "{size}") else "-",
+      "{tables.sum(routes => routes.exceptions.count())}",
+    ])
+  }
+
+  columns = unicode.format_table(rows, [:right, :right, :right, :right, :right])
+  "  table sizes:\n{columns.lines().map(line => "    {line}\n").join("")}"
+}
+
+fn names(ids: [Id], wiring: Wiring) -> Text { ids.sorted().map(id => wiring.name(id)).join(" ") }
