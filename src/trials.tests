@@ -1,8 +1,10 @@
 // Made-up runs, in which the network and the model go through the same faults.
 import random
 import ./faults { Fault }
+import ./forwarding { Heading }
 import ./model { Model, random_model }
 import ./network { Network, Timing }
+import ./traffic { Cause }
 import ./wiring { Wiring, parse }
 
 pub data Trial { model: Model, wiring: Wiring, timing: Timing, faults: List<Fault> }
@@ -30,4 +32,24 @@ pub fn Trial.each_instant(self, check: fn(Model, Network)) -> ignorable Network 
   }
 
   network
+}
+
+// Follows one packet along every path that the tables allow.
+fn always_arrives(model: Model, network: Network, at: Size, rack: Size, heading: Heading) -> Bool {
+  match forwarding.step(network.switches[at], rack, heading) {
+    :deliver => at == rack
+    :drop => false
+    :down(ids) =>
+      ids.all(id => model.works(id, at) and always_arrives(model, network, id, rack, :down))
+    :up(ids) => {
+      expect heading is :up  // A packet that has started downward never goes up again.
+      ids.all(id => model.works(at, id) and always_arrives(model, network, id, rack, :up))
+    }
+  }
+}
+
+// Returns why traffic from one rack to another is being lost, if it is.
+pub fn loss_between(model: Model, network: Network, source: Size, rack: Size) -> Cause? {
+  if always_arrives(model, network, source, rack, :up) { return none }
+  if model.can_deliver(source, rack) { :misrouted } else { :cut_off }
 }
