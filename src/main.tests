@@ -60,6 +60,12 @@ test "a cut cable brings an exception down its plane, and the repair removes it"
                 1        4         3        3                  0
                 2        4         4        4                  0
 
+        Lost traffic
+          100ms to 110ms (10ms): misrouted, 3 pairs
+            a1 -> a2 b1 b2
+          100ms to 113ms (13ms): misrouted, 3 pairs
+            a2 b1 b2 -> a1
+
         """,
     }
   })
@@ -100,5 +106,29 @@ test "a mistake in the faults stops the run before it prints anything" with scen
     write_file("f", "1s fail t1\n2s repair t2")
     expect run_command("pods f")
       == CommandResult { exit_code: 1, stderr: "defroute: f:2: switch t2 isn't broken\n" }
+  })
+}
+
+test "a rack that's never repaired stays cut off" with scenarios {
+  with_tool(() => {
+    lost = "Lost traffic\n  1s onward: cut off, 6 pairs\n    a1 -> a2 b1 b2\n    a2 b1 b2 -> a1\n"
+    expect report_of("1s fail a1").ends_with(lost)
+    expect report_of("").ends_with("\nLost traffic: none\n")
+  })
+}
+
+test "a switch that starts again loses no traffic while it learns its routes" with scenarios {
+  with_tool(() => {
+    name = each("t1", "sa1")
+    (_, lost) = report_of("0s fail {name}\n1s repair {name}").cut_text("Lost traffic")
+    expect report_of("0s fail {name}").ends_with(lost else panic("the report has that heading"))
+  })
+}
+
+test "a long list of most racks is given by those it leaves out" with scenarios {
+  with_tool(() => {
+    write_file("w", "level 0 a b c d e f g h i j\nlevel 1 t\ncable t a b c d e f g h i j")
+    write_file("f", "0s fail c t")
+    expect run_command("w f").stdout.ends_with("every rack but c -> c\n    c -> every rack but c\n")
   })
 }

@@ -1,10 +1,12 @@
 // Words what the simulation finds.
+import bitset { BitSet }
 import time
 import unicode
 import ./faults { Fault }
 import ./forwarding
 import ./network { Network }
 import ./news { Offer }
+import ./outages { Period }
 import ./wiring { Id, Wiring }
 
 pub fn summary(wiring: Wiring) -> Text {
@@ -64,6 +66,32 @@ pub fn table_sizes(network: Network, wiring: Wiring) -> Text {
 
   columns = unicode.format_table(rows, [:right, :right, :right, :right, :right])
   "  table sizes:\n{columns.lines().map(line => "    {line}\n").join("")}"
+}
+
+pub fn period(period: Period, wiring: Wiring) -> Text {
+  start = time.format_duration(period.start)
+  span = if period.end is some(end) {
+    "{start} to {time.format_duration(end)} ({time.format_duration(end - period.start)})"
+  } else {
+    "{start} onward"
+  }
+
+  var text = "  {span}: {period.cause.label}, {period.pair_count().with_noun("pair", "pairs")}\n"
+  for flows in period.flows {
+    text.add(
+      "    {racks_in_brief(flows.sources, wiring)} -> {racks_in_brief(flows.destinations, wiring)}\n"
+    )
+  }
+
+  text
+}
+
+const short_list = 8
+
+// Names the racks, or in place of a long list of most of them, those that it leaves out.
+fn racks_in_brief(racks: [Id], wiring: Wiring) -> Text {
+  if racks.size <= max(short_list, wiring.rack_count / 2) { return names(racks, wiring) }
+  "every rack but {names(BitSet.of(racks).complement(wiring.rack_count).list(), wiring)}"
 }
 
 fn names(ids: [Id], wiring: Wiring) -> Text { ids.sorted().map(id => wiring.name(id)).join(" ") }

@@ -1,0 +1,48 @@
+import ./traffic
+import ./trials { each_trial, loss_between }
+
+// One pair's loss, from its start to its end.
+type Spell = (Id, Id, Cause, Duration, Duration?)
+
+test "the periods are just the unbroken spells in which each pair loses traffic" (
+  seed: u64,
+  repairs_all: Bool,
+) {
+  each_trial(seed, whole => {
+    var trial = copy whole
+    if not repairs_all { trial.faults.truncate(trial.faults.size / 2) }
+    rack_count = trial.wiring.rack_count
+    var log = OutageLog.new(), expected = List<Spell>()
+    trial.each_instant((model, network) => {
+      log.record(
+        network.now,
+        traffic.survey(network.switches, network.working_parents(), rack_count),
+      )
+      for source in 0..rack_count {
+        for rack in 0..rack_count {
+          loss = loss_between(model, network, source, rack)
+          if expected.find_where(spell => spell.0 == source and spell.1 == rack and spell.4 is none)
+              is some(open) {
+            if loss == expected[open].2 { continue }
+            expected[open].4 = network.now
+          }
+
+          if loss is some(cause) { expected.push((source, rack, cause, network.now, none)) }
+        }
+      }
+    })
+
+    var found = List<Spell>()
+    for period in log.periods() {
+      for flows in period.flows {
+        for source in flows.sources {
+          for rack in flows.destinations {
+            found.push((source, rack, period.cause, period.start, period.end))
+          }
+        }
+      }
+    }
+
+    expect found.size == expected.size and Set.of(found) == Set.of(expected)
+  })
+}
