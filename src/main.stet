@@ -5,7 +5,7 @@ import system
 import ./faults
 import ./lines { Delay, Mistake }
 import ./network { Timing }
-import ./simulation
+import ./simulation { Detail }
 import ./wiring
 
 // Simulates how the switches of a layered network route around faults.
@@ -14,6 +14,8 @@ data Options {
   faults: cli.File?,
   delay: Delay = 1ms,        // how long news takes between neighbors
   detect: Detection = 10ms,  // how long it takes to notice a fault or a repair
+  tables: Bool,              // print every routing table whenever news settles
+  trace: Bool,               // print each change to what a switch advertises
 }
 
 type Detection = Duration where 0s <= it <= 24h, "must be from 0s to 24h"
@@ -39,7 +41,10 @@ fn run(options: Options) {
   }
 
   timing = Timing { delay: options.delay, detect: options.detect }
-  io.with_stdout(print => simulation.run(wired, schedule, timing, text => print(text))) catch e {
+  detail = Detail { tables: options.tables, trace: options.trace }
+  io.with_stdout(
+    print => simulation.run(wired, schedule, timing, detail, text => print(text))
+  ) catch e {
     fail Failure { exit_code: 3, message: "the output is incomplete: {e.text()}" }
   }
 }

@@ -132,3 +132,34 @@ test "a long list of most racks is given by those it leaves out" with scenarios 
     expect run_command("w f").stdout.ends_with("every rack but c -> c\n    c -> every rack but c\n")
   })
 }
+
+test "--trace shows an exception on its way down" with scenarios {
+  with_tool(() => {
+    expect report_of("0s fail a1 sa1", "--trace").contains("""
+      0s: cable a1 sa1 fails
+      11ms: t1 advertises default, except a1
+      11ms: t2 advertises default, except a1
+      12ms: sa1 advertises default, except a1
+      12ms: sb1 advertises default, except a1
+      13ms: settled
+      """)
+  })
+}
+
+test "--tables lists every kind of entry" with scenarios {
+  with_tool(() => {
+    text = report_of("0s fail a1 sa1", "--tables")
+    expect text.contains("""
+      table of b1:
+          b1: deliver
+          a1: up to sb2
+          (default): up to sb1 sb2
+      """)
+    expect text.contains("""
+      table of sa1:
+          a2: down to a2
+          a1: drop
+          (default): up to t1 t2
+      """)
+  })
+}

@@ -25,6 +25,11 @@ pub fn settled(at: Duration, message_count: Int) -> Text {
   "{time.format_duration(at)}: settled, after {message_count.with_noun("message", "messages")}\n"
 }
 
+pub fn new_offer(id: Id, network: Network, wiring: Wiring) -> Text {
+  offer = describe_offer(network.switches[id].offer, wiring)
+  "{time.format_duration(network.now)}: {wiring.name(id)} advertises {offer}\n"
+}
+
 // Lists the exceptions in force, with one line for all the switches that advertise the same.
 pub fn exceptions(network: Network, wiring: Wiring) -> Text {
   var advertisers = Map<Text, List<Id>>()
@@ -66,6 +71,29 @@ pub fn table_sizes(network: Network, wiring: Wiring) -> Text {
 
   columns = unicode.format_table(rows, [:right, :right, :right, :right, :right])
   "  table sizes:\n{columns.lines().map(line => "    {line}\n").join("")}"
+}
+
+// Lists a switch's routing table, with one line for each entry.
+pub fn routing_table(id: Id, network: Network, wiring: Wiring) -> Text {
+  switch = network.switches[id]
+  routes = forwarding.table_of(switch)
+  var text = "  table of {wiring.name(id)}:\n"
+  for rack in routes.below.list() + routes.exceptions.list() {
+    route = match forwarding.step(switch, rack, :up) {
+      :deliver => "deliver"
+      :down(children) => "down to {names(children, wiring)}"
+      :up(parents) => "up to {names(parents, wiring)}"
+      :drop => "drop"
+    }
+
+    text.add("    {wiring.name(rack)}: {route}\n")
+  }
+
+  if not routes.default_parents.is_empty() {
+    text.add("    (default): up to {names(routes.default_parents, wiring)}\n")
+  }
+
+  text
 }
 
 pub fn period(period: Period, wiring: Wiring) -> Text {

@@ -6,11 +6,21 @@ import ./report
 import ./traffic
 import ./wiring { Wiring }
 
+// What to report beyond the usual.
+pub data Detail { tables: Bool, trace: Bool }
+
 // The faults have to be in order of time.
-pub fn run<E>(wiring: Wiring, faults: [Fault], timing: Timing, print: fn(Str) fails E) {
+pub fn run<E>(
+  wiring: Wiring,
+  faults: [Fault],
+  timing: Timing,
+  detail: Detail,
+  print: fn(Str) fails E,
+) {
   var network = Network.new(wiring, timing)
   print(report.summary(wiring))
-  print("\nAt the start\n{settled_state(network, wiring)}")
+  print("\nAt the start\n")
+  print_settled(network, wiring, detail, print)
 
   var coming = faults, messages_before = 0, outages = OutageLog.new()
   while network.next_time(coming) is some(at) {
@@ -19,14 +29,18 @@ pub fn run<E>(wiring: Wiring, faults: [Fault], timing: Timing, print: fn(Str) fa
     if network.is_quiet() { print("\n") }
     for fault in due { print(report.fault(fault, wiring)) }
 
-    network.advance(at, due)
+    for id in network.advance(at, due) {
+      // A rack switch has no children to advertise to.
+      if detail.trace and id >= wiring.rack_count { print(report.new_offer(id, network, wiring)) }
+    }
+
     outages.record(
       at,
       traffic.survey(network.switches, network.working_parents(), wiring.rack_count),
     )
     if network.is_quiet() {
       print(report.settled(at, network.message_count - messages_before))
-      print(settled_state(network, wiring))
+      print_settled(network, wiring, detail, print)
       messages_before = network.message_count
     }
   }
@@ -36,6 +50,11 @@ pub fn run<E>(wiring: Wiring, faults: [Fault], timing: Timing, print: fn(Str) fa
   for period in periods { print(report.period(period, wiring)) }
 }
 
-fn settled_state(network: Network, wiring: Wiring) -> Text {
-  report.exceptions(network, wiring) + report.table_sizes(network, wiring)
+fn print_settled<E>(network: Network, wiring: Wiring, detail: Detail, print: fn(Str) fails E) {
+  print(report.exceptions(network, wiring))
+  print(report.table_sizes(network, wiring))
+  if not detail.tables { return }
+  for id, is_running in network.is_running {
+    if is_running { print(report.routing_table(id, network, wiring)) }
+  }
 }
