@@ -1,0 +1,41 @@
+#!/bin/sh
+# Runs a fat tree of 48-port switches, which has room for 27,648 servers, through some faults.
+set -eu
+
+awk -v k=48 'BEGIN {
+  half = k / 2
+  for (plane = 0; plane < half; plane++)
+    for (i = 0; i < half; i++) print "level 2 t" plane "." i
+  for (pod = 0; pod < k; pod++)
+    for (plane = 0; plane < half; plane++) {
+      print "level 0 r" pod "." plane
+      print "level 1 s" pod "." plane
+      for (i = 0; i < half; i++) print "cable s" pod "." plane, "r" pod "." i, "t" plane "." i
+    }
+}' > wiring
+
+cat > faults <<'END'
+1s fail r0.0 s0.0
+2s fail t5.5
+3s fail r47.23
+4s fail s20.3
+5s repair r0.0 s0.0
+5s repair t5.5
+5s repair r47.23
+5s repair s20.3
+END
+
+"$PROGRAM" wiring faults > out
+
+expect_line() {
+  grep -qE -- "$1" out || { echo "expected a line that matches '$1'"; exit 1; }
+}
+
+expect_line '^1,152 racks, 2,880 switches in 3 levels, 55,296 cables$'
+# After the first cut, each other rack has just one more entry.
+expect_line '^ +0 +1152 +2 +3 +1151$'
+expect_line '^  1s to 1.013s \(13ms\): misrouted, 1,151 pairs$'
+expect_line '^    every rack but r0.0 -> r0.0$'
+expect_line '^  3s to 5s \(2s\): cut off, 2,302 pairs$'
+[ "$(grep 'exceptions:' out | tail -n 1)" = '  exceptions: none' ]
+if grep onward out; then exit 1; fi
