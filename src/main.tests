@@ -163,3 +163,11 @@ test "--tables lists every kind of entry" with scenarios {
       """)
   })
 }
+
+test "racks that all lose each other's traffic share one line" with scenarios {
+  with_tool(() => {
+    write_file("w", "level 0 a b c d e f g h i j\nlevel 1 t\ncable t a b c d e f g h i j")
+    write_file("f", "0s fail t")
+    expect run_command("w f").stdout.ends_with("cut off, 90 pairs\n    every rack -> every rack\n")
+  })
+}

@@ -3,7 +3,7 @@ import bitset { BitSet }
 import ./traffic { Cause, Losses }
 import ./wiring { Id }
 
-// Traffic from each of the sources to each of the destinations.
+// Traffic from each of the sources to each of the destinations other than itself.
 pub data Flows { sources: List<Id>, destinations: List<Id> }
 
 // All the traffic that began to be lost at one time and stopped at another, for the same cause. It
@@ -11,7 +11,10 @@ pub data Flows { sources: List<Id>, destinations: List<Id> }
 pub data Period { start: Duration, end: Duration?, cause: Cause, flows: List<Flows> }
 
 pub fn Period.pair_count(self) -> Int {
-  @flows.sum(flows => flows.sources.size * flows.destinations.size)
+  @flows.sum(flows => {
+    to_itself = BitSet.of(flows.sources).count_shared(BitSet.of(flows.destinations))
+    flows.sources.size * flows.destinations.size - to_itself
+  })
 }
 
 data Outage {
@@ -79,17 +82,26 @@ pub fn OutageLog.periods(self) -> List<Period> {
   periods
 }
 
-// Puts together the sources that lose traffic to the same racks.
+// Puts together the sources that lose traffic to the same racks. Racks that lose each other's
+// traffic differ only in leaving themselves out, so those are put together too.
 fn merge_sources(outages: [Outage]) -> List<Flows> {
+  var sharers = Map<List<u64>, Int>()
+  for outage in outages { sharers.increment(outage.racks_involved().key()) }
+
   var merged = Map<List<u64>, Flows>()
   for outage in outages {
-    edit flows = merged.get_or_insert_by(outage.destinations.key(), () => Flows {
-      sources: [],
-      destinations: outage.destinations.list(),
-    })
-
+    involved = outage.racks_involved()
+    racks = if sharers[involved.key()] > 1 { involved } else { outage.destinations }
+    edit flows =
+      merged.get_or_insert(racks.key(), Flows { sources: [], destinations: racks.list() })
     flows.sources.push(outage.source)
   }
 
   merged.values()
+}
+
+fn Outage.racks_involved(self) -> BitSet {
+  var racks = copy @destinations
+  racks.add(@source)
+  racks
 }

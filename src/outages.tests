@@ -36,13 +36,14 @@ test "the periods are just the unbroken spells in which each pair loses traffic"
     for period in log.periods() {
       for flows in period.flows {
         for source in flows.sources {
-          for rack in flows.destinations {
+          for rack in flows.destinations.filter(rack => rack != source) {
             found.push((source, rack, period.cause, period.start, period.end))
           }
         }
       }
     }
 
+    expect log.periods().sum(period => period.pair_count()) == expected.size
     expect found.size == expected.size and Set.of(found) == Set.of(expected)
   })
 }

@@ -119,6 +119,7 @@ const short_list = 8
 // Names the racks, or in place of a long list of most of them, those that it leaves out.
 fn racks_in_brief(racks: [Id], wiring: Wiring) -> Text {
   if racks.size <= max(short_list, wiring.rack_count / 2) { return names(racks, wiring) }
+  if racks.size == wiring.rack_count { return "every rack" }
   "every rack but {names(BitSet.of(racks).complement(wiring.rack_count).list(), wiring)}"
 }
 
