@@ -24,6 +24,49 @@ pub type Switch {
   pub readonly report: Frozen<Report>,
   pub readonly offer: Frozen<Offer>,
 }
+  claim is_right_report(@report, @role, @heard)
+  claim if @role is :top {
+    is_right_at_top(@offer, @report, @heard)
+  } else {
+    is_right_below_top(@offer, @report.reach, @heard)
+  }
+
+pub spec fn is_listed_by_parent(heard: Heard, rack: Int) -> Bool {
+  any _, offer in heard.parents { not offer.has_default() and offer.covers(rack) }
+}
+
+pub spec fn is_right_report(report: Report, role: Role, heard: Heard) -> Bool {
+  every rack: Int {
+    report.reach.has(rack)
+        == ((role is :rack(own) and own == rack)
+          or any _, child in heard.children { child.reach.has(rack) })
+      and report.known.has(rack)
+        == (report.reach.has(rack)
+          or is_listed_by_parent(heard, rack)
+          or any _, child in heard.children { child.known.has(rack) })
+  }
+}
+
+// A top switch offers the racks that it reaches, and by default, those that nobody knows of.
+pub spec fn is_right_at_top(offer: Offer, report: Report, heard: Heard) -> Bool {
+  offer.has_default() == (any rack: Int { report.reach.has(rack) }) and every rack: Int {
+    offer.covers(rack)
+      == (report.reach.has(rack)
+        or (offer.has_default()
+          and not report.known.has(rack)
+          and every _, peer in heard.peers { not peer.known.has(rack) }))
+  }
+}
+
+// A lower switch passes an exception on just when all its parents are affected, unless it reaches
+// the rack itself.
+pub spec fn is_right_below_top(offer: Offer, reach: BitSet, heard: Heard) -> Bool {
+  offer.has_default() == (any _, above in heard.parents { above.has_default() })
+    and every rack: Int {
+      offer.covers(rack)
+        == (reach.has(rack) or any _, above in heard.parents { above.covers(rack) })
+    }
+}
 
 // Returns a switch that has just started, and has heard nothing.
 pub fn Switch.new(role: Role) -> Switch { Switch.knowing(role, Heard {}) }
@@ -60,17 +103,38 @@ fn Heard.record(edit self, input: Input) {
 }
 
 fn make_report(role: Role, heard: Heard) -> Report {
+  claim is_right_report(result, role, heard)
+
   var reach = BitSet.new()
   if role is :rack(own) { reach.add(own) }
-  for _, child in heard.children { reach.add_all(child.reach) }
+  for _, child in heard.children {
+    invariant every rack: Int {
+      reach.has(rack)
+        == ((role is :rack(own) and own == rack)
+          or any id, done in heard.children { not _rest.has(id) and done.reach.has(rack) })
+    }
+
+    reach.add_all(child.reach)
+  }
 
   var known = copy reach
-  for _, child in heard.children { known.add_all(child.known) }
+  for _, child in heard.children {
+    invariant every rack: Int {
+      known.has(rack)
+        == (reach.has(rack)
+          or any id, done in heard.children { not _rest.has(id) and done.known.has(rack) })
+    }
+
+    known.add_all(child.known)
+  }
+
   known.add_all(offered_without_default(heard))
   Report { reach, known }
 }
 
 fn offered_without_default(heard: Heard) -> BitSet {
+  claim every rack: Int { result.has(rack) == is_listed_by_parent(heard, rack) }
+
   var racks = BitSet.new()
   for _, offer in heard.parents {
     if not offer.has_default() { racks.add_all(offer.racks()) }
@@ -82,11 +146,22 @@ fn offered_without_default(heard: Heard) -> BitSet {
 // The rule for a top switch: its exceptions are the racks that the top level knows of, and that it
 // doesn't reach.
 fn compare_reach(own: Report, heard: Heard) -> Offer {
+  claim is_right_at_top(result, own, heard)
+
   // Without this, a switch that has just started would attract traffic before it has any routes.
   if own.reach.is_empty() { return :only(BitSet.new()) }
 
   var missing = copy own.known
-  for _, peer in heard.peers { missing.add_all(peer.known) }
+  for _, peer in heard.peers {
+    invariant every rack: Int {
+      missing.has(rack)
+        == (own.known.has(rack)
+          or any id, done in heard.peers { not _rest.has(id) and done.known.has(rack) })
+    }
+
+    missing.add_all(peer.known)
+  }
+
   missing.remove_all(own.reach)
   :all_but(missing)
 }
@@ -94,6 +169,8 @@ fn compare_reach(own: Report, heard: Heard) -> Offer {
 // The rule for a lower switch: its exceptions are the racks that it doesn't reach, and that none of
 // its parents offers.
 fn pass_on(reach: BitSet, heard: Heard) -> Offer {
+  claim is_right_below_top(result, reach, heard)
+
   var listed = offered_without_default(heard)
   listed.add_all(reach)
   var missing = shared_exceptions(heard) else return :only(listed)
@@ -104,8 +181,25 @@ fn pass_on(reach: BitSet, heard: Heard) -> Offer {
 // Returns the exceptions that all the parents' default routes share, or none if there are no such
 // routes.
 fn shared_exceptions(heard: Heard) -> BitSet? {
+  claim (result is not none) == any _, offer in heard.parents { offer.has_default() }
+  claim if result is some(racks) {
+    every rack: Int {
+      racks.has(rack)
+        == every _, offer in heard.parents { not (offer.has_default() and offer.covers(rack)) }
+    }
+  }
+
   var common = BitSet.new(), has_default = false
   for _, offer in heard.parents {
+    invariant has_default
+      == any id, done in heard.parents { not _rest.has(id) and done.has_default() }
+    invariant every rack: Int {
+      common.has(rack)
+        == (has_default and every id, done in heard.parents {
+          _rest.has(id) or not (done.has_default() and done.covers(rack))
+        })
+    }
+
     if not offer.has_default() { continue }
     if has_default { common.retain_all(offer.racks()) } else { common.add_all(offer.racks()) }
     has_default = true
