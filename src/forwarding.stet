@@ -9,7 +9,31 @@ pub type Heading = up | down
 // A packet may take any of the listed switches, as when flows are spread over them by a hash.
 pub type Step = deliver | down(List<Id>) | up(List<Id>) | drop
 
+pub spec fn leads_down(switch: Switch, child: Id, rack: Id) -> Bool {
+  switch.heard.children.get(child) is some(report) and report.reach.has(rack)
+}
+
+pub spec fn leads_up(switch: Switch, parent: Id, rack: Id) -> Bool {
+  switch.heard.parents.get(parent) is some(offer) and offer.covers(rack)
+}
+
 pub fn step(switch: Switch, rack: Id, heading: Heading) -> Step {
+  // A packet that has started downward never goes up again, whatever the switch has heard.
+  claim if heading is :down { result is not :up(_) }
+  claim (result is :deliver) == (switch.role == :rack(rack))
+  claim (result is :deliver | :down(_)) == switch.report.reach.has(rack)
+  claim if result is :down(ids) {
+    ids.size > 0 and every id: Id { ids.has(id) == leads_down(switch, id, rack) }
+  }
+
+  claim if result is :up(ids) {
+    ids.size > 0 and every id: Id { ids.has(id) == leads_up(switch, id, rack) }
+  }
+
+  claim if result is :drop and heading is :up {
+    every id: Id { not leads_up(switch, id, rack) }
+  }
+
   if switch.role == :rack(rack) { return :deliver }
   children =
     switch.heard.children.filter_map((id, report) => if report.reach.has(rack) { id } else { none })
@@ -28,11 +52,31 @@ fn parents_for(switch: Switch, rack: Id) -> List<Id> {
 pub data Table { below: BitSet, exceptions: BitSet, default_parents: List<Id> }
 
 pub fn table_of(switch: Switch) -> Table {
+  claim every rack: Id { result.below.has(rack) == switch.report.reach.has(rack) }
+
+  // A rack that isn't below has an entry just when the default route would be wrong for it.
+  claim every rack: Id {
+    result.exceptions.has(rack)
+      == (not result.below.has(rack) and any id, _ in switch.heard.parents {
+        leads_up(switch, id, rack) != result.default_parents.has(id)
+      })
+  }
+
   var exceptions = BitSet.new()
-  for _, offer in switch.heard.parents { exceptions.add_all(offer.racks()) }
+  for _, offer in switch.heard.parents {
+    invariant every rack: Id {
+      exceptions.has(rack) == any id, done in switch.heard.parents {
+        not _rest.has(id) and done.covers(rack) != done.has_default()
+      }
+    }
+
+    exceptions.add_all(offer.racks())
+  }
+
   exceptions.remove_all(switch.report.reach)
   default_parents =
     switch.heard.parents.filter_map((id, offer) => if offer.has_default() { id } else { none })
+  prove every id, offer in switch.heard.parents { default_parents.has(id) == offer.has_default() }
   Table { below: switch.report.reach, exceptions, default_parents }
 }
 
