@@ -37,12 +37,26 @@ pub fn Offer.racks(self) -> read BitSet {
 // Returns true if the offer is anything but a plain default route.
 pub fn Offer.is_exceptional(self) -> Bool { not @has_default() or not @racks().is_empty() }
 
+pub spec fn is_same_offer(a: Offer, b: Offer) -> Bool {
+  a.has_default() == b.has_default() and every rack: Int { a.covers(rack) == b.covers(rack) }
+}
+
 pub fn Offer.says_same(self, other: Offer) -> Bool {
+  claim result == is_same_offer(self, other)
+
   @has_default() == other.has_default() and same_racks(@racks(), other.racks())
 }
 
+pub spec fn is_same_report(a: Report, b: Report) -> Bool {
+  every rack: Int {
+    a.reach.has(rack) == b.reach.has(rack) and a.known.has(rack) == b.known.has(rack)
+  }
+}
+
 pub fn Report.says_same(self, other: Report) -> Bool {
+  claim result == is_same_report(self, other)
+
   same_racks(@reach, other.reach) and same_racks(@known, other.known)
 }
 
-pub fn same_racks(a: BitSet, b: BitSet) -> Bool { a.has_all(b) and b.has_all(a) }
+fn same_racks(a: BitSet, b: BitSet) -> Bool { a.has_all(b) and b.has_all(a) }

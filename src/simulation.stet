@@ -3,6 +3,7 @@ import ./faults { Fault }
 import ./network { Network, Timing }
 import ./outages { OutageLog }
 import ./report
+import ./settled
 import ./traffic
 import ./wiring { Wiring }
 
@@ -51,6 +52,11 @@ pub fn run<E>(
 }
 
 fn print_settled<E>(network: Network, wiring: Wiring, detail: Detail, print: fn(Str) fails E) {
+  // The simulator isn't proved, so this checks what the proofs about settled news assume of it.
+  if not settled.check_settled(network.switches, network.working_parents()) {
+    panic("the network is quiet, but a switch's news is out of date")
+  }
+
   print(report.exceptions(network, wiring))
   print(report.table_sizes(network, wiring))
   if not detail.tables { return }
