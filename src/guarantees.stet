@@ -1,0 +1,103 @@
+// What's proved of a whole network once its news has settled, for any wiring and any faults.
+//
+// Everywhere here, `parents` lists each switch's parents along the cables that really work.
+part proofs/guarantees
+
+import ./forwarding { leads_down, leads_up }
+import ./settled { has_crossed, is_active_top, is_settled, is_up_to_date }
+import ./switch { Switch, is_listed_by_parent }
+import ./wiring { Id }
+
+// There's a working path down from the switch to the rack.
+pub spec fn reaches(switches: [Switch], parents: [List<Id>], id: Int, rack: Int) -> Bool {
+  decreases id
+
+  if not (0 <= id < switches.size and parents.size == switches.size) { return false }
+  (switches[id].role is :rack(own) and own == rack) or any child in 0..id {
+    parents[child].has(id) and reaches(switches, parents, child, rack)
+  }
+}
+
+// There's a working path from the switch to the rack that goes up, if need be, and then down.
+pub spec fn can_deliver(switches: [Switch], parents: [List<Id>], id: Int, rack: Int) -> Bool {
+  decreases switches.size - id
+
+  if not (0 <= id < switches.size and parents.size == switches.size) { return false }
+  reaches(switches, parents, id, rack) or any parent in parents[id] {
+    id < parent < switches.size and can_deliver(switches, parents, parent, rack)
+  }
+}
+
+// No switch sends traffic to a parent that can't deliver it while another can.
+pub proof fn no_parent_is_wrongly_trusted(
+  switches: [Switch],
+  parents: [List<Id>],
+  id: Id,
+  rack: Id,
+  able: Id,
+) {
+  require is_settled(switches, parents), id < switches.size
+  require parents[id].has(able), can_deliver(switches, parents, able, rack)
+  claim if forwarding.step(switches[id], rack, :up) is :up(chosen) {
+    every parent in chosen {
+      parents[id].has(parent) and can_deliver(switches, parents, parent, rack)
+    }
+  }
+
+  prove every parent: Id {
+    if leads_up(switches[id], parent, rack) {
+      parents[id].has(parent) and can_deliver(switches, parents, parent, rack)
+    }
+  } by {
+    chosen_parent_delivers(switches, parents, id, rack, able, parent)
+  }
+}
+
+// A switch that has to send a packet up uses every parent that can deliver it.
+pub proof fn no_parent_is_wrongly_avoided(
+  switches: [Switch],
+  parents: [List<Id>],
+  id: Id,
+  rack: Id,
+  able: Id,
+) {
+  require is_settled(switches, parents), id < switches.size
+  require parents[id].has(able), can_deliver(switches, parents, able, rack)
+  require not reaches(switches, parents, id, rack)
+  claim forwarding.step(switches[id], rack, :up) is :up(chosen) and chosen.has(able)
+
+  prove has_crossed(switches, id, able)
+
+  reach_is_true(switches, parents, id, rack)
+  offer_is_complete(switches, parents, able, rack)
+  prove leads_up(switches[id], able, rack)
+}
+
+// A switch that's above a rack sends its packets down, and only to children that lead to it.
+pub proof fn packets_descend_to_their_rack(
+  switches: [Switch],
+  parents: [List<Id>],
+  id: Id,
+  rack: Id,
+  heading: forwarding.Heading,
+) {
+  require is_settled(switches, parents), id < switches.size, reaches(switches, parents, id, rack)
+  claim match forwarding.step(switches[id], rack, heading) {
+    :deliver => switches[id].role == :rack(rack)
+    :down(chosen) => chosen.size > 0 and every child in chosen {
+      child < id and parents[child].has(id) and reaches(switches, parents, child, rack)
+    }
+    :up(_) | :drop => false
+  }
+
+  reach_is_true(switches, parents, id, rack)
+  prove every child: Id {
+    if leads_down(switches[id], child, rack) {
+      child < id and parents[child].has(id) and reaches(switches, parents, child, rack)
+    }
+  } by {
+    prove is_up_to_date(switches, parents, id)
+    prove child < id and has_crossed(switches, child, id)
+    reach_is_true(switches, parents, child, rack)
+  }
+}

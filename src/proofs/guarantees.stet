@@ -1,0 +1,121 @@
+// The steps behind the guarantees. Most go by induction, up or down the levels.
+part of guarantees
+
+proof fn reach_is_true(switches: [Switch], parents: [List<Id>], id: Id, rack: Int) {
+  require is_settled(switches, parents), id < switches.size
+  claim switches[id].report.reach.has(rack) == reaches(switches, parents, id, rack)
+  decreases id
+
+  prove is_up_to_date(switches, parents, id)
+  prove every child in 0..id {
+    if parents[child].has(id) {
+      has_crossed(switches, child, id)
+        and switches[child].report.reach.has(rack) == reaches(switches, parents, child, rack)
+    }
+  } by {
+    prove is_up_to_date(switches, parents, child)
+    reach_is_true(switches, parents, child, rack)
+  }
+}
+
+// An offer never leaves out a rack that the switch can deliver to.
+proof fn offer_is_complete(switches: [Switch], parents: [List<Id>], id: Id, rack: Int) {
+  require is_settled(switches, parents),
+    id < switches.size,
+    can_deliver(switches, parents, id, rack)
+  claim switches[id].offer.covers(rack)
+  decreases switches.size - id
+
+  prove is_up_to_date(switches, parents, id)
+
+  reach_is_true(switches, parents, id, rack)
+  prove every parent in parents[id] {
+    if can_deliver(switches, parents, parent, rack) { switches[id].offer.covers(rack) }
+  } by {
+    prove has_crossed(switches, id, parent)
+    offer_is_complete(switches, parents, parent, rack)
+  }
+}
+
+spec fn is_known_at_top(switches: [Switch], rack: Int) -> Bool {
+  any top in 0..switches.size {
+    is_active_top(switches[top]) and switches[top].report.known.has(rack)
+  }
+}
+
+// An offer promises too much only by default, and only for a rack that the top hasn't heard of.
+proof fn offer_is_sound(switches: [Switch], parents: [List<Id>], id: Id, rack: Int) {
+  require is_settled(switches, parents), id < switches.size, switches[id].offer.covers(rack)
+  require is_known_at_top(switches, rack) or not switches[id].offer.has_default()
+  claim can_deliver(switches, parents, id, rack)
+  decreases switches.size - id
+
+  prove is_up_to_date(switches, parents, id)
+
+  reach_is_true(switches, parents, id, rack)
+  prove every parent, offer in switches[id].heard.parents {
+    if offer.covers(rack) { can_deliver(switches, parents, id, rack) }
+  } by {
+    prove has_crossed(switches, id, parent)
+    offer_is_sound(switches, parents, parent, rack)
+  }
+}
+
+// What a switch with a default route knows of rises to the top.
+proof fn knowledge_rises(switches: [Switch], parents: [List<Id>], id: Id, rack: Int) {
+  require is_settled(switches, parents), id < switches.size
+  require switches[id].offer.has_default(), switches[id].report.known.has(rack)
+  claim is_known_at_top(switches, rack)
+  decreases switches.size - id
+
+  prove is_up_to_date(switches, parents, id)
+  prove every parent, offer in switches[id].heard.parents {
+    if offer.has_default() { is_known_at_top(switches, rack) }
+  } by {
+    prove has_crossed(switches, id, parent)
+    knowledge_rises(switches, parents, parent, rack)
+  }
+}
+
+// The top has heard of each rack that a switch with a default route can deliver to.
+proof fn deliverable_is_known(switches: [Switch], parents: [List<Id>], id: Id, rack: Int) {
+  require is_settled(switches, parents), id < switches.size
+  require switches[id].offer.has_default(), can_deliver(switches, parents, id, rack)
+  claim is_known_at_top(switches, rack)
+  decreases switches.size - id
+
+  prove is_up_to_date(switches, parents, id)
+
+  reach_is_true(switches, parents, id, rack)
+  if switches[id].report.known.has(rack) {
+    knowledge_rises(switches, parents, id, rack)
+  } else {
+    prove every parent in parents[id] {
+      if can_deliver(switches, parents, parent, rack) { is_known_at_top(switches, rack) }
+    } by {
+      prove has_crossed(switches, id, parent)
+      offer_is_complete(switches, parents, parent, rack)
+      prove not is_listed_by_parent(switches[id].heard, rack)
+      deliverable_is_known(switches, parents, parent, rack)
+    }
+  }
+}
+
+proof fn chosen_parent_delivers(
+  switches: [Switch],
+  parents: [List<Id>],
+  id: Id,
+  rack: Id,
+  able: Id,
+  chosen: Id,
+) {
+  require is_settled(switches, parents), id < switches.size, leads_up(switches[id], chosen, rack)
+  require parents[id].has(able), can_deliver(switches, parents, able, rack)
+  claim parents[id].has(chosen) and can_deliver(switches, parents, chosen, rack)
+
+  prove is_up_to_date(switches, parents, id)
+  prove has_crossed(switches, id, chosen) and has_crossed(switches, id, able)
+
+  if switches[chosen].offer.has_default() { deliverable_is_known(switches, parents, id, rack) }
+  offer_is_sound(switches, parents, chosen, rack)
+}
