@@ -54,6 +54,11 @@ pub data Table { below: BitSet, exceptions: BitSet, default_parents: List<Id> }
 pub fn table_of(switch: Switch) -> Table {
   claim every rack: Id { result.below.has(rack) == switch.report.reach.has(rack) }
 
+  claim every id: Id {
+    result.default_parents.has(id)
+      == (switch.heard.parents.get(id) is some(offer) and offer.has_default())
+  }
+
   // A rack that isn't below has an entry just when the default route would be wrong for it.
   claim every rack: Id {
     result.exceptions.has(rack)

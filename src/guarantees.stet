@@ -101,3 +101,45 @@ pub proof fn packets_descend_to_their_rack(
     reach_is_true(switches, parents, child, rack)
   }
 }
+
+pub spec fn is_rack(switches: [Switch], rack: Int) -> Bool {
+  any id in 0..switches.size { switches[id].role is :rack(own) and own == rack }
+}
+
+// Every way up leads to the top, and every top switch reaches every rack. A wiring file has to
+// describe such a network, so full repair makes it so again.
+pub spec fn is_whole(switches: [Switch], parents: [List<Id>]) -> Bool {
+  parents.size == switches.size
+    and (any rack: Int { is_rack(switches, rack) })
+    and every id in 0..switches.size {
+      if switches[id].role is :top {
+        every rack: Int {
+          if is_rack(switches, rack) { reaches(switches, parents, id, rack) }
+        }
+      } else {
+        parents[id].size > 0
+      }
+    }
+}
+
+// After full repair and settling, no exceptions remain, in what a switch advertises or in its
+// table.
+pub proof fn no_exceptions_remain(switches: [Switch], parents: [List<Id>], id: Id, rack: Id) {
+  require is_settled(switches, parents), is_whole(switches, parents), id < switches.size
+  claim not switches[id].offer.is_exceptional()
+  claim not forwarding.table_of(switches[id]).exceptions.has(rack)
+
+  all_have_defaults(switches, parents, id)
+  prove every other: Int { switches[id].offer.covers(other) } by {
+    all_is_offered(switches, parents, id, other)
+  }
+
+  prove is_up_to_date(switches, parents, id)
+  prove every parent, offer in switches[id].heard.parents {
+    offer.has_default() and offer.covers(rack)
+  } by {
+    prove has_crossed(switches, id, parent)
+    all_have_defaults(switches, parents, parent)
+    all_is_offered(switches, parents, parent, rack)
+  }
+}

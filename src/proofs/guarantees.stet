@@ -119,3 +119,63 @@ proof fn chosen_parent_delivers(
   if switches[chosen].offer.has_default() { deliverable_is_known(switches, parents, id, rack) }
   offer_is_sound(switches, parents, chosen, rack)
 }
+
+proof fn all_have_defaults(switches: [Switch], parents: [List<Id>], id: Id) {
+  require is_settled(switches, parents), is_whole(switches, parents), id < switches.size
+  claim switches[id].offer.has_default()
+  decreases switches.size - id
+
+  if switches[id].role is :top {
+    prove every rack: Int {
+      if is_rack(switches, rack) { switches[id].report.reach.has(rack) }
+    } by {
+      reach_is_true(switches, parents, id, rack)
+    }
+  } else {
+    prove is_up_to_date(switches, parents, id)
+    prove has_crossed(switches, id, parents[id][0])
+    all_have_defaults(switches, parents, parents[id][0])
+  }
+}
+
+proof fn only_racks_are_known(switches: [Switch], parents: [List<Id>], id: Id, rack: Int) {
+  require is_settled(switches, parents), is_whole(switches, parents), id < switches.size
+  require switches[id].report.known.has(rack)
+  claim is_rack(switches, rack)
+  decreases id
+
+  prove is_up_to_date(switches, parents, id)
+  prove every parent, offer in switches[id].heard.parents { offer.has_default() } by {
+    prove has_crossed(switches, id, parent)
+    all_have_defaults(switches, parents, parent)
+  }
+
+  prove every child, report in switches[id].heard.children {
+    if report.reach.has(rack) or report.known.has(rack) { is_rack(switches, rack) }
+  } by {
+    prove is_up_to_date(switches, parents, child)
+    prove has_crossed(switches, child, id)
+    only_racks_are_known(switches, parents, child, rack)
+  }
+}
+
+proof fn all_is_offered(switches: [Switch], parents: [List<Id>], id: Id, rack: Int) {
+  require is_settled(switches, parents), is_whole(switches, parents), id < switches.size
+  claim switches[id].offer.covers(rack)
+  decreases switches.size - id
+
+  prove is_up_to_date(switches, parents, id)
+
+  if switches[id].role is :top {
+    all_have_defaults(switches, parents, id)
+    reach_is_true(switches, parents, id, rack)
+    prove every other in 0..switches.size {
+      if switches[other].report.known.has(rack) { is_rack(switches, rack) }
+    } by {
+      only_racks_are_known(switches, parents, other, rack)
+    }
+  } else {
+    prove has_crossed(switches, id, parents[id][0])
+    all_is_offered(switches, parents, parents[id][0], rack)
+  }
+}
