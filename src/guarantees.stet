@@ -70,7 +70,6 @@ pub proof fn no_parent_is_wrongly_avoided(
 
   reach_is_true(switches, parents, id, rack)
   offer_is_complete(switches, parents, able, rack)
-  prove leads_up(switches[id], able, rack)
 }
 
 // A switch that's above a rack sends its packets down, and only to children that lead to it.
@@ -95,10 +94,6 @@ pub proof fn packets_descend_to_their_rack(
     if leads_down(switches[id], child, rack) {
       child < id and parents[child].has(id) and reaches(switches, parents, child, rack)
     }
-  } by {
-    prove is_up_to_date(switches, parents, id)
-    prove child < id and has_crossed(switches, child, id)
-    reach_is_true(switches, parents, child, rack)
   }
 }
 
@@ -130,16 +125,11 @@ pub proof fn no_exceptions_remain(switches: [Switch], parents: [List<Id>], id: I
   claim not forwarding.table_of(switches[id]).exceptions.has(rack)
 
   all_have_defaults(switches, parents, id)
-  prove every other: Int { switches[id].offer.covers(other) } by {
-    all_is_offered(switches, parents, id, other)
-  }
 
   prove is_up_to_date(switches, parents, id)
   prove every parent, offer in switches[id].heard.parents {
     offer.has_default() and offer.covers(rack)
   } by {
-    prove has_crossed(switches, id, parent)
-    all_have_defaults(switches, parents, parent)
     all_is_offered(switches, parents, parent, rack)
   }
 }

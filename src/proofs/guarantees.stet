@@ -6,7 +6,6 @@ proof fn reach_is_true(switches: [Switch], parents: [List<Id>], id: Id, rack: In
   claim switches[id].report.reach.has(rack) == reaches(switches, parents, id, rack)
   decreases id
 
-  prove is_up_to_date(switches, parents, id)
   prove every child in 0..id {
     if parents[child].has(id) {
       has_crossed(switches, child, id)
@@ -26,13 +25,10 @@ proof fn offer_is_complete(switches: [Switch], parents: [List<Id>], id: Id, rack
   claim switches[id].offer.covers(rack)
   decreases switches.size - id
 
-  prove is_up_to_date(switches, parents, id)
-
   reach_is_true(switches, parents, id, rack)
   prove every parent in parents[id] {
     if can_deliver(switches, parents, parent, rack) { switches[id].offer.covers(rack) }
   } by {
-    prove has_crossed(switches, id, parent)
     offer_is_complete(switches, parents, parent, rack)
   }
 }
@@ -56,7 +52,6 @@ proof fn offer_is_sound(switches: [Switch], parents: [List<Id>], id: Id, rack: I
   prove every parent, offer in switches[id].heard.parents {
     if offer.covers(rack) { can_deliver(switches, parents, id, rack) }
   } by {
-    prove has_crossed(switches, id, parent)
     offer_is_sound(switches, parents, parent, rack)
   }
 }
@@ -68,7 +63,6 @@ proof fn knowledge_rises(switches: [Switch], parents: [List<Id>], id: Id, rack: 
   claim is_known_at_top(switches, rack)
   decreases switches.size - id
 
-  prove is_up_to_date(switches, parents, id)
   prove every parent, offer in switches[id].heard.parents {
     if offer.has_default() { is_known_at_top(switches, rack) }
   } by {
@@ -84,8 +78,6 @@ proof fn deliverable_is_known(switches: [Switch], parents: [List<Id>], id: Id, r
   claim is_known_at_top(switches, rack)
   decreases switches.size - id
 
-  prove is_up_to_date(switches, parents, id)
-
   reach_is_true(switches, parents, id, rack)
   if switches[id].report.known.has(rack) {
     knowledge_rises(switches, parents, id, rack)
@@ -93,9 +85,7 @@ proof fn deliverable_is_known(switches: [Switch], parents: [List<Id>], id: Id, r
     prove every parent in parents[id] {
       if can_deliver(switches, parents, parent, rack) { is_known_at_top(switches, rack) }
     } by {
-      prove has_crossed(switches, id, parent)
       offer_is_complete(switches, parents, parent, rack)
-      prove not is_listed_by_parent(switches[id].heard, rack)
       deliverable_is_known(switches, parents, parent, rack)
     }
   }
@@ -113,7 +103,6 @@ proof fn chosen_parent_delivers(
   require parents[id].has(able), can_deliver(switches, parents, able, rack)
   claim parents[id].has(chosen) and can_deliver(switches, parents, chosen, rack)
 
-  prove is_up_to_date(switches, parents, id)
   prove has_crossed(switches, id, chosen) and has_crossed(switches, id, able)
 
   if switches[chosen].offer.has_default() { deliverable_is_known(switches, parents, id, rack) }
@@ -132,8 +121,6 @@ proof fn all_have_defaults(switches: [Switch], parents: [List<Id>], id: Id) {
       reach_is_true(switches, parents, id, rack)
     }
   } else {
-    prove is_up_to_date(switches, parents, id)
-    prove has_crossed(switches, id, parents[id][0])
     all_have_defaults(switches, parents, parents[id][0])
   }
 }
@@ -146,14 +133,12 @@ proof fn only_racks_are_known(switches: [Switch], parents: [List<Id>], id: Id, r
 
   prove is_up_to_date(switches, parents, id)
   prove every parent, offer in switches[id].heard.parents { offer.has_default() } by {
-    prove has_crossed(switches, id, parent)
     all_have_defaults(switches, parents, parent)
   }
 
   prove every child, report in switches[id].heard.children {
     if report.reach.has(rack) or report.known.has(rack) { is_rack(switches, rack) }
   } by {
-    prove is_up_to_date(switches, parents, child)
     prove has_crossed(switches, child, id)
     only_racks_are_known(switches, parents, child, rack)
   }
@@ -167,7 +152,6 @@ proof fn all_is_offered(switches: [Switch], parents: [List<Id>], id: Id, rack: I
   prove is_up_to_date(switches, parents, id)
 
   if switches[id].role is :top {
-    all_have_defaults(switches, parents, id)
     reach_is_true(switches, parents, id, rack)
     prove every other in 0..switches.size {
       if switches[other].report.known.has(rack) { is_rack(switches, rack) }
@@ -175,7 +159,6 @@ proof fn all_is_offered(switches: [Switch], parents: [List<Id>], id: Id, rack: I
       only_racks_are_known(switches, parents, other, rack)
     }
   } else {
-    prove has_crossed(switches, id, parents[id][0])
     all_is_offered(switches, parents, parents[id][0], rack)
   }
 }
