@@ -61,6 +61,13 @@ pub fn Network.new(wiring: Wiring, timing: Timing) -> Network {
 
   for number in 0..network.links.size { network.refresh_link(number) }
   while network.next_time([]) is some(at) { network.advance(at, []) }
+
+  // Settled switches hold the same news whatever the delays were. Starting with equal delays saves
+  // each top switch from telling all its peers of every rack as it trickles in.
+  for number, cable in wiring.cables {
+    if cable.delay is some(delay) { network.links[number].delay = delay }
+  }
+
   network.now = 0s
   network.message_count = 0
   network
@@ -72,7 +79,7 @@ fn role_of(id: Id, wiring: Wiring) -> Role {
 
 fn make_links(wiring: Wiring, delay: Delay) -> List<Link> {
   var links = wiring.cables.map(cable => {
-    Link { lower: cable.lower, upper: cable.upper, is_cable: true, delay: cable.delay else delay }
+    Link { lower: cable.lower, upper: cable.upper, is_cable: true, delay }
   })
 
   tops = wiring.tops()
