@@ -31,6 +31,13 @@ type Event =
   | noticed_working(link: Size, session: Int)
   | noticed_broken(link: Size)
 
+// What happened in one instant.
+pub data Activity {
+  has_faults: Bool,
+  informed: List<Id>,    // The switches that heard news, or noticed a broken link.
+  new_offers: List<Id>,  // Those of them whose offers changed.
+}
+
 pub type Network {
   pub readonly switches: List<Switch>,
   pub readonly is_running: List<Bool>,
@@ -110,9 +117,8 @@ pub fn Network.working_parents(self) -> List<List<Id>> {
   parents
 }
 
-// Runs one instant: first its faults, and then all that arrives. Returns the switches whose offers
-// were changed by what arrived.
-pub fn Network.advance(edit self, at: Duration, faults: [Fault]) -> ignorable List<Id> {
+// Runs one instant: first its faults, and then all that arrives.
+pub fn Network.advance(edit self, at: Duration, faults: [Fault]) -> ignorable Activity {
   require @next_time(faults) == at
 
   @now = at
@@ -137,10 +143,10 @@ pub fn Network.advance(edit self, at: Duration, faults: [Fault]) -> ignorable Li
     }
   }
 
-  var changed = List<Id>()
+  var new_offers = List<Id>()
   for id, inputs in inboxes {
     changes = @switches[id].receive(inputs)
-    if changes.offer { changed.push(id) }
+    if changes.offer { new_offers.push(id) }
     for number in copy @links_of[id] {
       link = @links[number]
       has_news = if link.is_offer_from(id) { changes.offer } else { changes.report }
@@ -154,7 +160,11 @@ pub fn Network.advance(edit self, at: Duration, faults: [Fault]) -> ignorable Li
     @send(number, @links[number].upper)
   }
 
-  changed.sorted()
+  Activity {
+    has_faults: not faults.is_empty(),
+    informed: inboxes.keys(),
+    new_offers: new_offers.sorted(),
+  }
 }
 
 // Offers go down cables. Reports go up them, and both ways between top switches.

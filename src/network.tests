@@ -13,7 +13,7 @@ fn settled_step(model: Model, id: Id, rack: Id) -> forwarding.Step {
 
 test "once news settles, a switch uses just the neighbors that can deliver" (seed: u64) {
   each_trial(seed, trial => {
-    trial.each_instant((model, network) => {
+    trial.each_instant((model, network, _) => {
       if not network.is_quiet() { return }
       for id, switch in network.switches {
         for rack in 0..model.rack_count() {
@@ -34,7 +34,7 @@ test "once news settles, a switch uses just the neighbors that can deliver" (see
 
 test "after full repair and settling, no exceptions remain" (seed: u64) {
   each_trial(seed, trial => {
-    network = trial.each_instant((_, _) => {})
+    network = trial.each_instant((_, _, _) => {})
     expect network.switches.all(switch => not switch.offer.is_exceptional())
     expect network.switches.all(switch => forwarding.table_of(switch).exceptions.is_empty())
   })
@@ -45,7 +45,7 @@ test "news settles within four passes through the levels" (seed: u64) {
   each_trial(seed, trial => {
     last = trial.faults.last() else return
     hops = 4 * trial.wiring.top_level + 1
-    trial.each_instant((_, network) => {
+    trial.each_instant((_, network, _) => {
       expect network.now <= last.at + trial.timing.detect + hops * 9ms
     })
   })

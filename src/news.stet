@@ -59,4 +59,4 @@ pub fn Report.says_same(self, other: Report) -> Bool {
   same_racks(@reach, other.reach) and same_racks(@known, other.known)
 }
 
-fn same_racks(a: BitSet, b: BitSet) -> Bool { a.has_all(b) and b.has_all(a) }
+pub fn same_racks(a: BitSet, b: BitSet) -> Bool { a.has_all(b) and b.has_all(a) }

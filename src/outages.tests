@@ -1,4 +1,3 @@
-import ./traffic
 import ./trials { each_trial, loss_between }
 
 // One pair's loss, from its start to its end.
@@ -13,11 +12,8 @@ test "the periods are just the unbroken spells in which each pair loses traffic"
     if not repairs_all { trial.faults.truncate(trial.faults.size / 2) }
     rack_count = trial.wiring.rack_count
     var log = OutageLog.new(), expected = List<Spell>()
-    trial.each_instant((model, network) => {
-      log.record(
-        network.now,
-        traffic.survey(network.switches, network.working_parents(), rack_count),
-      )
+    trial.each_instant((model, network, survey) => {
+      log.record(network.now, survey.losses())
       for source in 0..rack_count {
         for rack in 0..rack_count {
           loss = loss_between(model, network, source, rack)

@@ -5,7 +5,7 @@ import ./wiring as wirings
 
 test "whenever the network is quiet, news has settled" (seed: u64) {
   each_trial(seed, trial => {
-    trial.each_instant((_, network) => {
+    trial.each_instant((_, network, _) => {
       if network.is_quiet() {
         expect check_settled(network.switches, network.working_parents())
       }

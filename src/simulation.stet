@@ -4,7 +4,7 @@ import ./network { Network, Timing }
 import ./outages { OutageLog }
 import ./report
 import ./settled
-import ./traffic
+import ./traffic { Survey }
 import ./wiring { Wiring }
 
 // What to report beyond the usual.
@@ -23,22 +23,22 @@ pub fn run<E>(
   print("\nAt the start\n")
   print_settled(network, wiring, detail, print)
 
-  var coming = faults, messages_before = 0, outages = OutageLog.new()
+  var coming = faults, messages_before = 0
+  var survey = Survey.new(network, wiring.rack_count), outages = OutageLog.new()
   while network.next_time(coming) is some(at) {
     due = coming[..coming.partition_point(fault => fault.at <= at)]
     coming = coming[due.size..]
     if network.is_quiet() { print("\n") }
     for fault in due { print(report.fault(fault, wiring)) }
 
-    for id in network.advance(at, due) {
+    activity = network.advance(at, due)
+    for id in activity.new_offers {
       // A rack switch has no children to advertise to.
       if detail.trace and id >= wiring.rack_count { print(report.new_offer(id, network, wiring)) }
     }
 
-    outages.record(
-      at,
-      traffic.survey(network.switches, network.working_parents(), wiring.rack_count),
-    )
+    survey.update(network, activity)
+    outages.record(at, survey.losses())
     if network.is_quiet() {
       print(report.settled(at, network.message_count - messages_before))
       print_settled(network, wiring, detail, print)

@@ -4,7 +4,7 @@ import ./faults { Fault }
 import ./forwarding { Heading }
 import ./model { Model, random_model }
 import ./network { Network, Timing }
-import ./traffic { Cause }
+import ./traffic { Cause, Survey }
 import ./wiring { Wiring, parse }
 
 pub data Trial { model: Model, wiring: Wiring, timing: Timing, faults: List<Fault> }
@@ -21,14 +21,16 @@ pub fn each_trial(seed: u64, check: fn(Trial)) {
 }
 
 // Calls `check` after each instant in which something happens, and returns the settled network.
-pub fn Trial.each_instant(self, check: fn(Model, Network)) -> ignorable Network {
+pub fn Trial.each_instant(self, check: fn(Model, Network, Survey)) -> ignorable Network {
   var model = copy @model, network = Network.new(@wiring, @timing), coming = @faults[..]
+  var survey = Survey.new(network, @wiring.rack_count)
   while network.next_time(coming) is some(at) {
     due = coming.filter(fault => fault.at == at)
     coming = coming[due.size..]
     for fault in due { model.apply(fault) }
-    network.advance(at, due)
-    check(model, network)
+    activity = network.advance(at, due)
+    survey.update(network, activity)
+    check(model, network, survey)
   }
 
   network

@@ -39,3 +39,12 @@ expect_line '^    every rack but r0.0 -> r0.0$'
 expect_line '^  3s to 5s \(2s\): cut off, 2,302 pairs$'
 [ "$(grep 'exceptions:' out | tail -n 1)" = '  exceptions: none' ]
 if grep onward out; then exit 1; fi
+
+# With many different delays, news arrives in a thousand separate instants.
+awk '$1 != "cable" { print; next }
+  { for (i = 3; i <= NF; i++) print "cable", $2, $i, "delay=" 1000 + (n++ * 7919) % 1000 "us" }' \
+  wiring > uneven
+echo '1s fail r0.0 s0.0' > faults
+"$PROGRAM" uneven faults > out
+expect_line '^ +0 +1152 +2 +3 +1151$'
+if grep onward out; then exit 1; fi
