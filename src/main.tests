@@ -171,3 +171,12 @@ test "racks that all lose each other's traffic share one line" with scenarios {
     expect run_command("w f").stdout.ends_with("cut off, 90 pairs\n    every rack -> every rack\n")
   })
 }
+
+test "--trace shows a top switch lose all its routes, and get its default back" with scenarios {
+  with_tool(() => {
+    text =
+      report_of("0s fail t1 sa1\n0s fail t1 sb1\n1s repair t1 sa1\n1s repair t1 sb1", "--trace")
+    expect text.contains("\n10ms: t1 advertises no routes\n")
+    expect text.contains("\n1.011s: t1 advertises default\n")
+  })
+}

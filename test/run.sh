@@ -22,6 +22,21 @@ printf 'level 0 a b\nlevel 1 t u\ncable a t u\ncable b t u\n' > wiring
 expect_exit 0 wiring
 expect_text out '2 racks, 4 switches in 2 levels, 4 cables'
 
+echo '1s fail a t' > faults
+expect_exit 0 wiring faults
+expect_text out 't: default, except a'
+expect_text out '1s to 1.011s (11ms): misrouted, 1 pair'
+
+expect_exit 1 faults
+expect_text err 'faults:1: expected level or cable'
+
+if [ -w /dev/full ]; then
+  code=0
+  "$PROGRAM" wiring > /dev/full 2> err || code=$?
+  [ "$code" = 3 ]
+  expect_text err 'the output is incomplete'
+fi
+
 expect_exit 2 missing
 expect_text err 'no such file or folder'
 
