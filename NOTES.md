@@ -21,3 +21,21 @@
 5. A lower switch passes an exception on only when all its parents are affected.
 6. News settles after the last fault, however the faults overlap.
 7. Every period in which a pair of racks can lose traffic is reported, and no other.
+
+## Other rules that a user would notice
+- A run starts with everything working and settled, and ends when news settles after the last fault.
+- Packets take no time to cross the network. Only news and noticing a change take time.
+- Both ends of a link notice every change to it, however brief, after the detection time. News on a
+  link that breaks is lost, and both ends send theirs again once they notice the repair.
+- A cable's own delay doesn't apply to the management links, which always use `--delay`.
+- A switch that fails forgets what it has heard. Repairing it doesn't repair its broken cables.
+- A top switch that reaches no rack advertises no routes.
+- A failed switch is left out of the exceptions and table sizes. If it's a rack switch, traffic to
+  and from its rack is cut off.
+- A pair whose loss changes from misrouted to cut off, or back, starts a new period.
+- Faults at the same time happen in the file's order. Failing what has already failed, or repairing
+  what isn't broken, is refused as a likely mistake.
+- Two switches have at most one cable between them, since a fault names a cable by its ends.
+- A name has only ASCII letters, digits and `- _ . / :`.
+- Times are rounded down to the microsecond. So that the clock can't overflow, a fault's time is at
+  most 100 years, and a delay or the detection time is at most 24h.

@@ -1,4 +1,93 @@
 # defroute
 
 Simulates a layered data center network whose switches keep a default route, and advertise
-exceptions to it only when faults call for them.
+exceptions to it only when faults call for them. You give it the wiring and the faults. It prints the
+exceptions and table sizes each time that news settles, and then every period of lost traffic.
+
+## Running it
+Build it with `stet build`, and then:
+
+    tmp/main examples/pods.wiring examples/cut.faults
+    tmp/main examples/pods.wiring examples/stranded.faults --trace --tables
+
+The first prints, among other things:
+
+    100ms: cable a1 sa1 fails
+    113ms: settled, after 15 messages
+      exceptions:
+        sa1 sb1 t1 t2: default, except a1
+      table sizes:
+        level  running  smallest  largest  exception entries
+            0        4         2        3                  3
+            1        4         3        4                  2
+            2        4         3        4                  0
+
+    Lost traffic
+      100ms to 110ms (10ms): misrouted, 3 pairs
+        a1 -> a2 b1 b2
+      100ms to 113ms (13ms): misrouted, 3 pairs
+        a2 b1 b2 -> a1
+
+A table has an entry for each rack at or below its switch, one for each exception, and the default
+route. `smallest` and `largest` are of the level's tables, and `exception entries` is their total.
+Traffic is *misrouted* if there's a path but some or all packets are sent where they're lost, and
+*cut off* if no working path goes up and then down.
+
+| Option | |
+|-|-|
+| `--delay TIME` | How long news takes between neighbors. It's 1ms by default. |
+| `--detect TIME` | How long it takes to notice a fault or a repair. It's 10ms by default. |
+| `--tables` | Prints every routing table whenever news settles. |
+| `--trace` | Prints each change to what a switch advertises. |
+
+It exits with 0 even if traffic was lost, with 1 for a mistake in a file, with 2 for a wrong option
+or a file that can't be read, and with 3 if it can't write its output.
+
+A **wiring** file lists the switches of each level, where level 0 has one for each rack, and the
+cables between neighboring levels. Every top switch has to have a path down to every rack.
+
+    level 0 a b
+    level 1 t u
+    cable t a b            # a cable from t to each of a and b
+    cable u a b delay=5ms  # news takes longer on these
+
+A **faults** file breaks and mends cables and switches, in any order.
+
+    100ms fail a t   # the cable between a and t
+    1.5s fail u      # the switch u
+    2m repair a t
+
+A fat tree of 2,880 switches and 55,296 cables takes about 100 MB and under 0.1 s for each fault, or
+several seconds for each if its cables all have different delays.
+
+## The rules that the switches follow
+They're in src/switch.stet and src/forwarding.stet.
+1. Each switch tells its parents which racks it reaches by going down.
+2. The top switches compare their reach. Each offers its children a default route, except for the
+   racks that it doesn't reach and another does.
+3. A lower switch passes an exception on if all its parents have it, and it doesn't reach the rack.
+4. A switch with no way to the top offers no default, and lists the racks that it can deliver to. Its
+   children tell the top level of those, so that default routes that miss them get exceptions too.
+5. A packet goes down if the switch reaches its rack. Otherwise it goes to any parent that offers
+   the rack, unless it came from above, and then it's dropped.
+
+## What's proved, checked and tested
+**Proved of each switch, whatever it has heard:**
+- It never sends up a packet that came from above.
+- Below the top, it passes an exception on just when no parent offers the rack and it doesn't reach
+  the rack itself.
+- Its table has an exception entry just where the default route would choose the wrong parents.
+
+**Proved of any network whose news has settled** (src/guarantees.stet):
+- No switch sends traffic to a parent that can't deliver it while another can.
+- A switch that has to send a packet up uses every parent that can deliver it, and one that has a
+  path down to the rack uses only children that lead there.
+- If every way up leads to the top, and every top switch reaches every rack, no exceptions remain.
+  That an accepted wiring is such a network after full repair is only tested.
+
+**Checked at run time:** each time that the report says "settled", every switch holds the latest news
+from just the neighbors that it's linked to, which is what those proofs assume.
+
+**Only tested:** that news does settle, which cables work after each fault, the periods of lost
+traffic, reading the files, and the report's counts and wording. The first three are tried on random
+networks of two to five levels with overlapping faults, beside a plain model that follows each packet.
