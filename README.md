@@ -31,7 +31,8 @@ The first prints, among other things:
 A table has an entry for each rack at or below its switch, one for each exception, and the default
 route. `smallest` and `largest` are of the level's tables, and `exception entries` is their total.
 Traffic is *misrouted* if there's a path but some or all packets are sent where they're lost, and
-*cut off* if no working path goes up and then down.
+*cut off* if no working path goes up and then down. A line such as `a b -> a b c` means from each
+rack on the left to each other rack on the right.
 
 | Option | |
 |-|-|
@@ -76,7 +77,8 @@ They're in src/switch.stet and src/forwarding.stet.
 - It never sends up a packet that came from above.
 - Below the top, it passes an exception on just when no parent offers the rack and it doesn't reach
   the rack itself.
-- Its table has an exception entry just where the default route would choose the wrong parents.
+- Its table has an exception entry for a rack that it doesn't reach just when the parents that offer
+  that rack aren't those of its default route.
 
 **Proved of any network whose news has settled** (src/guarantees.stet):
 - No switch sends traffic to a parent that can't deliver it while another can.
