@@ -27,6 +27,7 @@
 - Packets take no time to cross the network. Only news and noticing a change take time.
 - Both ends of a link notice every change to it, however brief, after the detection time. News on a
   link that breaks is lost, and both ends send theirs again once they notice the repair.
+- News is lost even if it was due at the very time of the break. Lost news doesn't hold up settling.
 - A cable's own delay doesn't apply to the management links, which always use `--delay`.
 - A switch that fails forgets what it has heard. Repairing it doesn't repair its broken cables.
 - A top switch that reaches no rack advertises no routes.

@@ -180,3 +180,17 @@ test "--trace shows a top switch lose all its routes, and get its default back" 
     expect text.contains("\n1.011s: t1 advertises default\n")
   })
 }
+
+// Runs two racks under two top switches, where these cables join t to the racks.
+fn report_with_cables(cables: Str, faults: Str, options: Str = "") -> Text {
+  write_file("w", "level 0 a b\nlevel 1 t u\ncable u a b\n{cables}")
+  write_file("f", faults)
+  run_command("w f {options}").stdout
+}
+
+test "news that's lost on a slow cable doesn't hold up settling" with scenarios {
+  with_tool(() => {
+    text = report_with_cables("cable t a\ncable t b delay=1h", "1s fail a t\n2s fail b t")
+    expect text.contains("\n2.011s: settled")
+  })
+}

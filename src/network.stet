@@ -31,6 +31,10 @@ type Event =
   | noticed_working(link: Size, session: Int)
   | noticed_broken(link: Size)
 
+fn Event.is_lost(self, links: [Link]) -> Bool {
+  self is :arrival(number, session, _, _) and links[number].session != session
+}
+
 // What happened in one instant.
 pub data Activity {
   has_faults: Bool,
@@ -126,11 +130,12 @@ pub fn Network.advance(edit self, at: Duration, faults: [Fault]) -> ignorable Ac
 
   var inboxes = Map<Id, List<Input>>(), opened = List<Size>()
   for event in @events.remove(at) else [] {
+    if event.is_lost(@links) { continue }
     match event {
-      :arrival(number, session, to, news) => {
+      :arrival(number, _, to, news) => {
         link = @links[number]
         from = if to == link.lower { link.upper } else { link.lower }
-        if link.session == session { inboxes.get_or_insert(to, []).push(:heard(from, news)) }
+        inboxes.get_or_insert(to, []).push(:heard(from, news))
       }
       :noticed_working(number, session) => if @links[number].session == session {
         opened.push(number)
@@ -158,6 +163,11 @@ pub fn Network.advance(edit self, at: Duration, faults: [Fault]) -> ignorable Ac
     @links[number].is_open = true
     @send(number, @links[number].lower)
     @send(number, @links[number].upper)
+  }
+
+  // News that was lost isn't on its way, so the network mustn't wait for it to arrive.
+  while @events.first() is some(next) and next.value.all(event => event.is_lost(@links)) {
+    _ = @events.pop_first()
   }
 
   Activity {
