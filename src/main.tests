@@ -194,3 +194,24 @@ test "news that's lost on a slow cable doesn't hold up settling" with scenarios 
     expect text.contains("\n2.011s: settled")
   })
 }
+
+test "a cable's own delay sets when a loss ends" with scenarios {
+  with_tool(() => {
+    // t notices at 10ms, and b hears its exception 7ms later.
+    expect report_with_cables("cable t a\ncable t b delay=7ms", "0s fail a t", "--delay 2ms")
+      .ends_with("  0s to 17ms (17ms): misrouted, 1 pair\n    b -> a\n")
+  })
+}
+
+test "the management links use --delay, whatever the cables' delays are" with scenarios {
+  with_tool(() => {
+    // u notices at 10ms that it has lost a too. Once t hears that, its exception helps nobody.
+    write_file("w", "level 0 a b\nlevel 1 t u\ncable t a b delay=7ms\ncable u a b delay=7ms")
+    write_file("f", "0s fail a t\n1s fail a u")
+    expect run_command("w f --delay 2ms --trace").stdout.contains("""
+      1s: cable a u fails
+      1.012s: t advertises default
+      1.019s: settled
+      """)
+  })
+}

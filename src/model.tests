@@ -6,14 +6,18 @@ import ./faults { Action, Fault, Part }
 pub data Model {
   levels: List<Int> = [],
   cables: List<(Size, Size)> = [],
+  delays: Map<(Size, Size), Duration> = Map(),  // Of the cables that have their own.
   broken: Set<Part> = Set(),
 }
 
 pub fn Model.rack_count(self) -> Size { @levels.count(level => level == 0) }
 
+pub fn Model.is_top(self, id: Size) -> Bool { @levels[id] == @levels.last() }
+pub fn Model.is_running(self, id: Size) -> Bool { not @broken.has(:switch(id)) }
+
 pub fn Model.works(self, lower: Size, upper: Size) -> Bool {
   number = @cables.find((lower, upper)) else return false
-  not (@broken.has(:cable(number)) or @broken.has(:switch(lower)) or @broken.has(:switch(upper)))
+  not @broken.has(:cable(number)) and @is_running(lower) and @is_running(upper)
 }
 
 pub fn Model.parents(self, id: Size) -> List<Size> {
@@ -78,17 +82,21 @@ pub fn random_model(edit rng: Rng) -> Model {
     }
   }
 
+  // Some cables get a delay of their own, so that news can overtake news.
+  for cable in model.cables {
+    if rng.chance(0.3) { model.delays[cable] = (1 + rng.below(9)) * 1ms }
+  }
+
   model
 }
 
 fn pick(edit rng: Rng, ids: [Size]) -> Size { ids[rng.below(ids.size)] }
 
-// Writes the wiring file. Some cables get a delay of their own, so that news can overtake news.
-pub fn Model.wiring_text(self, edit rng: Rng) -> Text {
+pub fn Model.wiring_text(self) -> Text {
   var text = ""
   for id, level in @levels { text.add("level {level} n{id}\n") }
   for (lower, upper) in @cables {
-    delay = if rng.chance(0.3) { " delay={1 + rng.below(9)}ms" } else { "" }
+    delay = @delays.get((lower, upper)).map(own => " delay={own}") else ""
     text.add("cable n{lower} n{upper}{delay}\n")
   }
 

@@ -1,5 +1,6 @@
 import ./forwarding
 import ./model { Model }
+import ./reference { Reference }
 import ./trials { each_trial }
 import ./wiring as wirings
 
@@ -48,6 +49,31 @@ test "news settles within four passes through the levels" (seed: u64) {
     trial.each_instant((_, network, _) => {
       expect network.now <= last.at + trial.timing.detect + hops * 9ms
     })
+  })
+}
+
+test "news comes at the same times as in a plain simulation, and says the same" (seed: u64) {
+  each_trial(seed, trial => {
+    var reference = Reference.new(trial.model, trial.timing)
+    trial.each_instant((_, network, _) => {
+      // The network also wakes for a repair that was undone before it was noticed, and does
+      // nothing.
+      if reference.next_time(trial.faults) is some(at) { expect network.now <= at }
+      reference.advance(network.now, trial.faults)
+      expect network.is_quiet() == reference.is_settled()
+      expect network.message_count == reference.message_count
+      for id, switch in network.switches {
+        says = reference.says[id]
+        expect switch.offer.has_default() == says.has_default
+        for rack, is_offered in says.offered {
+          expect switch.offer.covers(rack) == is_offered
+          expect switch.report.reach.has(rack) == says.reach[rack]
+          expect switch.report.known.has(rack) == says.known[rack]
+        }
+      }
+    })
+
+    expect reference.next_time(trial.faults) is none
   })
 }
 

@@ -14,7 +14,7 @@ pub fn each_trial(seed: u64, check: fn(Trial)) {
   var rng = random.new(seed)
   for _ in 0..8 {
     model = random_model(edit rng)
-    wiring = parse(model.wiring_text(edit rng)) catch e { panic("bad wiring: {e.message}") }
+    wiring = parse(model.wiring_text()) catch e { panic("bad wiring: {e.message}") }
     timing = Timing { delay: (1 + rng.below(3)) * 1ms, detect: rng.below(6) * 1ms }
     check(Trial { model, wiring, timing, faults: model.random_faults(edit rng) })
   }

@@ -1,0 +1,174 @@
+// A slow, plain simulation of the switches and their news, written from README.md and NOTES.md. It
+// keeps its own clock and its own tables, and has to stay free of the program's logic.
+import ./faults { Fault }
+import ./model { Model }
+import ./network { Timing }
+
+// A set of racks, with an item for each rack.
+pub type Racks = List<Bool>
+
+// A report has `reach` and `known`, and an offer has the other two fields.
+pub data Says {
+  reach: Racks = [],
+  known: Racks = [],
+  has_default: Bool = false,
+  offered: Racks = [],
+}
+
+// One direction of a cable or a management link.
+data Channel {
+  from: Size,
+  to: Size,
+  delay: Duration,
+  working_since: Duration? = none,
+  breaks: List<Duration> = [],              // The times of the breaks that `to` has yet to notice.
+  last_sent: Says? = none,                  // What `from` last sent since it began to work.
+  on_its_way: List<(Duration, Says)> = [],  // Each with the time that it arrives.
+}
+
+pub type Reference {
+  pub readonly model: Model,
+  pub readonly now: Duration = 0s,
+  pub readonly message_count: Int = 0,
+  pub readonly says: List<Says> = [],
+  heard: List<Map<Size, Says>>,
+  channels: List<Channel> = [],
+  detect: Duration,
+}
+
+pub fn Reference.new(model: Model, timing: Timing) -> Reference {
+  size = model.levels.size
+  var reference = Reference { model, heard: List.filled(size, Map()), detect: timing.detect }
+  for from in 0..size {
+    reference.says.push(reference.think(from))
+    for to in 0..size {
+      cable = (min(from, to), max(from, to))
+      if from != to and model.is_top(from) and model.is_top(to) {
+        reference.channels.push(Channel { from, to, delay: timing.delay })
+      } else if model.levels[from] != model.levels[to] and model.cables.has(cable) {
+        reference.channels.push(Channel {
+          from,
+          to,
+          delay: model.delays.get(cable) else timing.delay,
+        })
+      }
+    }
+  }
+
+  // Everything is switched on long enough before the run for its news to settle.
+  reference.now = -1h
+  reference.follow_links()
+  reference.advance(-1h, [])
+  while reference.next_time([]) is some(at) { reference.advance(at, []) }
+  reference.message_count = 0
+  reference
+}
+
+// Returns when a fault next comes, news next arrives, or a change to a link is next noticed.
+pub fn Reference.next_time(self, faults: [Fault]) -> Duration? {
+  var times: List<Duration> = faults.map(fault => fault.at)
+  for channel in @channels {
+    for (arrival, _) in channel.on_its_way { times.push(arrival) }
+    for at in channel.breaks { times.push(at + @detect) }
+    if channel.working_since is some(at) { times.push(at + @detect) }
+  }
+
+  times.filter(at => at > @now).min()
+}
+
+pub fn Reference.is_settled(self) -> Bool { @next_time([]) is none }
+
+// Runs the instant `now`, with any of the faults that are due then.
+pub fn Reference.advance(edit self, now: Duration, faults: [Fault]) {
+  @now = now
+  var informed = Set<Size>()
+  for fault in faults.filter(fault => fault.at == now) {
+    @model.apply(fault)
+    if fault.part is :switch(id) and fault.action is :failure {
+      @heard[id].clear()
+      @says[id] = @think(id)
+    }
+
+    @follow_links()
+  }
+
+  for edit channel in @channels {
+    if channel.on_its_way.first() is some((arrival, _)) and arrival == now {
+      @heard[channel.to][channel.from] = channel.on_its_way.remove(0).1
+      informed.add(channel.to)
+    }
+
+    while channel.breaks.first() == now - @detect {
+      channel.breaks.remove(0)
+      @heard[channel.to].swap_remove(channel.from)
+      informed.add(channel.to)
+    }
+  }
+
+  for id in informed { @says[id] = @think(id) }
+  for edit channel in @channels {
+    since = channel.working_since else continue
+    if now < since + @detect { continue }
+    Says { reach, known, has_default, offered } = @says[channel.from]
+    is_downward = @model.levels[channel.to] < @model.levels[channel.from]
+    news = if is_downward { Says { has_default, offered } } else { Says { reach, known } }
+    if channel.last_sent == news { continue }
+    channel.last_sent = news
+    channel.on_its_way.push((now + channel.delay, news))
+    @message_count += 1
+  }
+}
+
+fn Reference.follow_links(edit self) {
+  for edit channel in @channels {
+    works = if @model.is_top(channel.from) and @model.is_top(channel.to) {
+      @model.is_running(channel.from) and @model.is_running(channel.to)
+    } else {
+      @model.works(min(channel.from, channel.to), max(channel.from, channel.to))
+    }
+
+    if works {
+      channel.working_since = channel.working_since else @now
+    } else if channel.working_since is not none {
+      channel.working_since = none
+      channel.breaks.push(@now)
+      channel.last_sent = none
+      channel.on_its_way.clear()
+    }
+  }
+}
+
+// Returns the neighbors that a switch has heard from, so many levels above it, with what they said.
+pub fn Reference.news(self, id: Size, levels_up: Int) -> List<(Size, Says)> {
+  level = @model.levels[id] + levels_up
+  @heard[id]
+    .filter_map((from, says) => if @model.levels[from] == level { (from, says) } else { none })
+    .sorted_by(((from, _)) => from)
+}
+
+// Works out what a switch says, by the rules in README.md.
+fn Reference.think(self, id: Size) -> Says {
+  children = @news(id, -1).map(news => copy news.1)
+  peers = @news(id, 0).map(news => copy news.1)
+  parents = @news(id, 1).map(news => copy news.1)
+  rack_count = @model.rack_count()
+  reach = List.filled_by(rack_count, rack => id == rack or children.any(child => child.reach[rack]))
+  known = List.filled_by(rack_count, rack => {
+    reach[rack]
+      or children.any(child => child.known[rack])
+      or parents.any(parent => not parent.has_default and parent.offered[rack])
+  })
+
+  is_top = @model.is_top(id)
+  has_default = if is_top { reach.has(true) } else { parents.any(parent => parent.has_default) }
+  offered = List.filled_by(rack_count, rack => {
+    reach[rack]
+      or if is_top {
+        has_default and not known[rack] and not peers.any(peer => peer.known[rack])
+      } else {
+        parents.any(parent => parent.offered[rack])
+      }
+  })
+
+  Says { reach, known, has_default, offered }
+}
