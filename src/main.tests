@@ -1,5 +1,8 @@
 // These tests run the real main on a simulated machine.
+import random
 import server/scenarios { CommandResult, run_command, write_file }
+import ./expected { expected_report, read_lost }
+import ./trials { random_trial }
 
 const pods: Str = embed "../examples/pods.wiring"
 
@@ -213,5 +216,51 @@ test "the management links use --delay, whatever the cables' delays are" with sc
       1.012s: t advertises default
       1.019s: settled
       """)
+  })
+}
+
+// Runs the command on a made-up network and faults, checks all that it prints, and returns that.
+fn check_random_run(seed: u64, fewest_racks: Size, most_racks: Size) -> ignorable Text {
+  var rng = random.new(seed)
+  rack_count = rng.between(fewest_racks, most_racks)
+  var trial = random_trial(edit rng, rack_count)
+  if rng.chance(0.3) { trial.faults.truncate(trial.faults.size / 2) }
+  tables = rng.chance(0.5)
+  trace = rng.chance(0.5)
+  var arguments = "w f --delay {trial.timing.delay} --detect {trial.timing.detect}"
+  if tables { arguments.add(" --tables") }
+  if trace { arguments.add(" --trace") }
+
+  write_file("w", trial.model.wiring_text())
+  write_file("f", trial.model.faults_text(trial.faults, edit rng))
+  outcome = run_command(arguments)
+  expect outcome.exit_code == 0 and outcome.stderr == ""
+
+  expected = expected_report(trial, tables, trace)
+  expect outcome.stdout.first_bytes(expected.text.size) == expected.text
+  expect read_lost(outcome.stdout[expected.text.size..], rack_count) == expected.lost
+  outcome.stdout
+}
+
+test "the whole report agrees with a plain simulation" (seed: u64) with scenarios {
+  with_tool(() => { check_random_run(seed, 1, 16) })
+}
+
+// A set of racks is stored in words of 64 bits.
+test "the whole report agrees with a plain simulation of over 64 racks" (seed: u64) with scenarios {
+  set_time_limit(120s)
+  with_tool(() => { check_random_run(seed, 65, 135) })
+}
+
+test "the made-up runs reach every wording in the report" with scenarios {
+  with_tool(() => {
+    var text = ""
+    for seed in 0..100 { text.add(check_random_run(u64(seed), 9, 16)) }
+    for wording in [
+      "every rack but", "every rack ->", "onward", "misrouted", "cut off", "advertises",
+      "default, except", "no default, only", "no routes", ": drop", ": down to", " -  ",
+    ] {
+      expect text.contains(wording)
+    }
   })
 }

@@ -49,11 +49,11 @@ pub fn Model.apply(edit self, fault: Fault) {
 }
 
 // Makes an irregular network of two to five levels, in which each top switch reaches every rack.
-pub fn random_model(edit rng: Rng) -> Model {
+pub fn random_model(edit rng: Rng, rack_count: Size) -> Model {
   var model = Model {}, layers = List<List<Size>>()
   for level in 0..2 + rng.below(4) {
     var layer = List<Size>()
-    for _ in 0..1 + rng.below(4) {
+    for _ in 0..(if level == 0 { rack_count } else { 1 + rng.below(4) }) {
       layer.push(model.levels.size)
       model.levels.push(level)
     }
@@ -103,6 +103,32 @@ pub fn Model.wiring_text(self) -> Text {
   text
 }
 
+pub fn Model.part_names(self, part: Part) -> List<Text> {
+  match part {
+    :switch(id) => ["n{id}"]
+    :cable(number) => ["n{@cables[number].0}", "n{@cables[number].1}"]
+  }
+}
+
+// Writes the faults file in no order, except among the faults that have the same time.
+pub fn Model.faults_text(self, faults: [Fault], edit rng: Rng) -> Text {
+  var instants = List<Text>()
+  for together in faults.chunks_by(fault => fault.at) {
+    var text = ""
+    for fault in together {
+      var names = @part_names(fault.part)
+      rng.shuffle(edit names)
+      word = if fault.action is :failure { "fail" } else { "repair" }
+      text.add("{fault.at.micros()}us {word} {names.join(" ")}\n")
+    }
+
+    instants.push(text)
+  }
+
+  rng.shuffle(edit instants)
+  instants.join("")
+}
+
 // Makes faults that come at once, close together or far apart, and at last repairs them all.
 pub fn Model.random_faults(self, edit rng: Rng) -> List<Fault> {
   var faults = List<Fault>(), broken = List<Part>(), at = 0s
@@ -110,10 +136,8 @@ pub fn Model.random_faults(self, edit rng: Rng) -> List<Fault> {
     at += (if rng.chance(0.4) { 1s } else { rng.below(6) * 1ms })
     part: Part = if rng.chance(0.25) and broken.last() is some(latest) {
       latest
-    } else if rng.chance(0.2) {
-      :switch(rng.below(@levels.size))
     } else {
-      :cable(rng.below(@cables.size))
+      @random_part(edit rng)
     }
 
     action: Action = if broken.has(part) { :repair } else { :failure }
@@ -129,4 +153,17 @@ pub fn Model.random_faults(self, edit rng: Rng) -> List<Fault> {
   }
 
   faults
+}
+
+// Picks the level first, or a network with many racks would seldom have a fault higher up.
+fn Model.random_part(self, edit rng: Rng) -> Part {
+  level = rng.below(Set.of(@levels).size)
+  ids = List.filled_by(@levels.size, id => Size(id)).filter(id => @levels[id] == level)
+  id = pick(edit rng, ids)
+  cable = rng.choice(@cables.filter(((lower, upper)) => lower == id or upper == id))
+  if rng.chance(0.8) and cable is some(ends) and @cables.find(ends) is some(number) {
+    return :cable(number)
+  }
+
+  :switch(id)
 }

@@ -172,3 +172,64 @@ fn Reference.think(self, id: Size) -> Says {
 
   Says { reach, known, has_default, offered }
 }
+
+// Returns the neighbors to which a switch may send a packet, among its children or its parents.
+pub fn Reference.children_for(self, id: Size, rack: Size) -> List<Size> {
+  @heard[id]
+    .filter_map((from, says) => if says.reach.get(rack) == true and @is_below(from, id) {
+      from
+    } else {
+      none
+    })
+    .sorted()
+}
+
+pub fn Reference.parents_for(self, id: Size, rack: Size) -> List<Size> {
+  @heard[id]
+    .filter_map((from, says) => if says.offered.get(rack) == true { from } else { none })
+    .sorted()
+}
+
+fn Reference.is_below(self, lower: Size, upper: Size) -> Bool {
+  @model.levels[lower] < @model.levels[upper]
+}
+
+// Returns each source and destination that are losing traffic now, and why.
+pub fn Reference.losses(self) -> List<(Size, Size, Text)> {
+  size = @model.levels.size
+  cables = Set.of(@model.cables.filter(((lower, upper)) => @model.works(lower, upper)))
+  var losses = List<(Size, Size, Text)>()
+  for rack in 0..@model.rack_count() {
+    // Whether there's a path, and whether every packet arrives. Going down is worked out from the
+    // racks up, and then going up is worked out from the top down.
+    var has_path = List.filled_by(size, id => id == rack), arrives = copy has_path
+    for (lower, upper) in cables.keys().sorted() {
+      has_path[upper] = has_path[upper] or has_path[lower]
+    }
+
+    for (lower, upper) in reverse cables.keys().sorted() {
+      has_path[lower] = has_path[lower] or has_path[upper]
+    }
+
+    for id in @model.rack_count()..size {
+      children = @children_for(id, rack)
+      arrives[id] = not children.is_empty()
+        and children.all(child => cables.has((child, id)) and arrives[child])
+    }
+
+    for id in reverse 0..size {
+      if @says[id].reach[rack] { continue }
+      parents = @parents_for(id, rack)
+      arrives[id] = not parents.is_empty()
+        and parents.all(parent => cables.has((id, parent)) and arrives[parent])
+    }
+
+    for source in 0..@model.rack_count() {
+      if not arrives[source] {
+        losses.push((source, rack, if has_path[source] { "misrouted" } else { "cut off" }))
+      }
+    }
+  }
+
+  losses
+}

@@ -1,5 +1,5 @@
 // Made-up runs, in which the network and the model go through the same faults.
-import random
+import random { Rng }
 import ./faults { Fault }
 import ./forwarding { Heading }
 import ./model { Model, random_model }
@@ -9,14 +9,19 @@ import ./wiring { Wiring, parse }
 
 pub data Trial { model: Model, wiring: Wiring, timing: Timing, faults: List<Fault> }
 
+pub fn random_trial(edit rng: Rng, rack_count: Size) -> Trial {
+  model = random_model(edit rng, rack_count)
+  wiring = parse(model.wiring_text()) catch e { panic("bad wiring: {e.message}") }
+  timing = Timing { delay: (1 + rng.below(3)) * 1ms, detect: rng.below(6) * 1ms }
+  Trial { model, wiring, timing, faults: model.random_faults(edit rng) }
+}
+
 // Calls `check` with each of several trials, since one is small and quick.
 pub fn each_trial(seed: u64, check: fn(Trial)) {
   var rng = random.new(seed)
   for _ in 0..8 {
-    model = random_model(edit rng)
-    wiring = parse(model.wiring_text()) catch e { panic("bad wiring: {e.message}") }
-    timing = Timing { delay: (1 + rng.below(3)) * 1ms, detect: rng.below(6) * 1ms }
-    check(Trial { model, wiring, timing, faults: model.random_faults(edit rng) })
+    rack_count = 1 + rng.below(4)
+    check(random_trial(edit rng, rack_count))
   }
 }
 

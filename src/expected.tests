@@ -1,0 +1,186 @@
+// The report that a run should print, worked out from the plain simulation alone.
+import time { format_duration }
+import ./reference { Racks, Reference, Says }
+import ./trials { Trial }
+
+// A period of lost traffic, with its heading as printed, and each source and destination in order.
+pub data Lost { heading: Text, pairs: List<(Size, Size)> }
+
+// The text runs up to the list of lost traffic, whose lines may group the pairs in any way.
+pub data Expected { text: Text, lost: List<Lost> }
+
+data Spell { start: Duration, end: Duration?, cause: Text, pair: (Size, Size) }
+
+pub fn expected_report(trial: Trial, tables: Bool, trace: Bool) -> Expected {
+  model = trial.model
+  var reference = Reference.new(model, trial.timing), messages_before = 0
+  var spells = List<Spell>(), starts = Map<(Size, Size, Text), Duration>()
+  var text = "{model.rack_count().with_noun("rack", "racks")}, {model.levels.size} switches in "
+  text.add("{Set.of(model.levels).size} levels, {model.cables.size.with_noun("cable", "cables")}\n")
+  text.add("\nAt the start\n{settled_state(reference, tables)}")
+  while reference.next_time(trial.faults) is some(now) {
+    if reference.is_settled() { text.add("\n") }
+    for fault in trial.faults.filter(fault => fault.at == now) {
+      kind = if fault.part is :cable(_) { "cable" } else { "switch" }
+      verb = if fault.action is :failure { "fails" } else { "is repaired" }
+      text.add("{format_duration(now)}: {kind} {model.part_names(fault.part).join(" ")} {verb}\n")
+    }
+
+    before = reference.says
+    reference.advance(now, trial.faults)
+    for id in model.rack_count()..model.levels.size {
+      offer = describe(reference.says[id])
+      has_failed = trial.faults.any(
+        fault => fault.at == now and fault.action is :failure and fault.part == :switch(id)
+      )
+      if trace and offer != describe(before[id]) and not has_failed {
+        text.add("{format_duration(now)}: n{id} advertises {offer}\n")
+      }
+    }
+
+    var still_lost = Map<(Size, Size, Text), Duration>()
+    for loss in reference.losses() { still_lost[loss] = starts.swap_remove(loss) else now }
+    for (source, rack, cause), start in replace(edit starts, still_lost) {
+      spells.push(Spell { start, end: now, cause, pair: (source, rack) })
+    }
+
+    if reference.is_settled() {
+      messages = (reference.message_count - messages_before).with_noun("message", "messages")
+      text.add(
+        "{format_duration(now)}: settled, after {messages}\n{settled_state(reference, tables)}"
+      )
+      messages_before = reference.message_count
+    }
+  }
+
+  for (source, rack, cause), start in starts {
+    spells.push(Spell { start, end: none, cause, pair: (source, rack) })
+  }
+
+  text.add(if spells.is_empty() { "\nLost traffic: none\n" } else { "\nLost traffic\n" })
+  Expected { text, lost: periods(spells) }
+}
+
+fn periods(spells: [Spell]) -> List<Lost> {
+  groups = spells.group_by(
+    spell => (spell.start, spell.end is none, spell.end else 0s, spell.cause == "cut off")
+  )
+  groups.keys().sorted().map(key => {
+    Spell { start, end, cause, .. } = groups[key][0]
+    span = end.map(at => "to {format_duration(at)} ({format_duration(at - start)})") else "onward"
+    pairs = groups[key].map(spell => spell.pair).sorted()
+    Lost {
+      heading: "{format_duration(start)} {span}: {cause}, {pairs.size.with_noun("pair", "pairs")}",
+      pairs,
+    }
+  })
+}
+
+fn describe(says: Says) -> Text {
+  listed = names(members(says.offered.map(is_offered => is_offered != says.has_default)))
+  match (says.has_default, listed.is_empty()) {
+    (true, true) => "default"
+    (true, false) => "default, except {listed}"
+    (false, true) => "no routes"
+    (false, false) => "no default, only {listed}"
+  }
+}
+
+fn settled_state(reference: Reference, tables: Bool) -> Text {
+  model = reference.model
+  running = members(List.filled_by(model.levels.size, id => model.is_running(id)))
+  var exceptions = ""
+  for offer, ids in running
+      .filter(id => model.levels[id] > 0)
+      .group_by(id => describe(reference.says[id])) {
+    if offer != "default" { exceptions.add("    {names(ids)}: {offer}\n") }
+  }
+
+  var text = "  exceptions:{if exceptions.is_empty() { " none" } else { "" }}\n{exceptions}"
+  text.add("  table sizes:\n    level  running  smallest  largest  exception entries\n")
+  var listings = ""
+  for level in Set.of(model.levels) {
+    var sizes = List<Int>(), exception_count = 0
+    for id in running.filter(id => model.levels[id] == level) {
+      entries = table_entries(reference, id)
+      sizes.push(entries.size)
+      exception_count += entries.count(entry => entry.is_exception)
+      listings.add("  table of n{id}:\n{entries.map(entry => "    {entry.text}\n").join("")}")
+    }
+
+    for (value, width) in [
+      (some(level), 9),
+      (sizes.size, 9),
+      (sizes.min(), 10),
+      (sizes.max(), 9),
+      (exception_count, 19),
+    ] {
+      text.add((value.map(number => "{number}") else "-").pad_start(width))
+    }
+
+    text.add("\n")
+  }
+
+  if tables { text + listings } else { text }
+}
+
+data Entry { text: Text, is_exception: Bool = false }
+
+fn table_entries(reference: Reference, id: Size) -> List<Entry> {
+  reach = reference.says[id].reach
+  var entries = members(reach).map(rack => {
+    route = if rack == id { "deliver" } else { "down to {names(reference.children_for(id, rack))}" }
+    Entry { text: "n{rack}: {route}" }
+  })
+
+  defaults = reference.news(id, 1)
+    .filter_map(((parent, says)) => if says.has_default { parent } else { none })
+  for rack, is_below in reach {
+    parents = reference.parents_for(id, rack)
+    if is_below or parents == defaults { continue }
+    route = if parents.is_empty() { "drop" } else { "up to {names(parents)}" }
+    entries.push(Entry { text: "n{rack}: {route}", is_exception: true })
+  }
+
+  if not defaults.is_empty() {
+    entries.push(Entry { text: "(default): up to {names(defaults)}" })
+  }
+
+  entries
+}
+
+fn members(set: Racks) -> List<Size> {
+  List.filled_by(set.size, id => Size(id)).filter(id => set[id])
+}
+
+fn names(ids: [Size]) -> Text { ids.map(id => "n{id}").join(" ") }
+
+// Reads the printed list of lost traffic, as README.md explains it.
+pub fn read_lost(text: Str, rack_count: Size) -> List<Lost> {
+  var lost = List<Lost>()
+  for line in text.lines() {
+    (sources, some(destinations)) = line.trim().cut_text(" -> ") else {
+      lost.push(Lost { heading: line.trim_prefix("  "), pairs: [] })
+      continue
+    }
+
+    edit period = lost[lost.size - 1]
+    racks = read_racks(destinations, rack_count)
+    for source in read_racks(sources, rack_count) {
+      for rack in racks {
+        if rack != source { period.pairs.push((source, rack)) }
+      }
+    }
+  }
+
+  for edit period in lost { period.pairs.sort() }
+  lost
+}
+
+fn read_racks(text: Str, rack_count: Size) -> List<Size> {
+  is_inverted = text.starts_with("every rack")
+  named = Set.of(text.trim_prefix("every rack").trim_prefix(" but").words().map(word => "{word}"))
+  racks = members(List.filled_by(rack_count, rack => named.has("n{rack}") != is_inverted))
+  expect named.size == if is_inverted { rack_count - racks.size } else { racks.size }
+  racks
+}
