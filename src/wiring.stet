@@ -15,11 +15,45 @@ pub data Cable { lower: Id, upper: Id, delay: Delay? }
 
 pub type Wiring {
   pub readonly nodes: List<Node>,
-  pub readonly cables: List<Cable> = [],
+  pub readonly cables: List<Cable>,
   pub readonly rack_count: Size,
   pub readonly top_level: Int,
   ids: Map<Text, Id>,
-  cable_numbers: Map<(Id, Id), Size> = Map(),
+  cable_numbers: Map<(Id, Id), Size>,
+}
+  claim 0 < @rack_count < @nodes.size and @top_level > 0
+  claim every id, node in @nodes {
+    (id < @rack_count) == (node.level == 0) and node.level <= @top_level
+  }
+  claim is_layered(@nodes, @cables)
+  claim is_complete(@nodes, @cables, @rack_count, @top_level)
+
+pub spec fn is_layered(nodes: [Node], cables: [Cable]) -> Bool {
+  every cable in cables {
+    cable.lower < cable.upper < nodes.size
+      and nodes[cable.upper].level == nodes[cable.lower].level + 1
+  }
+}
+
+// What the default route takes on trust: while nothing is broken, every way up leads to the top
+// level, and every top switch reaches every rack.
+pub spec fn is_complete(nodes: [Node], cables: [Cable], rack_count: Int, top_level: Int) -> Bool {
+  every id, node in nodes {
+    if node.level == top_level {
+      every rack in 0..rack_count { is_wired_down(cables, id, rack) }
+    } else {
+      any cable in cables { cable.lower == id }
+    }
+  }
+}
+
+// Some cables lead down from the switch to the rack's switch.
+pub spec fn is_wired_down(cables: [Cable], id: Int, rack: Int) -> Bool {
+  decreases id
+
+  id == rack or any cable in cables {
+    cable.upper == id and cable.lower < id and is_wired_down(cables, cable.lower, rack)
+  }
 }
 
 pub fn Wiring.name(self, id: Id) -> Str { @nodes[id].name }
@@ -36,8 +70,10 @@ pub fn Wiring.at_level(self, level: Int) -> List<Id> {
 }
 
 // Looks up a name that a line mentions.
-pub fn Wiring.id(self, name: Str, line: Line) -> Id {
-  @ids.get(name) else fail line.mistake("there's no switch named {name}")
+pub fn Wiring.id(self, name: Str, line: Line) -> Id { look_up(@ids, name, line) }
+
+fn look_up(ids: Map<Text, Id>, name: Str, line: Line) -> Id {
+  ids.get(name) else fail line.mistake("there's no switch named {name}")
 }
 
 // Returns the position in `cables` of the cable between two switches, given in either order.
@@ -52,26 +88,42 @@ pub fn parse(text: Str) -> Wiring {
   }
 
   nodes = parse_nodes(all_lines.filter(line => line.words[0] == "level"))
-  rack_count = nodes.count(node => node.level == 0)
+  rack_count = nodes.partition_point(node => node.level == 0)
   if rack_count == 0 or rack_count == nodes.size {
     fail Mistake { line: none, message: "the network needs racks at level 0, and a level above" }
   }
 
   var ids = Map<Text, Id>()
   for id, node in nodes { ids[node.name] = id }
-  var wiring = Wiring { nodes, rack_count, top_level: nodes[nodes.size - 1].level, ids }
+  var cabling = Cabling {}
   for line in all_lines {
-    if line.words[0] == "cable" { wiring.add_cables(line) }
+    invariant is_layered(nodes, cabling.cables)
+
+    if line.words[0] == "cable" { cabling.add(line, nodes, ids) }
   }
 
-  wiring.check_complete()
-  wiring
+  top_level = nodes[nodes.size - 1].level
+  check_complete(nodes, cabling.cables, rack_count, top_level)
+  Wiring {
+    nodes,
+    cables: cabling.cables,
+    rack_count,
+    top_level,
+    ids,
+    cable_numbers: cabling.numbers,
+  }
 }
 
 const name_chars = ascii_set_where(c => c.is_letter() or c.is_digit() or "-_./:".has(c))
 
 // Returns the switches from the lowest level up.
 fn parse_nodes(level_lines: [Line]) -> List<Node> {
+  claim if succeeds {
+    every i, node in result {
+      every j in 0..=i { 0 <= result[j].level <= node.level }
+    }
+  }
+
   var nodes = List<Node>(), names = Set<Text>()
   for line in level_lines {
     [_, digits, _, ..] = line.words else fail line.mistake("expected: level NUMBER SWITCH...")
@@ -89,7 +141,12 @@ fn parse_nodes(level_lines: [Line]) -> List<Node> {
   nodes.sorted_by(node => node.level)
 }
 
-fn Wiring.add_cables(edit self, line: Line) {
+// The cables that have been read so far, and their positions by their ends.
+data Cabling { cables: List<Cable> = [], numbers: Map<(Id, Id), Size> = Map() }
+
+fn Cabling.add(edit self, line: Line, nodes: [Node], ids: Map<Text, Id>) {
+  claim if is_layered(nodes, old @cables) { is_layered(nodes, @cables) }
+
   var names = line.words[1..], delay: Delay? = none
   if names.last()?.strip_prefix("delay=") is some(word) {
     delay = line.delay(word)
@@ -100,42 +157,85 @@ fn Wiring.add_cables(edit self, line: Line) {
     fail line.mistake("expected: cable SWITCH SWITCH... [delay=TIME]")
   }
 
-  first = @id(names[0], line)
+  first = look_up(ids, names[0], line)
   for name in names[1..] {
-    other = @id(name, line)
+    other = look_up(ids, name, line)
     lower = min(first, other)
     upper = max(first, other)
-    if @nodes[upper].level - @nodes[lower].level != 1 {
+    if nodes[upper].level - nodes[lower].level != 1 {
       fail line.mistake("{names[0]} and {name} aren't one level apart")
     }
 
-    if @cable_numbers.has((lower, upper)) {
+    if @numbers.has((lower, upper)) {
       fail line.mistake("there's already a cable between {names[0]} and {name}")
     }
 
-    @cable_numbers[(lower, upper)] = @cables.size
+    @numbers[(lower, upper)] = @cables.size
     @cables.push(Cable { lower, upper, delay })
   }
 }
 
-// Checks what the default route takes on trust: while nothing is broken, every way up leads to the
-// top level, and every top switch reaches every rack.
-fn Wiring.check_complete(self) {
-  var parents = List.filled(@nodes.size, List<Id>())
-  for cable in @cables { parents[cable.lower].push(cable.upper) }
-  for id, node in @nodes {
-    if not @is_top(id) and parents[id].is_empty() {
+fn check_complete(nodes: [Node], cables: [Cable], rack_count: Size, top_level: Int) {
+  proved require is_layered(nodes, cables) and rack_count <= nodes.size
+  claim succeeds == is_complete(nodes, cables, rack_count, top_level)
+
+  parents = parents_along(cables, nodes.size)
+  for id, node in nodes {
+    if node.level != top_level and parents[id].is_empty() {
       fail Mistake { line: none, message: "{node.name} has no cable to the level above" }
     }
   }
 
-  var reach = List.filled(@nodes.size, BitSet.new())
-  for id, node in @nodes {
-    if node.level == 0 { reach[id].add(id) }
+  var reach = List.filled(nodes.size, BitSet.new())
+  for id, node in nodes {
+    invariant reach.size == nodes.size
+    invariant every upper in id..nodes.size {
+      every rack in 0..rack_count {
+        reach[upper].has(rack) == any lower in 0..id {
+          parents[lower].has(upper) and is_wired_down(cables, lower, rack)
+        }
+      }
+    }
+
+    invariant every done in 0..id {
+      if nodes[done].level == top_level {
+        every rack in 0..rack_count { is_wired_down(cables, done, rack) }
+      }
+    }
+
+    if id < rack_count { reach[id].add(id) }
     racks = copy reach[id]
-    for parent in parents[id] { reach[parent].add_all(racks) }
-    if @is_top(id) and racks.complement(@rack_count).first_from(0) is some(rack) {
-      fail Mistake { line: none, message: "{node.name} has no path down to rack {@name(rack)}" }
+    prove every rack in 0..rack_count { racks.has(rack) == is_wired_down(cables, id, rack) }
+    add_to_each(edit reach, parents[id], racks)
+    if node.level == top_level and racks.complement(rack_count).first_from(0) is some(rack) {
+      fail Mistake {
+        line: none,
+        message: "{node.name} has no path down to rack {nodes[rack].name}",
+      }
     }
   }
+}
+
+fn parents_along(cables: [Cable], switch_count: Size) -> List<List<Id>> {
+  claim result.size == switch_count
+  claim every id, above in result {
+    every parent: Id {
+      above.has(parent) == any cable in cables { cable.lower == id and cable.upper == parent }
+    }
+  }
+
+  var parents = List.filled(switch_count, List<Id>())
+  for cable in cables { parents[cable.lower].push(cable.upper) }
+  parents
+}
+
+// Adds the racks to the set of each of these switches.
+fn add_to_each(edit sets: [BitSet], ids: [Id], racks: BitSet) {
+  claim every id, set in sets {
+    every rack: Int {
+      set.has(rack) == ((old sets)[id].has(rack) or (ids.has(id) and racks.has(rack)))
+    }
+  }
+
+  for id in ids { sets[id].add_all(racks) }
 }

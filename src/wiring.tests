@@ -1,3 +1,6 @@
+import random
+import ./model { Model, random_model }
+
 test "switches are numbered from the racks up, whatever the order of the lines" {
   wiring = parse("cable t a b delay=2ms\nlevel 1 t u\nlevel 0 a\nlevel 0 b\ncable a u\ncable u b")
   expect wiring.nodes.map(node => node.name).join(" ") == "a b t u"
@@ -41,5 +44,49 @@ test "a network has at least two levels" {
   expect parse(each("", "level 0 a", "level 1 t")) fails Mistake {
     line: none,
     message: "the network needs racks at level 0, and a level above",
+  }
+}
+
+// A wiring has to be accepted just if every way up leads to the top, which reaches every rack.
+fn expect_accepted_if_whole(model: Model) {
+  racks = List.filled_by(model.rack_count(), rack => Size(rack))
+  is_whole = List.filled_by(model.levels.size, id => Size(id)).all(id => {
+    if model.is_top(id) {
+      racks.all(rack => model.reaches(id, rack))
+    } else {
+      not model.parents(id).is_empty()
+    }
+  })
+
+  if is_whole {
+    expect parse(model.wiring_text()).cables.map(cable => (cable.lower, cable.upper))
+      == model.cables
+  } else {
+    expect parse(model.wiring_text()) fails Mistake { line: none, .. }
+  }
+}
+
+test "each wiring of two, three and two switches is accepted just if it's whole" {
+  for chosen in 0..1 << 12 {
+    var model = Model { levels: [0, 0, 1, 1, 1, 2, 2] }, bit = 0
+    for lower in 0..5 {
+      for upper in 2..7 {
+        if model.levels[upper] != model.levels[lower] + 1 { continue }
+        if (chosen >> bit) % 2 == 1 { model.cables.push((lower, upper)) }
+        bit += 1
+      }
+    }
+
+    expect_accepted_if_whole(model)
+  }
+}
+
+test "a wiring with cables left out is accepted just if it's still whole" (seed: u64) {
+  var rng = random.new(seed)
+  rack_count = if rng.chance(0.1) { rng.between(65, 70) } else { rng.between(1, 6) }
+  var model = random_model(edit rng, rack_count)
+  for _ in 0..min(3, model.cables.size) {
+    model.cables.remove(rng.below(model.cables.size))
+    expect_accepted_if_whole(model)
   }
 }
