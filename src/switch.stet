@@ -1,7 +1,7 @@
 // The rules that each switch follows. A switch knows its own role and what its neighbors have told
 // it, and nothing else about the network.
 import bitset { BitSet }
-import ./news { News, Offer, Report }
+import ./news { News, Offer, Report, is_same_offer, is_same_report }
 import ./wiring { Id }
 
 pub type Role = rack(Id) | middle | top
@@ -68,8 +68,42 @@ pub spec fn is_right_below_top(offer: Offer, reach: BitSet, heard: Heard) -> Boo
     }
 }
 
+// Where a neighbor stands, as seen from a switch.
+pub type Side = child | peer | parent
+
+pub spec fn Heard.news(self, side: Side, neighbor: Id) -> News? {
+  match side {
+    :child => if @children.get(neighbor) is some(report) { :from_child(report) } else { none }
+    :peer => if @peers.get(neighbor) is some(report) { :from_peer(report) } else { none }
+    :parent => if @parents.get(neighbor) is some(offer) { :from_parent(offer) } else { none }
+  }
+}
+
+pub spec fn side_of(news: News) -> Side {
+  match news {
+    :from_child(_) => :child
+    :from_peer(_) => :peer
+    :from_parent(_) => :parent
+  }
+}
+
+// The last thing that a neighbor said, unless it has been lost since.
+pub spec fn latest_news(before: Heard, inputs: [Input], side: Side, neighbor: Id) -> News? {
+  last = inputs.last() else return before.news(side, neighbor)
+  match last {
+    :heard(from, news) if from == neighbor and side_of(news) == side => news
+    :lost(lost) if lost == neighbor => none
+    else => latest_news(before, inputs[..inputs.size - 1], side, neighbor)
+  }
+}
+
 // Returns a switch that has just started, and has heard nothing.
-pub fn Switch.new(role: Role) -> Switch { Switch.knowing(role, Heard {}) }
+pub fn Switch.new(role: Role) -> Switch {
+  claim result.role == role
+  claim every side: Side, neighbor: Id { result.heard.news(side, neighbor) is none }
+
+  Switch.knowing(role, Heard {})
+}
 
 // What a switch says depends only on what it holds now, so no fault can leave a trace behind.
 fn Switch.knowing(role: Role, take heard: Heard) -> Switch {
@@ -80,8 +114,25 @@ fn Switch.knowing(role: Role, take heard: Heard) -> Switch {
 
 // Takes in everything that arrived at one instant, in order.
 pub fn Switch.receive(edit self, inputs: [Input]) -> ignorable Changes {
+  claim @role == old @role
+  claim every side: Side, neighbor: Id {
+    identical(@heard.news(side, neighbor), latest_news(old @heard, inputs, side, neighbor))
+  }
+
+  // A change that went unreported would leave neighbors out of date, and reporting one that didn't
+  // happen could keep news going round forever.
+  claim result.report == not is_same_report(@report, old @report)
+  claim result.offer == not is_same_offer(@offer, old @offer)
+
   var heard = copy @heard
-  for input in inputs { heard.record(input) }
+  for done, input in inputs {
+    invariant every side: Side, neighbor: Id {
+      identical(heard.news(side, neighbor), latest_news(@heard, inputs[..done], side, neighbor))
+    }
+
+    heard.record(input)
+  }
+
   before = replace(edit self, Switch.knowing(@role, heard))
   Changes {
     report: not @report.says_same(before.report),

@@ -39,3 +39,16 @@ test "only what has changed is sent again" {
   expect middle.receive([parent(20, all_but([200]))]) == Changes { report: false, offer: false }
   expect middle.receive([:lost(21)]) == Changes { report: false, offer: true }
 }
+
+test "what arrives at one instant is taken in order" {
+  middle = switch_after(:middle, [
+    child(1, [1]),
+    child(2, [2]),
+    child(3, [3]),
+    child(1, [4]),
+    :lost(2),
+    :lost(3),
+    child(3, [5]),
+  ])
+  expect middle.report.reach.list() == [4, 5]
+}
