@@ -3,7 +3,7 @@
 // A working link delivers news in order. A link that breaks loses the news that's on it. Both ends
 // notice each change to a link after the detection time, and when it's back they start afresh.
 import sorted { SortedMap }
-import ./faults { Fault }
+import ./faults { Fault, Part }
 import ./lines { Delay }
 import ./news { News }
 import ./switch { Input, Role, Switch }
@@ -47,30 +47,98 @@ pub type Network {
   pub readonly is_running: List<Bool>,
   pub readonly now: Duration = 0s,
   pub readonly message_count: Int = 0,
+  pub readonly wiring: ProofOnly<Wiring>,
   detect: Duration,
   links: List<Link>,  // The cables come first, in the wiring's order.
   links_of: List<List<Size>>,
-  events: SortedMap<Duration, List<Event>> = SortedMap.new(),
+  events: Events,
+}
+  claim has_roles(@switches, @wiring) and @is_running.size == @switches.size
+  claim has_links(@links, @wiring) and lists_links(@links_of, @links, @switches.size)
+  claim every link in @links { link.is_refreshed(@is_running) }
+
+type Events = SortedMap<Duration, List<Event>>
+
+pub spec fn has_roles(switches: [Switch], wiring: Wiring) -> Bool {
+  switches.size == wiring.nodes.size and every id, switch in switches {
+    match switch.role {
+      :rack(own) => own == id and wiring.nodes[id].level == 0
+      :middle => wiring.nodes[id].level != 0 and wiring.nodes[id].level != wiring.top_level
+      :top => wiring.nodes[id].level == wiring.top_level
+    }
+  }
+}
+
+spec fn has_links(links: [Link], wiring: Wiring) -> Bool {
+  links.size >= wiring.cables.size and every number, link in links {
+    link.is_cable == (number < wiring.cables.size)
+      and if number < wiring.cables.size {
+        link.lower == wiring.cables[number].lower and link.upper == wiring.cables[number].upper
+      }
+  }
+}
+
+spec fn lists_links(links_of: [List<Size>], links: [Link], switch_count: Int) -> Bool {
+  links_of.size == switch_count and every number, link in links {
+    link.lower < switch_count
+      and link.upper < switch_count
+      and links_of[link.lower].has(number)
+      and links_of[link.upper].has(number)
+  }
+}
+
+spec fn Link.is_refreshed(self, is_running: [Bool]) -> Bool {
+  @is_working == (not @is_cut and is_running.get(@lower) == true and is_running.get(@upper) == true)
+}
+
+pub spec fn Network.is_broken(self, part: Part) -> Bool {
+  match part {
+    :cable(number) => number < @links.size and @links[number].is_cut
+    :switch(id) => id < @is_running.size and not @is_running[id]
+  }
+}
+
+// A part is broken if the last fault that named it was a failure.
+pub spec fn is_broken_after(was_broken: Bool, faults: [Fault], part: Part) -> Bool {
+  last = faults.last() else return was_broken
+  if last.part == part { return last.action is :failure }
+  is_broken_after(was_broken, faults[..faults.size - 1], part)
+}
+
+// The wiring has a cable between the two switches, and none of the three is broken.
+pub spec fn Network.has_working_cable(self, lower: Id, upper: Id) -> Bool {
+  not @is_broken(:switch(lower))
+    and not @is_broken(:switch(upper))
+    and any number, cable in @wiring.cables {
+      cable.lower == lower and cable.upper == upper and not @is_broken(:cable(number))
+    }
+}
+
+pub spec fn Network.has_working_parents(self, parents: [List<Id>]) -> Bool {
+  parents.size == @switches.size and every id, above in parents {
+    every parent: Id { above.has(parent) == @has_working_cable(id, parent) }
+  }
 }
 
 // Starts all the switches, lets their news settle, and then sets the clock to zero.
 pub fn Network.new(wiring: Wiring, timing: Timing) -> Network {
-  links = make_links(wiring, timing.delay)
-  var links_of = List.filled(wiring.nodes.size, List<Size>())
-  for number, link in links {
-    links_of[link.lower].push(number)
-    links_of[link.upper].push(number)
-  }
+  claim identical(result.wiring, wiring)
+  claim every part: Part { not result.is_broken(part) }
+
+  var links = make_links(wiring, timing.delay), events: Events = SortedMap.new()
+  is_running = List.filled(wiring.nodes.size, true)
+  for number, edit link in links { link.refresh(number, is_running, timing.detect, edit events) }
 
   var network = Network {
     switches: List.filled_by(wiring.nodes.size, id => Switch.new(role_of(id, wiring))),
-    is_running: List.filled(wiring.nodes.size, true),
+    is_running,
+    wiring: proof_only(wiring),
     detect: timing.detect,
+    links_of: list_links(links, wiring.nodes.size),
     links,
-    links_of,
+    events,
   }
 
-  for number in 0..network.links.size { network.refresh_link(number) }
   while network.next_time([]) is some(at) { network.advance(at, []) }
 
   // Settled switches hold the same news whatever the delays were. Starting with equal delays saves
@@ -89,6 +157,8 @@ fn role_of(id: Id, wiring: Wiring) -> Role {
 }
 
 fn make_links(wiring: Wiring, delay: Delay) -> List<Link> {
+  claim has_links(result, wiring) and every link in result { not link.is_cut }
+
   var links = wiring.cables.map(cable => {
     Link { lower: cable.lower, upper: cable.upper, is_cable: true, delay }
   })
@@ -99,6 +169,19 @@ fn make_links(wiring: Wiring, delay: Delay) -> List<Link> {
   }
 
   links
+}
+
+// Returns the positions of each switch's links.
+fn list_links(links: [Link], switch_count: Size) -> List<List<Size>> {
+  claim lists_links(result, links, switch_count)
+
+  var links_of = List.filled(switch_count, List<Size>())
+  for number, link in links {
+    links_of[link.lower].push(number)
+    links_of[link.upper].push(number)
+  }
+
+  links_of
 }
 
 // Returns true if no news is on its way, and every change has been noticed.
@@ -113,8 +196,22 @@ pub fn Network.next_time(self, coming: [Fault]) -> Duration? {
 
 // Returns each switch's parents along the cables that really work, whatever the switches believe.
 pub fn Network.working_parents(self) -> List<List<Id>> {
+  claim @has_working_parents(result)
+
   var parents = List.filled(@switches.size, List<Id>())
-  for link in @links[..@links.partition_point(link => link.is_cable)] {
+  cable_count = @links.partition_point(link => link.is_cable)
+  prove cable_count == @wiring.cables.size
+  for done, link in @links[..cable_count] {
+    invariant parents.size == @switches.size and every id, above in parents {
+      every parent: Id {
+        above.has(parent) == any number in 0..done {
+          @links[number].is_working
+            and @links[number].lower == id
+            and @links[number].upper == parent
+        }
+      }
+    }
+
     if link.is_working { parents[link.lower].push(link.upper) }
   }
 
@@ -124,9 +221,19 @@ pub fn Network.working_parents(self) -> List<List<Id>> {
 // Runs one instant: first its faults, and then all that arrives.
 pub fn Network.advance(edit self, at: Duration, faults: [Fault]) -> ignorable Activity {
   require @next_time(faults) == at
+  claim identical(@wiring, old @wiring)
+  claim every part: Part {
+    @is_broken(part) == is_broken_after((old self).is_broken(part), faults, part)
+  }
 
   @now = at
-  for fault in faults { @apply(fault) }
+  for done, fault in faults {
+    invariant every part: Part {
+      @is_broken(part) == is_broken_after((old self).is_broken(part), faults[..done], part)
+    }
+
+    @apply(fault)
+  }
 
   var inboxes = Map<Id, List<Input>>(), opened = List<Size>()
   for event in @events.remove(at) else [] {
@@ -201,31 +308,45 @@ fn Network.schedule(edit self, wait: Duration, take event: Event) {
 }
 
 fn Network.apply(edit self, fault: Fault) {
+  claim identical(@wiring, old @wiring)
+  claim every part: Part {
+    @is_broken(part)
+      == if part == fault.part { fault.action is :failure } else { (old self).is_broken(part) }
+  }
+
+  noticed_at = @now + @detect
   match fault.part {
     :cable(number) => {
       @links[number].is_cut = fault.action is :failure
-      @refresh_link(number)
+      @links[number].refresh(number, @is_running, noticed_at, edit @events)
     }
     :switch(id) => {
       @is_running[id] = fault.action is :repair
 
       // A switch that fails forgets all that it has heard.
       if fault.action is :failure { @switches[id] = Switch.new(@switches[id].role) }
-      for number in copy @links_of[id] { @refresh_link(number) }
+      for number in @links_of[id] {
+        @links[number].refresh(number, @is_running, noticed_at, edit @events)
+      }
     }
   }
 }
 
 // Starts a new session if the link has just broken or begun to work.
-fn Network.refresh_link(edit self, number: Size) {
-  edit link = @links[number]
-  is_working = not link.is_cut and @is_running[link.lower] and @is_running[link.upper]
-  if is_working == link.is_working { return }
-  link.is_working = is_working
-  link.is_open = false
-  link.session += 1
-  @schedule(
-    @detect,
-    if is_working { :noticed_working(number, link.session) } else { :noticed_broken(number) },
-  )
+fn Link.refresh(
+  edit self,
+  number: Size,
+  is_running: [Bool],
+  noticed_at: Duration,
+  edit events: Events,
+) {
+  claim @is_refreshed(is_running)
+
+  is_working = not @is_cut and is_running[@lower] and is_running[@upper]
+  if is_working == @is_working { return }
+  @is_working = is_working
+  @is_open = false
+  @session += 1
+  events.get_or_insert(noticed_at, [])
+    .push(if is_working { :noticed_working(number, @session) } else { :noticed_broken(number) })
 }
