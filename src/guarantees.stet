@@ -3,10 +3,12 @@
 // Everywhere here, `parents` lists each switch's parents along the cables that really work.
 part proofs/guarantees
 
+import ./faults { Part }
 import ./forwarding { leads_down, leads_up }
+import ./network { Network }
 import ./settled { has_crossed, is_active_top, is_settled, is_up_to_date }
 import ./switch { Switch, is_listed_by_parent }
-import ./wiring { Id }
+import ./wiring { Id, is_wired_down }
 
 // There's a working path down from the switch to the rack.
 pub spec fn reaches(switches: [Switch], parents: [List<Id>], id: Int, rack: Int) -> Bool {
@@ -101,8 +103,7 @@ pub spec fn is_rack(switches: [Switch], rack: Int) -> Bool {
   any id in 0..switches.size { switches[id].role is :rack(own) and own == rack }
 }
 
-// Every way up leads to the top, and every top switch reaches every rack. A wiring file has to
-// describe such a network, so full repair makes it so again.
+// Every way up leads to the top, and every top switch reaches every rack.
 pub spec fn is_whole(switches: [Switch], parents: [List<Id>]) -> Bool {
   parents.size == switches.size
     and (any rack: Int { is_rack(switches, rack) })
@@ -119,6 +120,23 @@ pub spec fn is_whole(switches: [Switch], parents: [List<Id>]) -> Bool {
 
 // After full repair and settling, no exceptions remain, in what a switch advertises or in its
 // table.
+pub proof fn no_exceptions_remain_after_repair(
+  network: Network,
+  parents: [List<Id>],
+  id: Id,
+  rack: Id,
+) {
+  require every part: Part { not network.is_broken(part) }
+  require network.has_working_parents(parents), is_settled(network.switches, parents)
+  require id < network.switches.size
+  claim not network.switches[id].offer.is_exceptional()
+  claim not forwarding.table_of(network.switches[id]).exceptions.has(rack)
+
+  repair_makes_whole(network, parents)
+  no_exceptions_remain(network.switches, parents, id, rack)
+}
+
+// The same goes for any whole network, even if some of its spare cables are still broken.
 pub proof fn no_exceptions_remain(switches: [Switch], parents: [List<Id>], id: Id, rack: Id) {
   require is_settled(switches, parents), is_whole(switches, parents), id < switches.size
   claim not switches[id].offer.is_exceptional()

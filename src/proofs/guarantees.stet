@@ -162,3 +162,42 @@ proof fn all_is_offered(switches: [Switch], parents: [List<Id>], id: Id, rack: I
     all_is_offered(switches, parents, parents[id][0], rack)
   }
 }
+
+proof fn repair_makes_whole(network: Network, parents: [List<Id>]) {
+  require network.has_working_parents(parents), every part: Part { not network.is_broken(part) }
+  claim is_whole(network.switches, parents)
+
+  every_cable_works(network, parents)
+  prove is_rack(network.switches, 0)
+  prove every id, switch in network.switches {
+    every rack: Int {
+      if switch.role is :top and is_rack(network.switches, rack) {
+        reaches(network.switches, parents, id, rack)
+      }
+    }
+  } by {
+    wired_racks_are_reached(network, parents, id, rack)
+  }
+}
+
+proof fn every_cable_works(network: Network, parents: [List<Id>]) {
+  require network.has_working_parents(parents), every part: Part { not network.is_broken(part) }
+  claim every cable in network.wiring.cables { parents[cable.lower].has(cable.upper) }
+}
+
+proof fn wired_racks_are_reached(network: Network, parents: [List<Id>], id: Id, rack: Int) {
+  require network.has_working_parents(parents), every part: Part { not network.is_broken(part) }
+  require id < network.switches.size, 0 <= rack < network.wiring.rack_count
+  require is_wired_down(network.wiring.cables, id, rack)
+  claim reaches(network.switches, parents, id, rack)
+  decreases id
+
+  every_cable_works(network, parents)
+  prove every cable in network.wiring.cables {
+    if cable.upper == id and is_wired_down(network.wiring.cables, cable.lower, rack) {
+      reaches(network.switches, parents, id, rack)
+    }
+  } by {
+    wired_racks_are_reached(network, parents, cable.lower, rack)
+  }
+}
