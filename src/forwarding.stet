@@ -18,6 +18,8 @@ pub spec fn leads_up(switch: Switch, parent: Id, rack: Id) -> Bool {
 }
 
 pub fn step(switch: Switch, rack: Id, heading: Heading) -> Step {
+  claim never panics
+
   // A packet that has started downward never goes up again, whatever the switch has heard.
   claim if heading is :down { result is not :up(_) }
   claim (result is :deliver) == (switch.role == :rack(rack))

@@ -6,29 +6,10 @@ part proofs/guarantees
 import ./faults { Part }
 import ./forwarding { leads_down, leads_up }
 import ./network { Network }
+import ./delivery { can_deliver, reaches }
 import ./settled { has_crossed, is_active_top, is_settled, is_up_to_date }
 import ./switch { Switch, is_listed_by_parent }
 import ./wiring { Id, is_wired_down }
-
-// There's a working path down from the switch to the rack.
-pub spec fn reaches(switches: [Switch], parents: [List<Id>], id: Int, rack: Int) -> Bool {
-  decreases id
-
-  if not (0 <= id < switches.size and parents.size == switches.size) { return false }
-  (switches[id].role is :rack(own) and own == rack) or any child in 0..id {
-    parents[child].has(id) and reaches(switches, parents, child, rack)
-  }
-}
-
-// There's a working path from the switch to the rack that goes up, if need be, and then down.
-pub spec fn can_deliver(switches: [Switch], parents: [List<Id>], id: Int, rack: Int) -> Bool {
-  decreases switches.size - id
-
-  if not (0 <= id < switches.size and parents.size == switches.size) { return false }
-  reaches(switches, parents, id, rack) or any parent in parents[id] {
-    id < parent < switches.size and can_deliver(switches, parents, parent, rack)
-  }
-}
 
 // No switch sends traffic to a parent that can't deliver it while another can.
 pub proof fn no_parent_is_wrongly_trusted(

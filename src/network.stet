@@ -42,6 +42,17 @@ pub data Activity {
   new_offers: List<Id>,  // Those of them whose offers changed.
 }
 
+// Unless there were faults, the same cables work, and only the informed switches have changed.
+pub spec fn Activity.accounts_for(self, before: Network, after: Network) -> Bool {
+  identical(after.wiring, before.wiring)
+    and if not @has_faults {
+      (every part: Part { after.is_broken(part) == before.is_broken(part) })
+        and every id, switch in after.switches {
+          @informed.has(id) or identical(switch, before.switches[id])
+        }
+    }
+}
+
 pub type Network {
   pub readonly switches: List<Switch>,
   pub readonly is_running: List<Bool>,
@@ -221,7 +232,7 @@ pub fn Network.working_parents(self) -> List<List<Id>> {
 // Runs one instant: first its faults, and then all that arrives.
 pub fn Network.advance(edit self, at: Duration, faults: [Fault]) -> ignorable Activity {
   require @next_time(faults) == at
-  claim identical(@wiring, old @wiring)
+  claim result.accounts_for(old self, self)
   claim every part: Part {
     @is_broken(part) == is_broken_after((old self).is_broken(part), faults, part)
   }
@@ -257,6 +268,12 @@ pub fn Network.advance(edit self, at: Duration, faults: [Fault]) -> ignorable Ac
 
   var new_offers = List<Id>()
   for id, inputs in inboxes {
+    invariant if faults.is_empty() {
+      every other, switch in @switches {
+        inboxes.has(other) or identical(switch, (old @switches)[other])
+      }
+    }
+
     changes = @switches[id].receive(inputs)
     if changes.offer { new_offers.push(id) }
     for number in copy @links_of[id] {

@@ -26,6 +26,8 @@ pub fn run<E>(
   var coming = faults, messages_before = 0
   var survey = Survey.new(network, wiring.rack_count), outages = OutageLog.new()
   while network.next_time(coming) is some(at) {
+    invariant identical(survey.network, network)
+
     due = coming[..coming.partition_point(fault => fault.at <= at)]
     coming = coming[due.size..]
     if network.is_quiet() { print("\n") }
@@ -38,7 +40,7 @@ pub fn run<E>(
     }
 
     survey.update(network, activity)
-    outages.record(at, survey.losses())
+    log_losses(edit outages, survey, network)
     if network.is_quiet() {
       print(report.settled(at, network.message_count - messages_before))
       print_settled(network, wiring, detail, print)
@@ -49,6 +51,13 @@ pub fn run<E>(
   periods = outages.periods()
   print(if periods.is_empty() { "\nLost traffic: none\n" } else { "\nLost traffic\n" })
   for period in periods { print(report.period(period, wiring)) }
+}
+
+fn log_losses(edit outages: OutageLog, survey: Survey, network: Network) {
+  // The survey mustn't be of an earlier instant.
+  proved require identical(survey.network, network)
+
+  outages.record(network.now, survey.losses())
 }
 
 fn print_settled<E>(network: Network, wiring: Wiring, detail: Detail, print: fn(Str) fails E) {

@@ -1,8 +1,13 @@
 // Works out which traffic would be lost at each instant. It follows the packets for all racks at
-// once, as sets, by the same rules as `forwarding.step`.
+// once, as sets, and is proved to find the same as following each by `forwarding.step` would.
+part proofs/traffic
+
 import bitset { BitSet }
+import ./delivery { always_arrives, can_deliver, reaches }
+import ./forwarding { leads_down, leads_up }
 import ./network { Activity, Network }
 import ./news { same_racks }
+import ./rack_sets { add_to_each, union_of }
 import ./switch { Switch }
 import ./wiring { Id }
 
@@ -21,91 +26,201 @@ pub fn Losses.by(self, cause: Cause) -> read BitSet {
   }
 }
 
+pub spec fn Losses.is_right(
+  self,
+  switches: [Switch],
+  parents: [List<Id>],
+  source: Int,
+  rack_count: Int,
+) -> Bool {
+  every rack: Id {
+    @cut_off.has(rack) == (rack < rack_count and not can_deliver(switches, parents, source, rack))
+      and @misrouted.has(rack)
+        == (can_deliver(switches, parents, source, rack)
+          and not always_arrives(switches, parents, source, rack, :up))
+  }
+}
+
+pub type Survey {
+  pub readonly network: ProofOnly<Network>,  // The network as it was last surveyed.
+  possible: List<BitSet>,                    // The racks to which each switch has a path.
+  routes: Routes,
+}
+  claim @network.has_working_parents(@routes.parents)
+  claim @routes.rack_count == @network.wiring.rack_count
+  claim lists_paths(@possible, @network.switches, @routes.parents)
+  claim @routes.is_linked() and @routes.is_fresh(@network.switches)
+
 // Each list has an item for each switch. An instant's news seldom matters to many switches, so the
 // sets are kept, and worked out again only where they may have changed.
-pub type Survey {
+data Routes {
   rack_count: Size,
   parents: List<List<Id>>,   // Its parents along the cables that work.
   children: List<List<Id>>,  // Its children along the cables that work.
-  possible: List<BitSet>,    // The racks to which it has a path.
   going_down: List<BitSet>,  // The racks to which it delivers every packet from above.
   going_up: List<BitSet>,    // The racks to which it delivers every packet from below.
 }
 
-pub fn Survey.new(network: Network, rack_count: Size) -> Survey {
-  parents = network.working_parents()
-  var children = List.filled(parents.size, List<Id>())
-  for id, above in parents {
-    for parent in above { children[parent].push(id) }
-  }
+pub spec fn Survey.parents(self) -> [List<Id>] { @routes.parents }
 
-  var survey = Survey {
+pub fn Survey.new(network: Network, rack_count: Size) -> Survey {
+  proved require rack_count == network.wiring.rack_count
+  claim identical(result.network, network)
+
+  parents = network.working_parents()
+  prove is_upward(parents)
+  possible = deliverable(network.switches, parents)
+  var routes = Routes {
     rack_count,
-    children,
-    possible: deliverable(parents, rack_count),
+    children: children_by(parents),
     going_down: List.filled(parents.size, BitSet.new()),
     going_up: List.filled(parents.size, BitSet.new()),
     parents,
   }
 
-  survey.refresh(network.switches, List.filled(network.switches.size, true))
-  survey
+  routes.refresh(network.switches, List.filled(network.switches.size, true))
+  Survey { network: proof_only(network), possible, routes }
 }
 
 // This has to be called after every instant.
 pub fn Survey.update(edit self, network: Network, activity: Activity) {
+  proved require activity.accounts_for(@network, network)
+  claim identical(@network, network)
+
   if activity.has_faults {
-    self = Survey.new(network, @rack_count)
+    self = Survey.new(network, @routes.rack_count)
     return
   }
 
   var is_stale = List.filled(network.switches.size, false)
-  for id in activity.informed { is_stale[id] = true }
-  @refresh(network.switches, is_stale)
+  mark(edit is_stale, activity.informed)
+  @routes.refresh(network.switches, is_stale)
+  proof paths_ignore_news(@network, network, @routes.parents)
+  @network = proof_only(network)
 }
 
 // Returns each rack's losses.
 pub fn Survey.losses(self) -> List<Losses> {
-  List.filled_by(@rack_count, rack => {
+  claim result.size == @network.wiring.rack_count and @network.has_working_parents(@parents())
+  claim every source, losses in result {
+    losses.is_right(@network.switches, @parents(), source, result.size)
+  }
+
+  proof every_set_is_true(@routes, @network.switches)
+  proof only_racks_have_paths(@network, @routes.parents)
+  List.filled_by(@routes.rack_count, rack => {
     var misrouted = copy @possible[rack]
-    misrouted.remove_all(@going_up[rack])
-    Losses { misrouted, cut_off: @possible[rack].complement(@rack_count) }
+    misrouted.remove_all(@routes.going_up[rack])
+    Losses { misrouted, cut_off: @possible[rack].complement(@routes.rack_count) }
   })
 }
 
+fn children_by(parents: [List<Id>]) -> List<List<Id>> {
+  claim lists_children(result, parents)
+
+  var children = List.filled(parents.size, List<Id>())
+  for id, above in parents {
+    for parent in above { children[parent].push(id) }
+  }
+
+  children
+}
+
 // Works out the stale switches' sets, and passes any difference on, first up and then down.
-fn Survey.refresh(edit self, switches: [Switch], take is_stale: List<Bool>) {
+fn Routes.refresh(edit self, switches: [Switch], take is_stale: List<Bool>) {
+  proved require @is_linked() and switches.size == @parents.size and is_stale.size == switches.size
+  proved require every id, switch in switches {
+    is_stale[id] or (@is_fresh_going_down(id, switch) and @is_fresh_going_up(id, switch))
+  }
+
+  claim @is_linked() and @is_fresh(switches)
+  claim @rack_count == old @rack_count and identical(@parents, old @parents)
+
   for id, switch in switches {
+    invariant @is_linked() and is_stale.size == switches.size
+    invariant every other in 0..switches.size {
+      if other < id or not is_stale[other] { @is_fresh_going_down(other, switches[other]) }
+    }
+
+    invariant every other in 0..switches.size {
+      is_stale[other] or @is_fresh_going_up(other, switches[other])
+    }
+
     if not is_stale[id] { continue }
     racks = @delivered_going_down(id, switch)
     if same_racks(racks, @going_down[id]) { continue }
     @going_down[id] = racks
-    for parent in @parents[id] { is_stale[parent] = true }
+    mark(edit is_stale, @parents[id])
   }
 
   for id, switch in reverse switches {
+    invariant @is_linked() and is_stale.size == switches.size
+    invariant every other in 0..switches.size { @is_fresh_going_down(other, switches[other]) }
+    invariant every other in 0..switches.size {
+      if other >= id or not is_stale[other] { @is_fresh_going_up(other, switches[other]) }
+    }
+
     if not is_stale[id] { continue }
     racks = @delivered_going_up(id, switch)
     if same_racks(racks, @going_up[id]) { continue }
     @going_up[id] = racks
-    for child in @children[id] { is_stale[child] = true }
+    mark(edit is_stale, @children[id])
   }
 }
 
-fn Survey.delivered_going_down(self, id: Id, switch: Switch) -> BitSet {
+fn mark(edit is_stale: [Bool], ids: [Id]) {
+  claim every id, is_marked in is_stale { is_marked == ((old is_stale)[id] or ids.has(id)) }
+
+  for id in ids { is_stale[id] = true }
+}
+
+fn Routes.delivered_going_down(self, id: Id, switch: Switch) -> BitSet {
+  proved require @is_linked() and id < @parents.size
+  claim every rack in 0..@rack_count {
+    result.has(rack) == goes_down(@parents, @going_down, id, switch, rack)
+  }
+
   var delivered = copy switch.report.reach
   for child, report in switch.heard.children {
+    invariant every rack: Int {
+      delivered.has(rack)
+        == (switch.report.reach.has(rack) and every other, done in switch.heard.children {
+          _rest.has(other)
+            or not done.reach.has(rack)
+            or child_delivers(@parents, @going_down, id, other, rack)
+        })
+    }
+
     var lost = copy report.reach
     if @parents[child].has(id) { lost.remove_all(@going_down[child]) }
     delivered.remove_all(lost)
   }
 
+  if switch.role is :rack(own) { delivered.add(own) }
   delivered
 }
 
-fn Survey.delivered_going_up(self, id: Id, switch: Switch) -> BitSet {
+fn Routes.delivered_going_up(self, id: Id, switch: Switch) -> BitSet {
+  proved require @is_linked() and id < @parents.size
+  claim every rack in 0..@rack_count {
+    result.has(rack) == goes_up(@parents[id], @going_up, @going_down[id], switch, rack)
+  }
+
   var delivered = BitSet.new(), lost = BitSet.new()
   for parent, offer in switch.heard.parents {
+    invariant every rack in 0..@rack_count {
+      delivered.has(rack)
+        == any other, done in switch.heard.parents { not _rest.has(other) and done.covers(rack) }
+    }
+
+    invariant every rack in 0..@rack_count {
+      lost.has(rack) == any other, done in switch.heard.parents {
+        not _rest.has(other)
+          and done.covers(rack)
+          and not parent_delivers(@parents[id], @going_up, other, rack)
+      }
+    }
+
     var sent = if offer.has_default() {
       offer.racks().complement(@rack_count)
     } else {
@@ -126,15 +241,50 @@ fn Survey.delivered_going_up(self, id: Id, switch: Switch) -> BitSet {
 }
 
 // Returns the racks to which each switch has a path, whatever the tables say.
-fn deliverable(parents: [List<Id>], rack_count: Size) -> List<BitSet> {
+fn deliverable(switches: [Switch], parents: [List<Id>]) -> List<BitSet> {
+  proved require is_upward(parents) and parents.size == switches.size
+  claim lists_paths(result, switches, parents)
+
   var racks = List.filled(parents.size, BitSet.new())
-  for rack in 0..rack_count { racks[rack].add(rack) }
   for id, above in parents {
-    for parent in above { racks.edit_two(id, parent, (low, high) => high.add_all(low)) }
+    invariant racks.size == parents.size
+    invariant every upper, set in racks {
+      every rack: Int {
+        set.has(rack)
+          == if upper < id {
+            reaches(switches, parents, upper, rack)
+          } else {
+            any lower in 0..id {
+              parents[lower].has(upper) and reaches(switches, parents, lower, rack)
+            }
+          }
+      }
+    }
+
+    if switches[id].role is :rack(own) { racks[id].add(own) }
+    reach = copy racks[id]
+    prove every rack: Int { reach.has(rack) == reaches(switches, parents, id, rack) }
+    add_to_each(edit racks, above, reach)
   }
 
   for id, above in reverse parents {
-    for parent in above { racks.edit_two(id, parent, (low, high) => low.add_all(high)) }
+    invariant racks.size == parents.size
+    invariant every other, set in racks {
+      every rack: Int {
+        set.has(rack)
+          == if other < id {
+            reaches(switches, parents, other, rack)
+          } else {
+            can_deliver(switches, parents, other, rack)
+          }
+      }
+    }
+
+    onward = union_of(racks, above)
+    racks[id].add_all(onward)
+    prove every rack: Int {
+      racks[id].has(rack) == can_deliver(switches, parents, id, rack)
+    }
   }
 
   racks

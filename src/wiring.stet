@@ -5,6 +5,7 @@
 //     cable b s1 delay=5ms    a cable on which news takes this long
 import bitset { BitSet }
 import ./lines { Delay, Line, Mistake }
+import ./rack_sets { add_to_each }
 
 // A switch's number. Switches are numbered from the lowest level up, so the racks come first, and a
 // rack has the same number as its switch.
@@ -227,15 +228,4 @@ fn parents_along(cables: [Cable], switch_count: Size) -> List<List<Id>> {
   var parents = List.filled(switch_count, List<Id>())
   for cable in cables { parents[cable.lower].push(cable.upper) }
   parents
-}
-
-// Adds the racks to the set of each of these switches.
-fn add_to_each(edit sets: [BitSet], ids: [Id], racks: BitSet) {
-  claim every id, set in sets {
-    every rack: Int {
-      set.has(rack) == ((old sets)[id].has(rack) or (ids.has(id) and racks.has(rack)))
-    }
-  }
-
-  for id in ids { sets[id].add_all(racks) }
 }

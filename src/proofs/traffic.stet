@@ -1,0 +1,236 @@
+// Why the survey is right. Each switch's sets follow from its neighbors' by one hop, and if that's
+// so for every switch, they're true of whole paths.
+part of traffic
+
+spec fn is_upward(parents: [List<Id>]) -> Bool {
+  every id, above in parents {
+    every parent in above { id < parent < parents.size }
+  }
+}
+
+spec fn lists_children(children: [List<Id>], parents: [List<Id>]) -> Bool {
+  children.size == parents.size and every id, above in parents {
+    every parent in above { parent < children.size and children[parent].has(id) }
+  }
+}
+
+spec fn lists_paths(sets: [BitSet], switches: [Switch], parents: [List<Id>]) -> Bool {
+  sets.size == switches.size and every id, set in sets {
+    every rack: Int { set.has(rack) == can_deliver(switches, parents, id, rack) }
+  }
+}
+
+spec fn Routes.is_linked(self) -> Bool {
+  is_upward(@parents)
+    and lists_children(@children, @parents)
+    and @going_down.size == @parents.size
+    and @going_up.size == @parents.size
+}
+
+spec fn child_delivers(
+  parents: [List<Id>],
+  going_down: [BitSet],
+  id: Int,
+  child: Id,
+  rack: Int,
+) -> Bool {
+  child < parents.size
+    and child < going_down.size
+    and parents[child].has(id)
+    and going_down[child].has(rack)
+}
+
+spec fn parent_delivers(above: [Id], going_up: [BitSet], parent: Id, rack: Int) -> Bool {
+  parent < going_up.size and above.has(parent) and going_up[parent].has(rack)
+}
+
+spec fn goes_down(
+  parents: [List<Id>],
+  going_down: [BitSet],
+  id: Int,
+  switch: Switch,
+  rack: Int,
+) -> Bool {
+  (switch.role is :rack(own) and own == rack)
+    or (switch.report.reach.has(rack) and every child, report in switch.heard.children {
+      not report.reach.has(rack) or child_delivers(parents, going_down, id, child, rack)
+    })
+}
+
+spec fn goes_up(above: [Id], going_up: [BitSet], below: BitSet, switch: Switch, rack: Int) -> Bool {
+  below.has(rack)
+    or (not switch.report.reach.has(rack)
+      and (any _, offer in switch.heard.parents { offer.covers(rack) })
+      and every parent, offer in switch.heard.parents {
+        not offer.covers(rack) or parent_delivers(above, going_up, parent, rack)
+      })
+}
+
+spec fn Routes.is_fresh_going_down(self, id: Int, switch: Switch) -> Bool {
+  0 <= id < @going_down.size and every rack in 0..@rack_count {
+    @going_down[id].has(rack) == goes_down(@parents, @going_down, id, switch, rack)
+  }
+}
+
+spec fn Routes.is_fresh_going_up(self, id: Int, switch: Switch) -> Bool {
+  0 <= id < @going_up.size
+    and id < @going_down.size
+    and id < @parents.size
+    and every rack in 0..@rack_count {
+      @going_up[id].has(rack) == goes_up(@parents[id], @going_up, @going_down[id], switch, rack)
+    }
+}
+
+spec fn Routes.is_fresh(self, switches: [Switch]) -> Bool {
+  switches.size == @parents.size and every id, switch in switches {
+    @is_fresh_going_down(id, switch) and @is_fresh_going_up(id, switch)
+  }
+}
+
+proof fn going_down_is_true(routes: Routes, switches: [Switch], id: Id, rack: Id) {
+  require routes.is_linked(),
+    routes.is_fresh(switches),
+    id < switches.size,
+    rack < routes.rack_count
+  claim routes.going_down[id].has(rack) == always_arrives(switches, routes.parents, id, rack, :down)
+  decreases id
+
+  prove routes.is_fresh_going_down(id, switches[id])
+  prove every child: Id {
+    if routes.going_down[id].has(rack)
+        and switches[id].role != :rack(rack)
+        and leads_down(switches[id], child, rack) {
+      child < id and child_delivers(routes.parents, routes.going_down, id, child, rack)
+    }
+  }
+
+  prove every child in 0..id {
+    routes.going_down[child].has(rack)
+      == always_arrives(switches, routes.parents, child, rack, :down)
+  } by {
+    going_down_is_true(routes, switches, child, rack)
+  }
+}
+
+proof fn going_up_is_true(routes: Routes, switches: [Switch], id: Id, rack: Id) {
+  require routes.is_linked(),
+    routes.is_fresh(switches),
+    id < switches.size,
+    rack < routes.rack_count
+  claim routes.going_up[id].has(rack) == always_arrives(switches, routes.parents, id, rack, :up)
+  decreases switches.size - id
+
+  prove routes.is_fresh_going_up(id, switches[id])
+  prove every parent: Id {
+    if routes.going_up[id].has(rack)
+        and not switches[id].report.reach.has(rack)
+        and leads_up(switches[id], parent, rack) {
+      id < parent and parent_delivers(routes.parents[id], routes.going_up, parent, rack)
+    }
+  }
+
+  going_down_is_true(routes, switches, id, rack)
+  prove every parent in id + 1..switches.size {
+    routes.going_up[parent].has(rack) == always_arrives(switches, routes.parents, parent, rack, :up)
+  } by {
+    going_up_is_true(routes, switches, parent, rack)
+  }
+
+  if switches[id].report.reach.has(rack) {
+    prove always_arrives(switches, routes.parents, id, rack, :up)
+      == always_arrives(switches, routes.parents, id, rack, :down)
+  } else {
+    prove not routes.going_down[id].has(rack)
+    prove if routes.going_up[id].has(rack) { forwarding.step(switches[id], rack, :up) is :up(_) }
+  }
+}
+
+proof fn every_set_is_true(routes: Routes, switches: [Switch]) {
+  require routes.is_linked(), routes.is_fresh(switches)
+  claim every id in 0..switches.size {
+    every rack in 0..routes.rack_count {
+      routes.going_up[id].has(rack) == always_arrives(switches, routes.parents, id, rack, :up)
+    }
+  } by {
+    going_up_is_true(routes, switches, id, rack)
+  }
+}
+
+proof fn only_racks_have_paths(network: Network, parents: [List<Id>]) {
+  claim every id in 0..network.switches.size {
+    every rack: Id {
+      if can_deliver(network.switches, parents, id, rack) { rack < network.wiring.rack_count }
+    }
+  } by {
+    path_ends_at_rack(network, parents, id, rack)
+  }
+}
+
+proof fn path_ends_at_rack(network: Network, parents: [List<Id>], id: Id, rack: Id) {
+  require can_deliver(network.switches, parents, id, rack)
+  claim rack < network.wiring.rack_count
+  decreases network.switches.size - id
+
+  if reaches(network.switches, parents, id, rack) {
+    reach_ends_at_rack(network, parents, id, rack)
+  } else {
+    prove every parent in id + 1..network.switches.size {
+      if can_deliver(network.switches, parents, parent, rack) { rack < network.wiring.rack_count }
+    } by {
+      path_ends_at_rack(network, parents, parent, rack)
+    }
+  }
+}
+
+proof fn reach_ends_at_rack(network: Network, parents: [List<Id>], id: Id, rack: Id) {
+  require reaches(network.switches, parents, id, rack)
+  claim rack < network.wiring.rack_count
+  decreases id
+
+  prove every child in 0..id {
+    if reaches(network.switches, parents, child, rack) { rack < network.wiring.rack_count }
+  } by {
+    reach_ends_at_rack(network, parents, child, rack)
+  }
+}
+
+proof fn paths_ignore_news(before: Network, after: Network, parents: [List<Id>]) {
+  require identical(before.wiring, after.wiring)
+  claim every id in 0..after.switches.size {
+    every rack: Int {
+      can_deliver(before.switches, parents, id, rack)
+        == can_deliver(after.switches, parents, id, rack)
+    }
+  } by {
+    same_paths(before.switches, after.switches, parents, id, rack)
+  }
+}
+
+spec fn have_same_roles(a: [Switch], b: [Switch]) -> Bool {
+  a.size == b.size and every id in 0..a.size { a[id].role == b[id].role }
+}
+
+proof fn same_paths(a: [Switch], b: [Switch], parents: [List<Id>], id: Id, rack: Int) {
+  require have_same_roles(a, b), id < a.size
+  claim can_deliver(a, parents, id, rack) == can_deliver(b, parents, id, rack)
+  decreases a.size - id
+
+  same_reach(a, b, parents, id, rack)
+  prove every parent in id + 1..a.size {
+    can_deliver(a, parents, parent, rack) == can_deliver(b, parents, parent, rack)
+  } by {
+    same_paths(a, b, parents, parent, rack)
+  }
+}
+
+proof fn same_reach(a: [Switch], b: [Switch], parents: [List<Id>], id: Id, rack: Int) {
+  require have_same_roles(a, b), id < a.size
+  claim reaches(a, parents, id, rack) == reaches(b, parents, id, rack)
+  decreases id
+
+  prove every child in 0..id {
+    reaches(a, parents, child, rack) == reaches(b, parents, child, rack)
+  } by {
+    same_reach(a, b, parents, child, rack)
+  }
+}
