@@ -6,7 +6,7 @@ part proofs/guarantees
 import ./faults { Part }
 import ./forwarding { leads_down, leads_up }
 import ./network { Network }
-import ./delivery { can_deliver, reaches }
+import ./delivery { always_arrives, can_deliver, reaches }
 import ./settled { has_crossed, is_active_top, is_settled, is_up_to_date }
 import ./switch { Switch, is_listed_by_parent }
 import ./wiring { Id, is_wired_down }
@@ -80,6 +80,27 @@ pub proof fn packets_descend_to_their_rack(
   }
 }
 
+// Traffic is lost only where there's no path, whichever of its choices each switch takes.
+pub proof fn packets_arrive_if_they_can(switches: [Switch], parents: [List<Id>], id: Id, rack: Id) {
+  require is_settled(switches, parents), can_deliver(switches, parents, id, rack)
+  claim always_arrives(switches, parents, id, rack, :up)
+
+  climbing_packets_arrive(switches, parents, id, rack)
+}
+
+// Settled or not, traffic that's counted as cut off really is lost.
+pub proof fn no_packet_arrives_without_a_path(
+  switches: [Switch],
+  parents: [List<Id>],
+  id: Id,
+  rack: Id,
+) {
+  require not can_deliver(switches, parents, id, rack)
+  claim not always_arrives(switches, parents, id, rack, :up)
+
+  arrival_shows_path(switches, parents, id, rack)
+}
+
 pub spec fn is_rack(switches: [Switch], rack: Int) -> Bool {
   any id in 0..switches.size { switches[id].role is :rack(own) and own == rack }
 }
@@ -117,7 +138,25 @@ pub proof fn no_exceptions_remain_after_repair(
   no_exceptions_remain(network.switches, parents, id, rack)
 }
 
-// The same goes for any whole network, even if some of its spare cables are still broken.
+// Nor is any traffic lost then.
+pub proof fn nothing_is_lost_after_repair(
+  network: Network,
+  parents: [List<Id>],
+  source: Id,
+  rack: Id,
+) {
+  require every part: Part { not network.is_broken(part) }
+  require network.has_working_parents(parents), is_settled(network.switches, parents)
+  require source < network.wiring.rack_count, rack < network.wiring.rack_count
+  claim always_arrives(network.switches, parents, source, rack, :up)
+
+  repair_makes_whole(network, parents)
+  prove network.switches[rack].role == :rack(rack)
+  all_can_deliver(network.switches, parents, source, rack)
+  packets_arrive_if_they_can(network.switches, parents, source, rack)
+}
+
+// A whole network has no exceptions, even if some of its spare cables are still broken.
 pub proof fn no_exceptions_remain(switches: [Switch], parents: [List<Id>], id: Id, rack: Id) {
   require is_settled(switches, parents), is_whole(switches, parents), id < switches.size
   claim not switches[id].offer.is_exceptional()

@@ -201,3 +201,90 @@ proof fn wired_racks_are_reached(network: Network, parents: [List<Id>], id: Id, 
     wired_racks_are_reached(network, parents, cable.lower, rack)
   }
 }
+
+proof fn descending_packets_arrive(
+  switches: [Switch],
+  parents: [List<Id>],
+  id: Id,
+  rack: Id,
+  heading: forwarding.Heading,
+) {
+  require is_settled(switches, parents), reaches(switches, parents, id, rack)
+  claim always_arrives(switches, parents, id, rack, heading)
+  decreases id
+
+  packets_descend_to_their_rack(switches, parents, id, rack, heading)
+  prove every child in 0..id {
+    if reaches(switches, parents, child, rack) {
+      always_arrives(switches, parents, child, rack, :down)
+    }
+  } by {
+    descending_packets_arrive(switches, parents, child, rack, :down)
+  }
+}
+
+proof fn climbing_packets_arrive(switches: [Switch], parents: [List<Id>], id: Id, rack: Id) {
+  require is_settled(switches, parents), can_deliver(switches, parents, id, rack)
+  claim always_arrives(switches, parents, id, rack, :up)
+  decreases switches.size - id
+
+  if reaches(switches, parents, id, rack) {
+    descending_packets_arrive(switches, parents, id, rack, :up)
+  } else if parents[id].first_where(parent => can_deliver(switches, parents, parent, rack))
+      is some(able) {
+    no_parent_is_wrongly_avoided(switches, parents, id, rack, able)
+    no_parent_is_wrongly_trusted(switches, parents, id, rack, able)
+    prove every parent in parents[id] {
+      if can_deliver(switches, parents, parent, rack) {
+        id < parent < switches.size and always_arrives(switches, parents, parent, rack, :up)
+      }
+    } by {
+      prove has_crossed(switches, id, parent)
+      climbing_packets_arrive(switches, parents, parent, rack)
+    }
+  }
+}
+
+proof fn descent_shows_path(switches: [Switch], parents: [List<Id>], id: Id, rack: Id) {
+  claim if always_arrives(switches, parents, id, rack, :down) {
+    reaches(switches, parents, id, rack)
+  }
+
+  decreases id
+
+  if id < switches.size
+      and forwarding.step(switches[id], rack, :down) is :down(chosen)
+      and chosen[0] < id {
+    descent_shows_path(switches, parents, chosen[0], rack)
+  }
+}
+
+proof fn arrival_shows_path(switches: [Switch], parents: [List<Id>], id: Id, rack: Id) {
+  claim if always_arrives(switches, parents, id, rack, :up) {
+    can_deliver(switches, parents, id, rack)
+  }
+
+  decreases switches.size - id
+
+  if id < switches.size {
+    match forwarding.step(switches[id], rack, :up) {
+      :down(chosen) => descent_shows_path(switches, parents, chosen[0], rack)
+      :up(chosen) => if id < chosen[0] < switches.size {
+        arrival_shows_path(switches, parents, chosen[0], rack)
+      }
+      :deliver | :drop => {}
+    }
+  }
+}
+
+proof fn all_can_deliver(switches: [Switch], parents: [List<Id>], id: Id, rack: Id) {
+  require is_settled(switches, parents), is_whole(switches, parents)
+  require id < switches.size, is_rack(switches, rack)
+  claim can_deliver(switches, parents, id, rack)
+  decreases switches.size - id
+
+  if switches[id].role is not :top {
+    prove has_crossed(switches, id, parents[id][0])
+    all_can_deliver(switches, parents, parents[id][0], rack)
+  }
+}
