@@ -211,7 +211,6 @@ pub fn Network.working_parents(self) -> List<List<Id>> {
 
   var parents = List.filled(@switches.size, List<Id>())
   cable_count = @links.partition_point(link => link.is_cable)
-  prove cable_count == @wiring.cables.size
   for done, link in @links[..cable_count] {
     invariant parents.size == @switches.size and every id, above in parents {
       every parent: Id {

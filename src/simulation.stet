@@ -26,8 +26,6 @@ pub fn run<E>(
   var coming = faults, messages_before = 0
   var survey = Survey.new(network, wiring.rack_count), outages = OutageLog.new()
   while network.next_time(coming) is some(at) {
-    invariant identical(survey.network, network)
-
     due = coming[..coming.partition_point(fault => fault.at <= at)]
     coming = coming[due.size..]
     if network.is_quiet() { print("\n") }

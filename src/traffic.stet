@@ -68,7 +68,6 @@ pub fn Survey.new(network: Network, rack_count: Size) -> Survey {
   claim identical(result.network, network)
 
   parents = network.working_parents()
-  prove is_upward(parents)
   possible = deliverable(network.switches, parents)
   var routes = Routes {
     rack_count,
@@ -142,6 +141,7 @@ fn Routes.refresh(edit self, switches: [Switch], take is_stale: List<Bool>) {
       if other < id or not is_stale[other] { @is_fresh_going_down(other, switches[other]) }
     }
 
+    // The marks are kept for the second pass, since a change going down can be one going up too.
     invariant every other in 0..switches.size {
       is_stale[other] or @is_fresh_going_up(other, switches[other])
     }
@@ -155,7 +155,6 @@ fn Routes.refresh(edit self, switches: [Switch], take is_stale: List<Bool>) {
 
   for id, switch in reverse switches {
     invariant @is_linked() and is_stale.size == switches.size
-    invariant every other in 0..switches.size { @is_fresh_going_down(other, switches[other]) }
     invariant every other in 0..switches.size {
       if other >= id or not is_stale[other] { @is_fresh_going_up(other, switches[other]) }
     }
@@ -247,7 +246,6 @@ fn deliverable(switches: [Switch], parents: [List<Id>]) -> List<BitSet> {
 
   var racks = List.filled(parents.size, BitSet.new())
   for id, above in parents {
-    invariant racks.size == parents.size
     invariant every upper, set in racks {
       every rack: Int {
         set.has(rack)
@@ -263,7 +261,6 @@ fn deliverable(switches: [Switch], parents: [List<Id>]) -> List<BitSet> {
 
     if switches[id].role is :rack(own) { racks[id].add(own) }
     reach = copy racks[id]
-    prove every rack: Int { reach.has(rack) == reaches(switches, parents, id, rack) }
     add_to_each(edit racks, above, reach)
   }
 
@@ -282,9 +279,6 @@ fn deliverable(switches: [Switch], parents: [List<Id>]) -> List<BitSet> {
 
     onward = union_of(racks, above)
     racks[id].add_all(onward)
-    prove every rack: Int {
-      racks[id].has(rack) == can_deliver(switches, parents, id, rack)
-    }
   }
 
   racks

@@ -98,8 +98,6 @@ pub fn parse(text: Str) -> Wiring {
   for id, node in nodes { ids[node.name] = id }
   var cabling = Cabling {}
   for line in all_lines {
-    invariant is_layered(nodes, cabling.cables)
-
     if line.words[0] == "cable" { cabling.add(line, nodes, ids) }
   }
 
@@ -189,18 +187,11 @@ fn check_complete(nodes: [Node], cables: [Cable], rack_count: Size, top_level: I
 
   var reach = List.filled(nodes.size, BitSet.new())
   for id, node in nodes {
-    invariant reach.size == nodes.size
     invariant every upper in id..nodes.size {
       every rack in 0..rack_count {
         reach[upper].has(rack) == any lower in 0..id {
           parents[lower].has(upper) and is_wired_down(cables, lower, rack)
         }
-      }
-    }
-
-    invariant every done in 0..id {
-      if nodes[done].level == top_level {
-        every rack in 0..rack_count { is_wired_down(cables, done, rack) }
       }
     }
 

@@ -12,7 +12,6 @@ proof fn reach_is_true(switches: [Switch], parents: [List<Id>], id: Id, rack: In
         and switches[child].report.reach.has(rack) == reaches(switches, parents, child, rack)
     }
   } by {
-    prove is_up_to_date(switches, parents, child)
     reach_is_true(switches, parents, child, rack)
   }
 }
@@ -139,7 +138,6 @@ proof fn only_racks_are_known(switches: [Switch], parents: [List<Id>], id: Id, r
   prove every child, report in switches[id].heard.children {
     if report.reach.has(rack) or report.known.has(rack) { is_rack(switches, rack) }
   } by {
-    prove has_crossed(switches, child, id)
     only_racks_are_known(switches, parents, child, rack)
   }
 }
@@ -239,7 +237,6 @@ proof fn climbing_packets_arrive(switches: [Switch], parents: [List<Id>], id: Id
         id < parent < switches.size and always_arrives(switches, parents, parent, rack, :up)
       }
     } by {
-      prove has_crossed(switches, id, parent)
       climbing_packets_arrive(switches, parents, parent, rack)
     }
   }
@@ -283,8 +280,5 @@ proof fn all_can_deliver(switches: [Switch], parents: [List<Id>], id: Id, rack: 
   claim can_deliver(switches, parents, id, rack)
   decreases switches.size - id
 
-  if switches[id].role is not :top {
-    prove has_crossed(switches, id, parents[id][0])
-    all_can_deliver(switches, parents, parents[id][0], rack)
-  }
+  if switches[id].role is not :top { all_can_deliver(switches, parents, parents[id][0], rack) }
 }

@@ -66,6 +66,7 @@ spec fn goes_up(above: [Id], going_up: [BitSet], below: BitSet, switch: Switch, 
       })
 }
 
+// A set is fresh if working it out again from the neighbors' sets would change nothing.
 spec fn Routes.is_fresh_going_down(self, id: Int, switch: Switch) -> Bool {
   0 <= id < @going_down.size and every rack in 0..@rack_count {
     @going_down[id].has(rack) == goes_down(@parents, @going_down, id, switch, rack)
@@ -136,11 +137,7 @@ proof fn going_up_is_true(routes: Routes, switches: [Switch], id: Id, rack: Id) 
     going_up_is_true(routes, switches, parent, rack)
   }
 
-  if switches[id].report.reach.has(rack) {
-    prove always_arrives(switches, routes.parents, id, rack, :up)
-      == always_arrives(switches, routes.parents, id, rack, :down)
-  } else {
-    prove not routes.going_down[id].has(rack)
+  if not switches[id].report.reach.has(rack) {
     prove if routes.going_up[id].has(rack) { forwarding.step(switches[id], rack, :up) is :up(_) }
   }
 }
@@ -215,22 +212,9 @@ proof fn same_paths(a: [Switch], b: [Switch], parents: [List<Id>], id: Id, rack:
   claim can_deliver(a, parents, id, rack) == can_deliver(b, parents, id, rack)
   decreases a.size - id
 
-  same_reach(a, b, parents, id, rack)
   prove every parent in id + 1..a.size {
     can_deliver(a, parents, parent, rack) == can_deliver(b, parents, parent, rack)
   } by {
     same_paths(a, b, parents, parent, rack)
-  }
-}
-
-proof fn same_reach(a: [Switch], b: [Switch], parents: [List<Id>], id: Id, rack: Int) {
-  require have_same_roles(a, b), id < a.size
-  claim reaches(a, parents, id, rack) == reaches(b, parents, id, rack)
-  decreases id
-
-  prove every child in 0..id {
-    reaches(a, parents, child, rack) == reaches(b, parents, child, rack)
-  } by {
-    same_reach(a, b, parents, child, rack)
   }
 }
