@@ -43,3 +43,16 @@ test "the periods are just the unbroken spells in which each pair loses traffic"
     expect found.size == expected.size and Set.of(found) == Set.of(expected)
   })
 }
+
+test "racks whose losses differ only beyond the 64th rack get lines of their own" {
+  var log = OutageLog.new()
+  log.record(1s, [64, 65, 64].map(rack => Losses {
+    misrouted: BitSet.of([9, Size(rack)]),
+    cut_off: BitSet.new(),
+  }))
+
+  expect log.periods()[0].flows == [
+    Flows { sources: [0, 2], destinations: [9, 64] },
+    Flows { sources: [1], destinations: [9, 65] },
+  ]
+}
