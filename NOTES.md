@@ -28,11 +28,12 @@
 - Both ends of a link notice every change to it, however brief, after the detection time. News on a
   link that breaks is lost, and both ends send theirs again once they notice the repair.
 - News is lost even if it was due at the very time of the break. Lost news doesn't hold up settling.
+- The count of messages includes those that were lost on the way. None is sent on a broken link.
 - A cable's own delay doesn't apply to the management links, which always use `--delay`.
 - A switch that fails forgets what it has heard. Repairing it doesn't repair its broken cables.
 - A top switch that reaches no rack advertises no routes.
-- A failed switch is left out of the exceptions and table sizes. If it's a rack switch, traffic to
-  and from its rack is cut off.
+- A failed switch is left out of the exceptions, the table sizes and the trace. If it's a rack
+  switch, traffic to and from its rack is cut off.
 - A pair whose loss changes from misrouted to cut off, or back, starts a new period.
 - Faults at the same time happen in the file's order. Failing what has already failed, or repairing
   what isn't broken, is refused as a likely mistake.

@@ -73,23 +73,39 @@ They're in src/switch.stet and src/forwarding.stet.
    the rack, unless it came from above, and then it's dropped.
 
 ## What's proved, checked and tested
+The proofs are about the calls that return, so they don't rule out a panic or an endless run.
+
 **Proved of each switch, whatever it has heard:**
 - It never sends up a packet that came from above.
 - Below the top, it passes an exception on just when no parent offers the rack and it doesn't reach
   the rack itself.
 - Its table has an exception entry for a rack that it doesn't reach just when the parents that offer
   that rack aren't those of its default route.
+- It keeps the latest news from each neighbor, forgets a lost one, and reports a change to what it
+  says just when there is one. Carrying that news to its neighbors is only tested.
+
+**Proved of an accepted wiring, at every instant of a run:**
+- Its cables join neighboring levels, every way up leads to the top, and every top switch has a path
+  down to every rack. The check of those paths refuses no wiring that has them. That the switches
+  and cables are the ones that the file names is only tested.
+- A part is broken just when the last fault applied to it was a failure, and a cable works just when
+  it and both its switches are unbroken. Applying each fault at its time is only tested.
+- A pair of racks is found cut off just when it has no working path, and misrouted just when it has
+  one and some packet that follows the switches' rules is lost. Turning those findings into the
+  printed periods is only tested.
 
 **Proved of any network whose news has settled** (src/guarantees.stet):
 - No switch sends traffic to a parent that can't deliver it while another can.
 - A switch that has to send a packet up uses every parent that can deliver it, and one that has a
   path down to the rack uses only children that lead there.
-- If every way up leads to the top, and every top switch reaches every rack, no exceptions remain.
-  That an accepted wiring is such a network after full repair is only tested.
+- Every packet arrives, unless there's no working path up and then down to its rack.
+- After full repair of any accepted wiring, no exceptions remain and no traffic is lost.
 
 **Checked at run time:** each time that the report says "settled", every switch holds the latest news
 from just the neighbors that it's linked to, which is what those proofs assume.
 
-**Only tested:** that news does settle, which cables work after each fault, the periods of lost
-traffic, reading the files, and the report's counts and wording. The first three are tried on random
-networks of two to five levels with overlapping faults, beside a plain model that follows each packet.
+**Only tested:** that news does settle, when it arrives, the periods of lost traffic, reading the
+files, and the report's counts and wording. The command is run on random networks of two to five
+levels and up to 135 racks, with overlapping faults. All that it prints is compared with a plain
+simulation that has its own clock and tables (src/reference.tests and src/expected.tests). Mistakes
+in the files, and the exit codes, have example tests.

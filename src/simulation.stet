@@ -59,7 +59,7 @@ fn log_losses(edit outages: OutageLog, survey: Survey, network: Network) {
 }
 
 fn print_settled<E>(network: Network, wiring: Wiring, detail: Detail, print: fn(Str) fails E) {
-  // The simulator isn't proved, so this checks what the proofs about settled news assume of it.
+  // Carrying the news isn't proved, so this checks what the proofs about settled news assume.
   if not settled.check_settled(network.switches, network.working_parents()) {
     panic("the network is quiet, but a switch's news is out of date")
   }
