@@ -101,8 +101,8 @@ The proofs are about the calls that return, so they don't rule out a panic or an
 - Every packet arrives, unless there's no working path up and then down to its rack.
 - After full repair of any accepted wiring, no exceptions remain and no traffic is lost.
 
-**Checked at run time:** each time that the report says "settled", every switch holds the latest news
-from just the neighbors that it's linked to, which is what those proofs assume.
+**Checked at run time:** each time that the report says "settled", every switch holds the latest
+news from just the neighbors that it's linked to, which is what those proofs assume.
 
 **Only tested:** that news does settle, when it arrives, the periods of lost traffic, reading the
 files, and the report's counts and wording. The command is run on random networks of two to five

@@ -56,8 +56,7 @@ test "news comes at the same times as in a plain simulation, and says the same" 
   each_trial(seed, trial => {
     var reference = Reference.new(trial.model, trial.timing)
     trial.each_instant((_, network, _) => {
-      // The network also wakes for a repair that was undone before it was noticed, and does
-      // nothing.
+      // The network may wake sooner and do nothing, if a repair was undone before it was noticed.
       if reference.next_time(trial.faults) is some(at) { expect network.now <= at }
       reference.advance(network.now, trial.faults)
       expect network.is_quiet() == reference.is_settled()
