@@ -112,6 +112,12 @@ test "a mistake in the faults stops the run before it prints anything" with scen
   })
 }
 
+test "a comment ends at a carriage return, and doesn't hide the faults after it" with scenarios {
+  with_tool(() => {
+    expect report_of("# Tuesday's outage\r1s fail a1\r").contains("\n1s: switch a1 fails\n")
+  })
+}
+
 test "a rack that's never repaired stays cut off" with scenarios {
   with_tool(() => {
     lost = "Lost traffic\n  1s onward: cut off, 6 pairs\n    a1 -> a2 b1 b2\n    a2 b1 b2 -> a1\n"
