@@ -38,6 +38,7 @@
 - Faults at the same time happen in the file's order. Failing what has already failed, or repairing
   what isn't broken, is refused as a likely mistake.
 - Two switches have at most one cable between them, since a fault names a cable by its ends.
+- A line of either file ends with LF, CR LF or CR, and so does its comment.
 - A name has only ASCII letters, digits and `- _ . / :`.
 - Times are rounded down to the microsecond. So that the clock can't overflow, a fault's time is at
   most 100 years, and a delay or the detection time is at most 24h.

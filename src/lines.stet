@@ -10,10 +10,10 @@ pub data Line { number: Int, words: List<Text> }
 pub type Delay = Duration where 0s < it <= 24h, "must be more than 0s, and at most 24h"
 pub type Time = Duration where 0s <= it <= 876_000h
 
-// Returns the lines that have any words.
+// Returns the lines that have any words. A line ends with LF, CR LF or CR.
 pub fn split(text: Str) -> List<Line> {
   var lines = List<Line>()
-  for index, line in text.trim_prefix("\u{feff}").lines() {
+  for index, line in text.replace("\r\n", "\n").replace("\r", "\n").lines() {
     (content, _) = line.cut('#')
     words: List<Text> = content.words().map(word => copy word)
     if not words.is_empty() { lines.push(Line { number: index + 1, words }) }
