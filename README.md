@@ -58,8 +58,10 @@ A **faults** file breaks and mends cables and switches, in any order.
     1.5s fail u      # the switch u
     2m repair a t
 
-A fat tree of 2,880 switches and 55,296 cables takes about 100 MB and under 0.1 s for each fault, or
-several seconds for each if its cables all have different delays.
+A fat tree of 2,880 switches and 55,296 cables takes about 0.1 s for each fault, and 100 MB, with
+0.2 MB more for each fault. If its cables all have different delays, the top switches tell each other
+of each rack separately, which takes about 2 s for each million messages. A rack's repair is then
+a second or two, but a whole pod's is 20 million messages, and can need several hundred MB.
 
 ## The rules that the switches follow
 They're in src/switch.stet and src/forwarding.stet.

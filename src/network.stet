@@ -6,7 +6,7 @@ import sorted { SortedMap }
 import ./faults { Fault, Part }
 import ./lines { Delay }
 import ./news { News }
-import ./switch { Input, Role, Switch }
+import ./switch { Input, Role, Switch, has_same_routes }
 import ./wiring { Id, Wiring }
 
 pub data Timing {
@@ -38,17 +38,17 @@ fn Event.is_lost(self, links: [Link]) -> Bool {
 // What happened in one instant.
 pub data Activity {
   has_faults: Bool,
-  informed: List<Id>,    // The switches that heard news, or noticed a broken link.
-  new_offers: List<Id>,  // Those of them whose offers changed.
+  rerouted: List<Id>,    // The switches whose routes may have been changed by news or a lost link.
+  new_offers: List<Id>,  // The switches whose offers changed.
 }
 
-// Unless there were faults, the same cables work, and only the informed switches have changed.
+// Unless there were faults, the same cables work, and only the rerouted switches have new routes.
 pub spec fn Activity.accounts_for(self, before: Network, after: Network) -> Bool {
   identical(after.wiring, before.wiring)
     and if not @has_faults {
       (every part: Part { after.is_broken(part) == before.is_broken(part) })
         and every id, switch in after.switches {
-          @informed.has(id) or identical(switch, before.switches[id])
+          @rerouted.has(id) or has_same_routes(switch, before.switches[id])
         }
     }
 }
@@ -265,16 +265,18 @@ pub fn Network.advance(edit self, at: Duration, faults: [Fault]) -> ignorable Ac
     }
   }
 
-  var new_offers = List<Id>()
+  var rerouted = List<Id>(), new_offers = List<Id>()
   for id, inputs in inboxes {
     invariant if faults.is_empty() {
       every other, switch in @switches {
-        inboxes.has(other) or identical(switch, (old @switches)[other])
+        rerouted.has(other) or has_same_routes(switch, (old @switches)[other])
       }
     }
 
     changes = @switches[id].receive(inputs)
+    if changes.routes { rerouted.push(id) }
     if changes.offer { new_offers.push(id) }
+    if not changes.report and not changes.offer { continue }
     for number in copy @links_of[id] {
       link = @links[number]
       has_news = if link.is_offer_from(id) { changes.offer } else { changes.report }
@@ -293,11 +295,7 @@ pub fn Network.advance(edit self, at: Duration, faults: [Fault]) -> ignorable Ac
     _ = @events.pop_first()
   }
 
-  Activity {
-    has_faults: not faults.is_empty(),
-    informed: inboxes.keys(),
-    new_offers: new_offers.sorted(),
-  }
+  Activity { has_faults: not faults.is_empty(), rerouted, new_offers: new_offers.sorted() }
 }
 
 // Offers go down cables. Reports go up them, and both ways between top switches.

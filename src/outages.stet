@@ -29,24 +29,22 @@ pub type OutageLog { open: Map<(Id, Cause), List<Outage>> = Map(), ended: List<O
 
 pub fn OutageLog.new() -> OutageLog { OutageLog {} }
 
-// Notes each rack's losses, which last until the next call.
-pub fn OutageLog.record(edit self, at: Duration, losses: [Losses]) {
-  for source, lost in losses {
-    for cause in Cause.all { @update(source, cause, lost.by(cause), at) }
-  }
+// Notes a rack's losses, which last until the next call for that rack.
+pub fn OutageLog.record(edit self, at: Duration, source: Id, lost: Losses) {
+  for cause in Cause.all { @update(source, cause, lost.by(cause), at) }
 }
 
 fn OutageLog.update(edit self, source: Id, cause: Cause, lost: BitSet, at: Duration) {
   var newly_lost = copy lost
   edit open = @open.get_or_insert((source, cause), [])
   for edit outage in open {
-    var recovered = copy outage.destinations
-    recovered.remove_all(lost)
-    if not recovered.is_empty() {
+    if not lost.has_all(outage.destinations) {
+      var recovered = copy outage.destinations
+      recovered.remove_all(lost)
       @ended.push(Outage { source, destinations: recovered, cause, start: outage.start, end: at })
+      outage.destinations.retain_all(lost)
     }
 
-    outage.destinations.retain_all(lost)
     newly_lost.remove_all(outage.destinations)
   }
 

@@ -12,8 +12,8 @@ test "the periods are just the unbroken spells in which each pair loses traffic"
     if not repairs_all { trial.faults.truncate(trial.faults.size / 2) }
     rack_count = trial.wiring.rack_count
     var log = OutageLog.new(), expected = List<Spell>()
-    trial.each_instant((model, network, survey) => {
-      log.record(network.now, survey.losses())
+    trial.each_instant((model, network, losses) => {
+      for source, lost in losses { log.record(network.now, source, lost) }
       for source in 0..rack_count {
         for rack in 0..rack_count {
           loss = loss_between(model, network, source, rack)
@@ -46,10 +46,9 @@ test "the periods are just the unbroken spells in which each pair loses traffic"
 
 test "racks whose losses differ only beyond the 64th rack get lines of their own" {
   var log = OutageLog.new()
-  log.record(1s, [64, 65, 64].map(rack => Losses {
-    misrouted: BitSet.of([9, Size(rack)]),
-    cut_off: BitSet.new(),
-  }))
+  for source, rack in [64, 65, 64] {
+    log.record(1s, source, Losses { misrouted: BitSet.of([9, Size(rack)]), cut_off: BitSet.new() })
+  }
 
   expect log.periods()[0].flows == [
     Flows { sources: [0, 2], destinations: [9, 64] },

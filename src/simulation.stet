@@ -5,7 +5,7 @@ import ./outages { OutageLog }
 import ./report
 import ./settled
 import ./traffic { Survey }
-import ./wiring { Wiring }
+import ./wiring { Id, Wiring }
 
 // What to report beyond the usual.
 pub data Detail { tables: Bool, trace: Bool }
@@ -37,8 +37,8 @@ pub fn run<E>(
       if detail.trace and id >= wiring.rack_count { print(report.new_offer(id, network, wiring)) }
     }
 
-    survey.update(network, activity)
-    log_losses(edit outages, survey, network)
+    sources = survey.update(network, activity)
+    log_losses(edit outages, sources, survey, network)
     if network.is_quiet() {
       print(report.settled(at, network.message_count - messages_before))
       print_settled(network, wiring, detail, print)
@@ -51,11 +51,11 @@ pub fn run<E>(
   for period in periods { print(report.period(period, wiring)) }
 }
 
-fn log_losses(edit outages: OutageLog, survey: Survey, network: Network) {
+fn log_losses(edit outages: OutageLog, sources: [Id], survey: Survey, network: Network) {
   // The survey mustn't be of an earlier instant.
   proved require identical(survey.network, network)
 
-  outages.record(network.now, survey.losses())
+  for source in sources { outages.record(network.now, source, survey.losses(source)) }
 }
 
 fn print_settled<E>(network: Network, wiring: Wiring, detail: Detail, print: fn(Str) fails E) {

@@ -8,8 +8,9 @@ pub type Role = rack(Id) | middle | top
 
 pub type Input = heard(from: Id, News) | lost(neighbor: Id)
 
-// Which of the things that a switch says have changed, and so have to be sent again.
-pub data Changes { report: Bool, offer: Bool }
+// Which of the things that a switch says have changed, and so have to be sent again, and whether
+// its routes may have.
+pub data Changes { report: Bool, offer: Bool, routes: Bool }
 
 // The latest news from each neighbor whose link is thought to work.
 pub data Heard {
@@ -18,6 +19,7 @@ pub data Heard {
   peers: Map<Id, Frozen<Report>> = Map(),
 }
 
+// What a switch says depends only on what it holds now, so no fault can leave a trace behind.
 pub type Switch {
   pub readonly role: Role,
   pub readonly heard: Heard,
@@ -97,18 +99,22 @@ pub spec fn latest_news(before: Heard, inputs: [Input], side: Side, neighbor: Id
   }
 }
 
+// The two send each packet the same way.
+pub spec fn has_same_routes(a: Switch, b: Switch) -> Bool {
+  a.role == b.role
+    and identical(a.report, b.report)
+    and identical(a.heard.children, b.heard.children)
+    and identical(a.heard.parents, b.heard.parents)
+}
+
 // Returns a switch that has just started, and has heard nothing.
 pub fn Switch.new(role: Role) -> Switch {
   claim result.role == role
   claim every side: Side, neighbor: Id { result.heard.news(side, neighbor) is none }
 
-  Switch.knowing(role, Heard {})
-}
-
-// What a switch says depends only on what it holds now, so no fault can leave a trace behind.
-fn Switch.knowing(role: Role, take heard: Heard) -> Switch {
+  heard = Heard {}
   report = make_report(role, heard)
-  offer = if role is :top { compare_reach(report, heard) } else { pass_on(report.reach, heard) }
+  offer = make_offer(role, report, heard)
   Switch { role, heard, report: Frozen.of(report), offer: Frozen.of(offer) }
 }
 
@@ -123,21 +129,101 @@ pub fn Switch.receive(edit self, inputs: [Input]) -> ignorable Changes {
   // happen could keep news going round forever.
   claim result.report == not is_same_report(@report, old @report)
   claim result.offer == not is_same_offer(@offer, old @offer)
+  claim result.routes or has_same_routes(self, old self)
 
-  var heard = copy @heard
+  // A top switch hears of each change from hundreds of peers, and nearly all of that news makes no
+  // difference to it, since the racks in question are known to some peer both before and after.
+  in_question = racks_in_question(inputs, @report, @heard)
+  were_known = in_question is some(racks) and is_known_to_peers(racks, @heard)
   for done, input in inputs {
     invariant every side: Side, neighbor: Id {
-      identical(heard.news(side, neighbor), latest_news(@heard, inputs[..done], side, neighbor))
+      identical(
+        @heard.news(side, neighbor),
+        latest_news(old @heard, inputs[..done], side, neighbor),
+      )
     }
 
-    heard.record(input)
+    invariant if in_question is some(racks) { differ_only_in(racks, @report, @heard, old @heard) }
+
+    @heard.record(input)
   }
 
-  before = replace(edit self, Switch.knowing(@role, heard))
-  Changes {
-    report: not @report.says_same(before.report),
-    offer: not @offer.says_same(before.offer),
+  if were_known and in_question is some(racks) and is_known_to_peers(racks, @heard) {
+    return Changes { report: false, offer: false, routes: false }
   }
+
+  report = make_report(@role, @heard)
+  offer = make_offer(@role, report, @heard)
+  changes = Changes {
+    report: not report.says_same(@report),
+    offer: not offer.says_same(@offer),
+    routes: true,
+  }
+
+  @report = Frozen.of(report)
+  @offer = Frozen.of(offer)
+  changes
+}
+
+spec fn Heard.peer_knows(self, peer: Id, rack: Int) -> Bool {
+  @peers.get(peer) is some(report) and report.known.has(rack)
+}
+
+// The two differ only in what peers know of these racks, or of those that the switch itself knows.
+spec fn differ_only_in(racks: BitSet, own: Report, a: Heard, b: Heard) -> Bool {
+  identical(a.children, b.children)
+    and identical(a.parents, b.parents)
+    and every peer: Id, rack: Int {
+      racks.has(rack) or own.known.has(rack) or a.peer_knows(peer, rack) == b.peer_knows(peer, rack)
+    }
+}
+
+// If all the inputs are news from peers, returns the racks that they add or withdraw, apart from
+// those that the switch itself knows.
+fn racks_in_question(inputs: [Input], own: Report, heard: Heard) -> BitSet? {
+  claim if result is some(racks) {
+    every input in inputs {
+      input is :heard(peer, :from_peer(report)) and every rack: Int {
+        racks.has(rack)
+          or own.known.has(rack)
+          or report.known.has(rack) == heard.peer_knows(peer, rack)
+      }
+    }
+  }
+
+  var racks = BitSet.new()
+  for input in inputs {
+    :heard(peer, :from_peer(report)) = input else return none
+    var changed = copy report.known
+    if heard.peers.get(peer) is some(before) { changed.toggle_all(before.known) }
+    racks.add_all(changed)
+  }
+
+  racks.remove_all(own.known)
+  racks
+}
+
+// Returns true if each of the racks is known to some peer. The first few peers usually settle it.
+fn is_known_to_peers(racks: BitSet, heard: Heard) -> Bool {
+  claim result == every rack: Int {
+    if racks.has(rack) {
+      any _, peer in heard.peers { peer.known.has(rack) }
+    }
+  }
+
+  var unknown = copy racks
+  for _, peer in heard.peers {
+    invariant every rack: Int {
+      unknown.has(rack)
+        == (racks.has(rack)
+          and every id, done in heard.peers { _rest.has(id) or not done.known.has(rack) })
+    }
+
+    if unknown.is_empty() { return true }
+    unknown.remove_all(peer.known)
+  }
+
+  unknown.is_empty()
 }
 
 fn Heard.record(edit self, input: Input) {
@@ -192,6 +278,10 @@ fn offered_without_default(heard: Heard) -> BitSet {
   }
 
   racks
+}
+
+fn make_offer(role: Role, own: Report, heard: Heard) -> Offer {
+  if role is :top { compare_reach(own, heard) } else { pass_on(own.reach, heard) }
 }
 
 // The rule for a top switch: its exceptions are the racks that the top level knows of, and that it

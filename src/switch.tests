@@ -35,9 +35,22 @@ test "a rack tells its parents of racks that were offered without a default rout
 
 test "only what has changed is sent again" {
   var middle = switch_after(:middle, [parent(20, all_but([])), parent(21, all_but([]))])
-  expect middle.receive([child(100, [100])]) == Changes { report: true, offer: false }
-  expect middle.receive([parent(20, all_but([200]))]) == Changes { report: false, offer: false }
-  expect middle.receive([:lost(21)]) == Changes { report: false, offer: true }
+  expect middle.receive([child(100, [100])]) == Changes { report: true, offer: false, routes: true }
+  expect middle.receive([parent(20, all_but([200]))])
+    == Changes { report: false, offer: false, routes: true }
+  expect middle.receive([:lost(21)]) == Changes { report: false, offer: true, routes: true }
+}
+
+test "a peer's news affects a top switch just when it's the first or the last to know of a rack" {
+  var top = switch_after(:top, [child(10, [0]), peer(21, [0]), peer(22, [])])
+  affected = Changes { report: false, offer: true, routes: true }
+  unaffected = Changes { report: false, offer: false, routes: false }
+  expect top.receive([peer(21, [])]) == unaffected
+  expect top.receive([peer(21, [100])]) == affected
+  expect top.receive([peer(22, [100])]) == unaffected
+  expect top.receive([peer(21, [])]) == unaffected
+  expect top.receive([peer(22, []), peer(21, [100])]) == unaffected
+  expect top.receive([peer(21, [])]) == affected
 }
 
 test "what arrives at one instant is taken in order" {

@@ -81,37 +81,40 @@ pub fn Survey.new(network: Network, rack_count: Size) -> Survey {
   Survey { network: proof_only(network), possible, routes }
 }
 
-// This has to be called after every instant.
-pub fn Survey.update(edit self, network: Network, activity: Activity) {
+// This has to be called after every instant. It returns the racks whose losses may have changed.
+pub fn Survey.update(edit self, network: Network, activity: Activity) -> List<Id> {
   proved require activity.accounts_for(@network, network)
   claim identical(@network, network)
+  claim every source: Id {
+    if source < network.wiring.rack_count and not result.has(source) {
+      identical(@losses(source), (old self).losses(source))
+    }
+  }
 
   if activity.has_faults {
     self = Survey.new(network, @routes.rack_count)
-    return
+    return List.filled_by(@routes.rack_count, rack => rack)
   }
 
   var is_stale = List.filled(network.switches.size, false)
-  mark(edit is_stale, activity.informed)
-  @routes.refresh(network.switches, is_stale)
+  mark(edit is_stale, activity.rerouted)
+  changed = @routes.refresh(network.switches, is_stale)
   proof paths_ignore_news(@network, network, @routes.parents)
   @network = proof_only(network)
+  changed.filter(id => id < @routes.rack_count)
 }
 
-// Returns each rack's losses.
-pub fn Survey.losses(self) -> List<Losses> {
-  claim result.size == @network.wiring.rack_count and @network.has_working_parents(@parents())
-  claim every source, losses in result {
-    losses.is_right(@network.switches, @parents(), source, result.size)
-  }
+// Returns the racks to which one rack loses traffic.
+pub fn Survey.losses(self, source: Id) -> Losses {
+  require source < @routes.rack_count
+  claim @network.has_working_parents(@parents())
+    and result.is_right(@network.switches, @parents(), source, @network.wiring.rack_count)
 
   proof every_set_is_true(@routes, @network.switches)
   proof only_racks_have_paths(@network, @routes.parents)
-  List.filled_by(@routes.rack_count, rack => {
-    var misrouted = copy @possible[rack]
-    misrouted.remove_all(@routes.going_up[rack])
-    Losses { misrouted, cut_off: @possible[rack].complement(@routes.rack_count) }
-  })
+  var misrouted = copy @possible[source]
+  misrouted.remove_all(@routes.going_up[source])
+  Losses { misrouted, cut_off: @possible[source].complement(@routes.rack_count) }
 }
 
 fn children_by(parents: [List<Id>]) -> List<List<Id>> {
@@ -126,7 +129,8 @@ fn children_by(parents: [List<Id>]) -> List<List<Id>> {
 }
 
 // Works out the stale switches' sets, and passes any difference on, first up and then down.
-fn Routes.refresh(edit self, switches: [Switch], take is_stale: List<Bool>) {
+// Returns the switches whose sets in `going_up` changed.
+fn Routes.refresh(edit self, switches: [Switch], take is_stale: List<Bool>) -> ignorable List<Id> {
   proved require @is_linked() and switches.size == @parents.size and is_stale.size == switches.size
   proved require every id, switch in switches {
     is_stale[id] or (@is_fresh_going_down(id, switch) and @is_fresh_going_up(id, switch))
@@ -134,6 +138,7 @@ fn Routes.refresh(edit self, switches: [Switch], take is_stale: List<Bool>) {
 
   claim @is_linked() and @is_fresh(switches)
   claim @rack_count == old @rack_count and identical(@parents, old @parents)
+  claim every id, racks in @going_up { result.has(id) or identical(racks, (old @going_up)[id]) }
 
   for id, switch in switches {
     invariant @is_linked() and is_stale.size == switches.size
@@ -153,6 +158,7 @@ fn Routes.refresh(edit self, switches: [Switch], take is_stale: List<Bool>) {
     mark(edit is_stale, @parents[id])
   }
 
+  var changed = List<Id>()
   for id, switch in reverse switches {
     invariant @is_linked() and is_stale.size == switches.size
     invariant every other in 0..switches.size {
@@ -163,8 +169,11 @@ fn Routes.refresh(edit self, switches: [Switch], take is_stale: List<Bool>) {
     racks = @delivered_going_up(id, switch)
     if same_racks(racks, @going_up[id]) { continue }
     @going_up[id] = racks
+    changed.push(id)
     mark(edit is_stale, @children[id])
   }
+
+  changed
 }
 
 fn mark(edit is_stale: [Bool], ids: [Id]) {

@@ -3,8 +3,7 @@ import ./trials { each_trial, loss_between }
 test "the survey finds the same losses as following each packet does" (seed: u64) {
   each_trial(seed, trial => {
     rack_count = trial.wiring.rack_count
-    trial.each_instant((model, network, survey) => {
-      found = survey.losses()
+    trial.each_instant((model, network, found) => {
       for source in 0..rack_count {
         for cause in Cause.all {
           expected = List

@@ -4,7 +4,7 @@ import ./faults { Fault }
 import ./forwarding { Heading }
 import ./model { Model, random_model }
 import ./network { Network, Timing }
-import ./traffic { Cause, Survey }
+import ./traffic { Cause, Losses, Survey }
 import ./wiring { Wiring, parse }
 
 pub data Trial { model: Model, wiring: Wiring, timing: Timing, faults: List<Fault> }
@@ -26,16 +26,18 @@ pub fn each_trial(seed: u64, check: fn(Trial)) {
 }
 
 // Calls `check` after each instant in which something happens, and returns the settled network.
-pub fn Trial.each_instant(self, check: fn(Model, Network, Survey)) -> ignorable Network {
+// It passes each rack's losses, which it asks for only when the survey says that they may be new.
+pub fn Trial.each_instant(self, check: fn(Model, Network, [Losses])) -> ignorable Network {
   var model = copy @model, network = Network.new(@wiring, @timing), coming = @faults[..]
   var survey = Survey.new(network, @wiring.rack_count)
+  var losses = List.filled_by(@wiring.rack_count, source => survey.losses(source))
   while network.next_time(coming) is some(at) {
     due = coming.filter(fault => fault.at == at)
     coming = coming[due.size..]
     for fault in due { model.apply(fault) }
     activity = network.advance(at, due)
-    survey.update(network, activity)
-    check(model, network, survey)
+    for source in survey.update(network, activity) { losses[source] = survey.losses(source) }
+    check(model, network, losses)
   }
 
   network
