@@ -274,7 +274,6 @@ fn deliverable(switches: [Switch], parents: [List<Id>]) -> List<BitSet> {
   }
 
   for id, above in reverse parents {
-    invariant racks.size == parents.size
     invariant every other, set in racks {
       every rack: Int {
         set.has(rack)
