@@ -35,7 +35,11 @@ pub fn Offer.racks(self) -> read BitSet {
 }
 
 // Returns true if the offer is anything but a plain default route.
-pub fn Offer.is_exceptional(self) -> Bool { not @has_default() or not @racks().is_empty() }
+pub fn Offer.is_exceptional(self) -> Bool {
+  claim result == not (self is :all_but(_) and every rack: Int { @covers(rack) })
+
+  not @has_default() or not @racks().is_empty()
+}
 
 pub spec fn is_same_offer(a: Offer, b: Offer) -> Bool {
   a.has_default() == b.has_default() and every rack: Int { a.covers(rack) == b.covers(rack) }
