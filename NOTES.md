@@ -6,11 +6,19 @@
   traffic. It works whenever both switches run, and a fault can't name it.
 - **What if the wiring never let every top switch reach every rack?** Its exceptions would outlast
   any repair, so it's refused. To study such a network, wire it in full and fail the missing cables
-  at 0s.
+  at 0s. The report then starts with a brief loss that the real network wouldn't have.
 - **What does a switch advertise when it has no path to the top?** It withdraws its default route,
   and lists the few racks that it can still deliver to. That list is reported as an exception too.
 - **Does a rack that nobody can reach get an exception?** No, since no path is better than another.
-  Its traffic follows the default route, is dropped, and is reported as cut off.
+  Its traffic follows the default route, is dropped, and is reported as cut off. But while a top
+  switch still reaches it, it does get one, even if no other rack has a path to that switch.
+- **Should a repaired top switch wait before it offers a default route?** It offers one as soon as
+  it hears of any rack. If that's before it hears from its peers and its other children, the repair
+  itself loses some traffic, which is reported. Waiting would avoid that, but needs a timer.
+- **Can two switches have several cables between them?** A second one is refused, since a fault
+  names a cable by its ends. So a bundle is one cable, which can't fail in part.
+- **Should a `#` inside a word be refused?** It starts a comment, so `level 0 r#1 r#2` declares one
+  rack, named `r`, and only the report's first line may show that.
 
 ## Rules that must always hold
 1. Once news settles, no switch sends traffic to a parent that can't deliver it while another can.
@@ -37,7 +45,6 @@
 - A pair whose loss changes from misrouted to cut off, or back, starts a new period.
 - Faults at the same time happen in the file's order. Failing what has already failed, or repairing
   what isn't broken, is refused as a likely mistake.
-- Two switches have at most one cable between them, since a fault names a cable by its ends.
 - A line of either file ends with LF, CR LF or CR, and so does its comment.
 - A name has only ASCII letters, digits and `- _ . / :`.
 - Times are rounded down to the microsecond. So that the clock can't overflow, a fault's time is at

@@ -52,7 +52,8 @@ cables between neighboring levels. Every top switch has to have a path down to e
     cable t a b            # a cable from t to each of a and b
     cable u a b delay=5ms  # news takes longer on these
 
-A **faults** file breaks and mends cables and switches, in any order.
+A **faults** file breaks and mends cables and switches, in any order. In both files, `#` starts a
+comment, even inside a word.
 
     100ms fail a t   # the cable between a and t
     1.5s fail u      # the switch u
@@ -104,10 +105,12 @@ The proofs are about the calls that return, so they don't rule out a panic or an
 - After full repair of any accepted wiring, no exceptions remain and no traffic is lost.
 
 **Checked at run time:** each time that the report says "settled", every switch holds the latest
-news from just the neighbors that it's linked to, which is what those proofs assume.
+news from just the switches that it has working cables to, and every top switch that reaches a rack
+holds the latest from each other that does. That's what those proofs assume.
 
 **Only tested:** that news does settle, when it arrives, the periods of lost traffic, reading the
 files, and the report's counts and wording. The command is run on random networks of two to five
 levels and up to 135 racks, with overlapping faults. All that it prints is compared with a plain
 simulation that has its own clock and tables (src/reference.tests and src/expected.tests). Mistakes
-in the files, and the exit codes, have example tests.
+in the files, and the exit codes, have example tests. test/speed.sh times each kind of fault on the
+large fat tree, and slow/speed.sh, which is run by hand, times the largest outages.
