@@ -1,36 +1,36 @@
 # Notes
 
 ## Open questions about the spec
-- **How do upper switches compare their reach?** In a network of several planes, two top switches may
-  have no child in common. So each pair of them has a management link, which carries news and no
-  traffic. It works whenever both switches run, and a fault can't name it.
-- **What if the wiring never let every top switch reach every rack?** Its exceptions would outlast
-  any repair, so it's refused. To study such a network, wire it in full and fail the missing cables
-  at 0s. The report then starts with a brief loss that the real network wouldn't have.
-- **What does a switch advertise when it has no path to the top?** It withdraws its default route,
-  and lists the few racks that it can still deliver to. That list is reported as an exception too.
-- **Does a rack that nobody can reach get an exception?** No, since no path is better than another.
-  Its traffic follows the default route, is dropped, and is reported as cut off. But while a top
-  switch still reaches it, it does get one, even if no other rack has a path to that switch.
-- **Should a repaired top switch wait before it offers a default route?** It offers one as soon as
-  it hears of any rack. If that's before it hears from its peers and its other children, the repair
-  itself loses some traffic, which is reported. Waiting would avoid that, but needs a timer.
-- **Can two switches have several cables between them?** A second one is refused, since a fault
-  names a cable by its ends. So a bundle is one cable, which can't fail in part.
-- **Should a `#` inside a word be refused?** It starts a comment, so `level 0 r#1 r#2` declares one
-  rack, named `r`, and only the report's first line may show that.
+None.
 
 ## Rules that must always hold
 1. Once news settles, no switch sends traffic to a parent that can't deliver it while another can.
-2. Once news settles, no switch avoids a parent that can deliver. So traffic is lost only between
-   racks that have no path up and then down.
+2. Once news settles, no switch avoids a parent that can deliver, except by shunning it. So traffic
+   is lost only between racks that have no path up and then down.
 3. A packet that has started downward never goes up again, even while news is on its way.
-4. After full repair and settling, no exceptions remain.
+4. After full repair, which includes undraining, and settling, no exceptions remain.
 5. A lower switch passes an exception on only when all its parents are affected.
 6. News settles after the last fault, however the faults overlap.
 7. Every period in which a pair of racks can lose traffic is reported, and no other.
+8. Draining and undraining never make a pair lose traffic at a moment when it wouldn't have without
+   them, even while news is on its way.
+9. Once news settles, a pair crosses no drained part if its switches' choices, shunned or not, give
+   it a path that avoids them all.
+10. Failing a part that was just reported idle loses no traffic, so long as every rack keeps a path
+    to the top level.
 
 ## Other rules that a user would notice
+- Each pair of top switches has a management link, which carries news and no traffic. It works
+  whenever both switches run, and a fault can't name it.
+- A wiring in which some top switch can't reach some rack is refused. To study one, wire it in full
+  and fail the missing cables at 0s, which starts the report with a brief loss.
+- The list of racks from a switch that has no path to the top is reported as an exception.
+- A rack that no top switch knows of gets no exception. Its traffic follows the default route, is
+  dropped, and is reported as cut off. While a top switch reaches it, it does get one, even if no
+  other rack has a path to that switch.
+- A repaired top switch offers a default route as soon as it hears of any rack. If that's before it
+  hears from its peers and its other children, the repair loses some traffic, which is reported.
+- A second cable between two switches is refused, so a bundle is one cable, and can't fail in part.
 - A run starts with everything working and settled, and ends when news settles after the last fault.
 - Packets take no time to cross the network. Only news and noticing a change take time.
 - Both ends of a link notice every change to it, however brief, after the detection time. News on a
@@ -49,3 +49,21 @@
 - A name has only ASCII letters, digits and `- _ . / :`.
 - Times are rounded down to the microsecond. So that the clock can't overflow, a fault's time is at
   most 100 years, and a delay or the detection time is at most 24h.
+
+### Drains
+- `TIME drain|undrain SWITCH [SWITCH]` sets or lifts a drain at once, at the switch or at both ends of
+  the cable. A drained part still works, and carries news.
+- A drain may be set or lifted on a broken part, and outlasts failure and repair.
+- Draining a rack switch or a drained part, or undraining one that isn't drained, is refused.
+- A switch shuns a choice that's over a drained cable, or that has called that route a last resort.
+  It uses the choices that it doesn't shun, or all of them if it shuns them all.
+- A switch calls a route a last resort if it's drained, or if it has choices and shuns them all. It
+  tells its parents and its children in the usual messages, but top switches don't tell each other.
+- A switch takes in all of an instant's drains and news together, so a drain that's lifted at the
+  time that it's set sends no message.
+- Tables show the choices in use. A rack that isn't below has an entry just when those differ from
+  the default route's.
+- A last resort is listed among the exceptions, and traced. Without a default route, it's always
+  worded `last resort for` the racks, and a switch with no routes has none.
+- Whenever news settles, the drained parts are listed in the order of their latest drains, each with
+  the pairs that have a working path and may cross it, or as idle. A broken part is idle.
