@@ -11,8 +11,8 @@ fn report_of(racks: [Size]) -> Frozen<Report> {
 pub fn child(id: Id, racks: [Size]) -> Input { :heard(id, :from_child(report_of(racks))) }
 pub fn peer(id: Id, racks: [Size]) -> Input { :heard(id, :from_peer(report_of(racks))) }
 pub fn parent(id: Id, offer: Offer) -> Input { :heard(id, :from_parent(Frozen.of(offer))) }
-pub fn all_but(racks: [Size]) -> Offer { :all_but(BitSet.of(racks)) }
-pub fn only(racks: [Size]) -> Offer { :only(BitSet.of(racks)) }
+pub fn all_but(racks: [Size]) -> Offer { Offer { routes: :all_but(BitSet.of(racks)) } }
+pub fn only(racks: [Size]) -> Offer { Offer { routes: :only(BitSet.of(racks)) } }
 
 pub fn switch_after(role: Role, inputs: [Input]) -> Switch {
   var switch = Switch.new(role)

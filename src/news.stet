@@ -1,5 +1,6 @@
 // What switches tell each other. Each piece of news replaces the last one from that neighbor.
 import bitset { BitSet }
+import ./route_sets { RouteSet, same_racks }
 
 // What a switch tells its parents, or at the top level, the other top switches.
 pub data Report {
@@ -10,33 +11,25 @@ pub data Report {
   known: BitSet,
 }
 
-// What a switch tells its children that it can deliver to.
-pub type Offer =
-  | all_but(BitSet)  // A default route, and the exceptions to it.
-  | only(BitSet)     // No default route, since the switch has no way to the top.
+// What a switch tells its children.
+pub data Offer {
+  // What it can deliver to: a default route and the exceptions to it, or if it has no way to the
+  // top, just a list of racks.
+  routes: RouteSet,
+}
 
 // News is frozen so that all the neighbors who hear it can share one copy.
 pub type News = from_child(Frozen<Report>) | from_peer(Frozen<Report>) | from_parent(Frozen<Offer>)
 
-pub fn Offer.has_default(self) -> Bool { self is :all_but(_) }
-
-pub fn Offer.covers(self, rack: Int) -> Bool {
-  match self {
-    :all_but(racks) => not racks.has(rack)
-    :only(racks) => racks.has(rack)
-  }
-}
+pub fn Offer.has_default(self) -> Bool { @routes.has_default() }
+pub fn Offer.covers(self, rack: Int) -> Bool { @routes.has(rack) }
 
 // Returns the racks that the offer names.
-pub fn Offer.racks(self) -> read BitSet {
-  match self {
-    :all_but(racks) | :only(racks) => racks
-  }
-}
+pub fn Offer.racks(self) -> read BitSet { @routes.racks() }
 
 // Returns true if the offer is anything but a plain default route.
 pub fn Offer.is_exceptional(self) -> Bool {
-  claim result == not (self is :all_but(_) and every rack: Int { @covers(rack) })
+  claim result == not (@has_default() and every rack: Int { @covers(rack) })
 
   not @has_default() or not @racks().is_empty()
 }
@@ -48,7 +41,7 @@ pub spec fn is_same_offer(a: Offer, b: Offer) -> Bool {
 pub fn Offer.says_same(self, other: Offer) -> Bool {
   claim result == is_same_offer(self, other)
 
-  @has_default() == other.has_default() and same_racks(@racks(), other.racks())
+  @routes.is_same(other.routes)
 }
 
 pub spec fn is_same_report(a: Report, b: Report) -> Bool {
@@ -62,5 +55,3 @@ pub fn Report.says_same(self, other: Report) -> Bool {
 
   same_racks(@reach, other.reach) and same_racks(@known, other.known)
 }
-
-pub fn same_racks(a: BitSet, b: BitSet) -> Bool { a.has_all(b) and b.has_all(a) }

@@ -47,7 +47,7 @@ pub fn exceptions(network: Network, wiring: Wiring) -> Text {
 
 fn describe_offer(offer: Offer, wiring: Wiring) -> Text {
   racks = names(offer.racks().list(), wiring)
-  match offer {
+  match offer.routes {
     :all_but(_) => if racks.is_empty() { "default" } else { "default, except {racks}" }
     :only(_) => if racks.is_empty() { "no routes" } else { "no default, only {racks}" }
   }

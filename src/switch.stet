@@ -2,6 +2,7 @@
 // it, and nothing else about the network.
 import bitset { BitSet }
 import ./news { News, Offer, Report, is_same_offer, is_same_report }
+import ./route_sets { RouteSet }
 import ./wiring { Id }
 
 pub type Role = rack(Id) | middle | top
@@ -28,9 +29,9 @@ pub type Switch {
 }
   claim is_right_report(@report, @role, @heard)
   claim if @role is :top {
-    is_right_at_top(@offer, @report, @heard)
+    is_right_at_top(@offer.routes, @report, @heard)
   } else {
-    is_right_below_top(@offer, @report.reach, @heard)
+    is_right_below_top(@offer.routes, @report.reach, @heard)
   }
 
 pub spec fn is_listed_by_parent(heard: Heard, rack: Int) -> Bool {
@@ -50,9 +51,9 @@ pub spec fn is_right_report(report: Report, role: Role, heard: Heard) -> Bool {
 }
 
 // A top switch offers the racks that it reaches, and by default, those that nobody knows of.
-pub spec fn is_right_at_top(offer: Offer, report: Report, heard: Heard) -> Bool {
+pub spec fn is_right_at_top(offer: RouteSet, report: Report, heard: Heard) -> Bool {
   offer.has_default() == (any rack: Int { report.reach.has(rack) }) and every rack: Int {
-    offer.covers(rack)
+    offer.has(rack)
       == (report.reach.has(rack)
         or (offer.has_default()
           and not report.known.has(rack)
@@ -62,11 +63,10 @@ pub spec fn is_right_at_top(offer: Offer, report: Report, heard: Heard) -> Bool 
 
 // A lower switch passes an exception on just when all its parents are affected, unless it reaches
 // the rack itself.
-pub spec fn is_right_below_top(offer: Offer, reach: BitSet, heard: Heard) -> Bool {
+pub spec fn is_right_below_top(offer: RouteSet, reach: BitSet, heard: Heard) -> Bool {
   offer.has_default() == (any _, above in heard.parents { above.has_default() })
     and every rack: Int {
-      offer.covers(rack)
-        == (reach.has(rack) or any _, above in heard.parents { above.covers(rack) })
+      offer.has(rack) == (reach.has(rack) or any _, above in heard.parents { above.covers(rack) })
     }
 }
 
@@ -281,12 +281,12 @@ fn offered_without_default(heard: Heard) -> BitSet {
 }
 
 fn make_offer(role: Role, own: Report, heard: Heard) -> Offer {
-  if role is :top { compare_reach(own, heard) } else { pass_on(own.reach, heard) }
+  Offer { routes: if role is :top { compare_reach(own, heard) } else { pass_on(own.reach, heard) } }
 }
 
 // The rule for a top switch: its exceptions are the racks that the top level knows of, and that it
 // doesn't reach.
-fn compare_reach(own: Report, heard: Heard) -> Offer {
+fn compare_reach(own: Report, heard: Heard) -> RouteSet {
   claim is_right_at_top(result, own, heard)
 
   // Without this, a switch that has just started would attract traffic before it has any routes.
@@ -309,7 +309,7 @@ fn compare_reach(own: Report, heard: Heard) -> Offer {
 
 // The rule for a lower switch: its exceptions are the racks that it doesn't reach, and that none of
 // its parents offers.
-fn pass_on(reach: BitSet, heard: Heard) -> Offer {
+fn pass_on(reach: BitSet, heard: Heard) -> RouteSet {
   claim is_right_below_top(result, reach, heard)
 
   var listed = offered_without_default(heard)

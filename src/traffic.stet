@@ -6,8 +6,8 @@ import bitset { BitSet }
 import ./delivery { always_arrives, can_deliver, reaches }
 import ./forwarding { leads_down, leads_up }
 import ./network { Activity, Network }
-import ./news { same_racks }
 import ./rack_sets { add_to_each, union_of }
+import ./route_sets { same_racks }
 import ./switch { Switch }
 import ./wiring { Id }
 
