@@ -43,6 +43,15 @@ pub fn RouteSet.is_same(self, other: RouteSet) -> Bool {
   @has_default() == other.has_default() and same_racks(@racks(), other.racks())
 }
 
+// Returns those of the racks that are in the set.
+pub fn RouteSet.among(self, racks: BitSet) -> BitSet {
+  claim every rack: Int { result.has(rack) == (racks.has(rack) and @has(rack)) }
+
+  var found = if @has_default() { copy racks } else { copy @racks() }
+  if @has_default() { found.remove_all(@racks()) } else { found.retain_all(racks) }
+  found
+}
+
 pub fn RouteSet.without(take self, other: RouteSet) -> RouteSet {
   claim every route: Int {
     result.has(route) == ((old self).has(route) and not other.has(route))

@@ -1,13 +1,18 @@
-// The rules that each switch follows. A switch knows its own role and what its neighbors have told
-// it, and nothing else about the network.
+// The rules that each switch follows. A switch knows its own role, its own drains and what its
+// neighbors have told it, and nothing else about the network.
 import bitset { BitSet }
 import ./news { News, Offer, Report, is_same_offer, is_same_report }
 import ./route_sets { RouteSet }
+import ./shunning { Drains }
 import ./wiring { Id }
 
 pub type Role = rack(Id) | middle | top
 
-pub type Input = heard(from: Id, News) | lost(neighbor: Id)
+pub type Input =
+  | heard(from: Id, News)
+  | lost(neighbor: Id)
+  | switch_drain(is_set: Bool)
+  | cable_drain(neighbor: Id, is_set: Bool)
 
 // Which of the things that a switch says have changed, and so have to be sent again, and whether
 // its routes may have.
@@ -23,7 +28,9 @@ pub data Heard {
 // What a switch says depends only on what it holds now, so no fault can leave a trace behind.
 pub type Switch {
   pub readonly role: Role,
+  pub readonly drains: Drains,
   pub readonly heard: Heard,
+  pub readonly fallbacks: RouteSet,  // The routes for which it has choices, and shuns them all.
   pub readonly report: Frozen<Report>,
   pub readonly offer: Frozen<Offer>,
 }
@@ -33,6 +40,10 @@ pub type Switch {
   } else {
     is_right_below_top(@offer.routes, @report.reach, @heard)
   }
+  claim every route: Int {
+    @fallbacks.has(route) == @drains.shuns_all(@heard, @report.reach, route)
+  }
+  claim has_right_last_resorts(@report, @offer, @role, @drains, @fallbacks)
 
 pub spec fn is_listed_by_parent(heard: Heard, rack: Int) -> Bool {
   any _, offer in heard.parents { not offer.has_default() and offer.covers(rack) }
@@ -70,6 +81,22 @@ pub spec fn is_right_below_top(offer: RouteSet, reach: BitSet, heard: Heard) -> 
     }
 }
 
+// A route is a last resort if the switch is drained, or if it shuns all its choices for it.
+pub spec fn has_right_last_resorts(
+  report: Report,
+  offer: Offer,
+  role: Role,
+  drains: Drains,
+  fallbacks: RouteSet,
+) -> Bool {
+  every route: Int {
+    offer.last_resorts.has(route)
+        == (if drains.on_switch { offer.covers(route) } else { fallbacks.has(route) })
+      and report.last_resorts.has(route)
+        == (role is not :top and report.reach.has(route) and offer.last_resorts.has(route))
+  }
+}
+
 // Where a neighbor stands, as seen from a switch.
 pub type Side = child | peer | parent
 
@@ -99,23 +126,34 @@ pub spec fn latest_news(before: Heard, inputs: [Input], side: Side, neighbor: Id
   }
 }
 
+// The last setting of the drain on the cable to a neighbor, or if that's none, on the switch.
+pub spec fn latest_drain(before: Drains, inputs: [Input], neighbor: Id?) -> Bool {
+  last = inputs.last() else return before.is_set(neighbor)
+  match last {
+    :switch_drain(is_set) if neighbor is none => is_set
+    :cable_drain(other, is_set) if neighbor == other => is_set
+    else => latest_drain(before, inputs[..inputs.size - 1], neighbor)
+  }
+}
+
 // The two send each packet the same way.
 pub spec fn has_same_routes(a: Switch, b: Switch) -> Bool {
   a.role == b.role
+    and identical(a.drains, b.drains)
+    and identical(a.fallbacks, b.fallbacks)
     and identical(a.report, b.report)
     and identical(a.heard.children, b.heard.children)
     and identical(a.heard.parents, b.heard.parents)
 }
 
 // Returns a switch that has just started, and has heard nothing.
-pub fn Switch.new(role: Role) -> Switch {
-  claim result.role == role
+pub fn Switch.new(role: Role, drains: Drains = Drains {}) -> Switch {
+  claim result.role == role and identical(result.drains, drains)
   claim every side: Side, neighbor: Id { result.heard.news(side, neighbor) is none }
 
   heard = Heard {}
-  report = make_report(role, heard)
-  offer = make_offer(role, report, heard)
-  Switch { role, heard, report: Frozen.of(report), offer: Frozen.of(offer) }
+  (report, offer, fallbacks) = decide(role, drains, heard)
+  Switch { role, drains, heard, fallbacks, report: Frozen.of(report), offer: Frozen.of(offer) }
 }
 
 // Takes in everything that arrived at one instant, in order.
@@ -123,6 +161,10 @@ pub fn Switch.receive(edit self, inputs: [Input]) -> ignorable Changes {
   claim @role == old @role
   claim every side: Side, neighbor: Id {
     identical(@heard.news(side, neighbor), latest_news(old @heard, inputs, side, neighbor))
+  }
+
+  claim every neighbor: Id? {
+    @drains.is_set(neighbor) == latest_drain(old @drains, inputs, neighbor)
   }
 
   // A change that went unreported would leave neighbors out of date, and reporting one that didn't
@@ -146,20 +188,21 @@ pub fn Switch.receive(edit self, inputs: [Input]) -> ignorable Changes {
     invariant if in_question is some(racks) { differ_only_in(racks, @report, @heard, old @heard) }
 
     @heard.record(input)
+    @drains.record(input)
   }
 
   if were_known and in_question is some(racks) and is_known_to_peers(racks, @heard) {
     return Changes { report: false, offer: false, routes: false }
   }
 
-  report = make_report(@role, @heard)
-  offer = make_offer(@role, report, @heard)
+  (report, offer, fallbacks) = decide(@role, @drains, @heard)
   changes = Changes {
     report: not report.says_same(@report),
     offer: not offer.says_same(@offer),
     routes: true,
   }
 
+  @fallbacks = fallbacks
   @report = Frozen.of(report)
   @offer = Frozen.of(offer)
   changes
@@ -236,11 +279,23 @@ fn Heard.record(edit self, input: Input) {
       @peers.swap_remove(neighbor)
       @parents.swap_remove(neighbor)
     }
+    :switch_drain(_) | :cable_drain(_, _) => {}
   }
 }
 
+// Works out what a switch says, and its fallbacks. Drains decide only which routes are last
+// resorts, and never which routes there are.
+fn decide(role: Role, drains: Drains, heard: Heard) -> (Report, Offer, RouteSet) {
+  var report = make_report(role, heard)
+  routes = if role is :top { compare_reach(report, heard) } else { pass_on(report.reach, heard) }
+  fallbacks = drains.fallbacks(heard, report.reach)
+  offer = Offer { routes, last_resorts: if drains.on_switch { routes } else { fallbacks } }
+  if role is not :top { report.last_resorts = offer.last_resorts.among(report.reach) }
+  (report, offer, fallbacks)
+}
+
 fn make_report(role: Role, heard: Heard) -> Report {
-  claim is_right_report(result, role, heard)
+  claim is_right_report(result, role, heard) and result.last_resorts.is_empty()
 
   var reach = BitSet.new()
   if role is :rack(own) { reach.add(own) }
@@ -278,10 +333,6 @@ fn offered_without_default(heard: Heard) -> BitSet {
   }
 
   racks
-}
-
-fn make_offer(role: Role, own: Report, heard: Heard) -> Offer {
-  Offer { routes: if role is :top { compare_reach(own, heard) } else { pass_on(own.reach, heard) } }
 }
 
 // The rule for a top switch: its exceptions are the racks that the top level knows of, and that it

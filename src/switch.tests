@@ -1,4 +1,4 @@
-import ./inputs { all_but, child, only, parent, peer, switch_after }
+import ./inputs { all_but, child, only, parent, peer, switch_after, with_last_resorts }
 
 test "a top switch makes exceptions of the racks that only its peers reach" {
   var top = switch_after(:top, [child(10, [0, 1]), peer(21, [0, 1, 2]), peer(22, [1, 3])])
@@ -64,4 +64,35 @@ test "what arrives at one instant is taken in order" {
     child(3, [5]),
   ])
   expect middle.report.reach.list() == [4, 5]
+}
+
+test "a drained switch calls all its routes last resorts, until it's undrained" {
+  var middle = switch_after(:middle, [child(10, [0]), parent(20, all_but([1]))])
+  expect middle.receive([:switch_drain(true)])
+    == Changes { report: true, offer: true, routes: true }
+  expect middle.offer.says_same(with_last_resorts(all_but([1]), all_but([1])))
+  expect middle.report.last_resorts.list() == [0]
+  middle.receive([:switch_drain(false)])
+  expect middle.offer.says_same(all_but([1])) and middle.report.last_resorts.is_empty()
+}
+
+test "a route is a last resort only when all its choices are shunned" {
+  var middle = switch_after(:middle, [
+    child(10, [0, 1], last_resorts: [0, 1]),
+    child(11, [1]),
+    parent(20, with_last_resorts(all_but([4]), only([2, 3]))),
+    parent(21, all_but([3, 4])),
+  ])
+  expect middle.offer.says_same(with_last_resorts(all_but([4]), only([0, 3])))
+  middle.receive([:cable_drain(21, true)])
+  expect middle.offer.says_same(with_last_resorts(all_but([4]), only([0, 2, 3])))
+  middle.receive([:cable_drain(20, true)])
+  expect middle.offer.says_same(with_last_resorts(all_but([4]), all_but([1, 4])))
+  expect middle.report.last_resorts.list() == [0]
+}
+
+test "a top switch tells its children of last resorts, and not its peers" {
+  var top = switch_after(:top, [child(10, [0]), peer(21, [0])])
+  drain: Input = each(:switch_drain(true), :cable_drain(10, true))
+  expect top.receive([drain]) == Changes { report: false, offer: true, routes: true }
 }
