@@ -1,5 +1,7 @@
 // Where a switch sends a packet, and the routing table that this takes.
 import bitset { BitSet }
+import ./news { Offer, Report }
+import ./route_sets { RouteSet, default_route }
 import ./switch { Switch }
 import ./wiring { Id }
 
@@ -9,12 +11,27 @@ pub type Heading = up | down
 // A packet may take any of the listed switches, as when flows are spread over them by a hash.
 pub type Step = deliver | down(List<Id>) | up(List<Id>) | drop
 
+// A switch's choices for a rack are the children that lead to it, or if there are none, the
+// parents.
 pub spec fn leads_down(switch: Switch, child: Id, rack: Id) -> Bool {
   switch.heard.children.get(child) is some(report) and report.reach.has(rack)
 }
 
 pub spec fn leads_up(switch: Switch, parent: Id, rack: Id) -> Bool {
   switch.heard.parents.get(parent) is some(offer) and offer.covers(rack)
+}
+
+// It uses the choices that it doesn't shun, or all of them if it shuns them all.
+pub spec fn uses_child(switch: Switch, child: Id, rack: Int) -> Bool {
+  switch.heard.children.get(child) is some(report)
+    and report.reach.has(rack)
+    and (not switch.drains.shuns_child(child, report, rack) or switch.fallbacks.has(rack))
+}
+
+pub spec fn uses_parent(switch: Switch, parent: Id, route: Int) -> Bool {
+  switch.heard.parents.get(parent) is some(offer)
+    and offer.covers(route)
+    and (not switch.drains.shuns_parent(parent, offer, route) or switch.fallbacks.has(route))
 }
 
 pub fn step(switch: Switch, rack: Id, heading: Heading) -> Step {
@@ -25,11 +42,11 @@ pub fn step(switch: Switch, rack: Id, heading: Heading) -> Step {
   claim (result is :deliver) == (switch.role == :rack(rack))
   claim (result is :deliver | :down(_)) == switch.report.reach.has(rack)
   claim if result is :down(ids) {
-    ids.size > 0 and every id: Id { ids.has(id) == leads_down(switch, id, rack) }
+    ids.size > 0 and every id: Id { ids.has(id) == uses_child(switch, id, rack) }
   }
 
   claim if result is :up(ids) {
-    ids.size > 0 and every id: Id { ids.has(id) == leads_up(switch, id, rack) }
+    ids.size > 0 and every id: Id { ids.has(id) == uses_parent(switch, id, rack) }
   }
 
   claim if result is :drop and heading is :up {
@@ -37,16 +54,53 @@ pub fn step(switch: Switch, rack: Id, heading: Heading) -> Step {
   }
 
   if switch.role == :rack(rack) { return :deliver }
-  children =
-    switch.heard.children.filter_map((id, report) => if report.reach.has(rack) { id } else { none })
+  children = children_for(switch, rack)
   if not children.is_empty() { return :down(children) }
   if heading is :down { return :drop }
   parents = parents_for(switch, rack)
   if parents.is_empty() { :drop } else { :up(parents) }
 }
 
-fn parents_for(switch: Switch, rack: Id) -> List<Id> {
-  switch.heard.parents.filter_map((id, offer) => if offer.covers(rack) { id } else { none })
+fn children_for(switch: Switch, rack: Id) -> List<Id> {
+  is_fallback = switch.fallbacks.has(rack)
+  switch.heard.children.filter_map((id, report) => {
+    is_shunned = switch.drains.on_cables.has(id) or report.last_resorts.has(rack)
+    if report.reach.has(rack) and (not is_shunned or is_fallback) { id } else { none }
+  })
+}
+
+fn parents_for(switch: Switch, route: Int) -> List<Id> {
+  is_fallback = switch.fallbacks.has(route)
+  switch.heard.parents.filter_map((id, offer) => {
+    is_shunned = switch.drains.on_cables.has(id) or offer.last_resorts.has(route)
+    if offer.covers(route) and (not is_shunned or is_fallback) { id } else { none }
+  })
+}
+
+// Returns all the racks for which the switch uses a child.
+pub fn sent_down(switch: Switch, child: Id, report: Report) -> BitSet {
+  claim every rack: Int {
+    result.has(rack)
+      == (report.reach.has(rack)
+        and (not switch.drains.shuns_child(child, report, rack) or switch.fallbacks.has(rack)))
+  }
+
+  var racks = switch.drains.preferred_down(child, report)
+  if not switch.fallbacks.is_empty() { racks.add_all(switch.fallbacks.among(report.reach)) }
+  racks
+}
+
+// Returns the routes for which the switch uses a parent. That means nothing for a rack below it.
+pub fn sent_up(switch: Switch, parent: Id, offer: Offer) -> RouteSet {
+  claim every route: Int {
+    result.has(route)
+      == (offer.covers(route)
+        and (not switch.drains.shuns_parent(parent, offer, route) or switch.fallbacks.has(route)))
+  }
+
+  preferred = switch.drains.preferred_up(parent, offer)
+  if switch.fallbacks.is_empty() { return preferred }
+  preferred.union(offer.routes.intersection(switch.fallbacks))
 }
 
 // A routing table has an entry for each rack in `below` and in `exceptions`. All other racks share
@@ -57,34 +111,35 @@ pub fn table_of(switch: Switch) -> Table {
   claim every rack: Id { result.below.has(rack) == switch.report.reach.has(rack) }
 
   claim every id: Id {
-    result.default_parents.has(id)
-      == (switch.heard.parents.get(id) is some(offer) and offer.has_default())
+    result.default_parents.has(id) == uses_parent(switch, id, default_route)
   }
 
   // A rack that isn't below has an entry just when the default route would be wrong for it.
   claim every rack: Id {
     result.exceptions.has(rack)
       == (not result.below.has(rack) and any id, _ in switch.heard.parents {
-        leads_up(switch, id, rack) != result.default_parents.has(id)
+        uses_parent(switch, id, rack) != result.default_parents.has(id)
       })
   }
 
   var exceptions = BitSet.new()
-  for _, offer in switch.heard.parents {
+  for parent, offer in switch.heard.parents {
     invariant every rack: Id {
-      exceptions.has(rack) == any id, done in switch.heard.parents {
-        not _rest.has(id) and done.covers(rack) != done.has_default()
+      exceptions.has(rack) == any id, _ in switch.heard.parents {
+        not _rest.has(id)
+          and uses_parent(switch, id, rack) != uses_parent(switch, id, default_route)
       }
     }
 
-    exceptions.add_all(offer.racks())
+    exceptions.add_all(sent_up(switch, parent, offer).racks())
   }
 
   exceptions.remove_all(switch.report.reach)
-  default_parents =
-    switch.heard.parents.filter_map((id, offer) => if offer.has_default() { id } else { none })
-  prove every id, offer in switch.heard.parents { default_parents.has(id) == offer.has_default() }
-  Table { below: switch.report.reach, exceptions, default_parents }
+  Table {
+    below: switch.report.reach,
+    exceptions,
+    default_parents: parents_for(switch, default_route),
+  }
 }
 
 pub fn Table.entry_count(self) -> Int {

@@ -1,4 +1,4 @@
-import ./inputs { all_but, child, only, parent, switch_after }
+import ./inputs { all_but, child, only, parent, switch_after, with_last_resorts }
 
 fn middle() -> Switch {
   switch_after(:middle, [
@@ -33,4 +33,36 @@ test "a rack switch with no parents delivers only its own traffic" {
   rack = Switch.new(:rack(7))
   expect step(rack, 7, each(Heading.all)) == :deliver and step(rack, 8, :up) == :drop
   expect table_of(rack).entry_count() == 1
+}
+
+fn shunning_middle() -> Switch {
+  switch_after(:middle, [
+    child(10, [0, 1], last_resorts: [0, 1]),
+    child(11, [1]),
+    parent(20, all_but([])),
+    parent(21, with_last_resorts(all_but([4]), only([2]))),
+    parent(22, all_but([2, 3, 4])),
+    :cable_drain(20, true),
+  ])
+}
+
+fn step_with_shunning(rack: Id) -> Step { step(shunning_middle(), rack, :up) }
+
+test step_with_shunning {
+  0 => :down([10])
+  1 => :down([11])
+  2 => :up([20, 21])
+  3 => :up([21])
+  4 => :up([20])
+  5 => :up([21, 22])
+}
+
+test "a table shows the choices in use" {
+  routes = table_of(shunning_middle())
+  expect routes.exceptions.list() == [2, 3, 4] and routes.default_parents == [21, 22]
+}
+
+test "a shunned parent's exception needs no entry" {
+  inputs = [parent(20, all_but([1])), parent(21, all_but([])), :cable_drain(20, true)]
+  expect table_of(switch_after(:rack(0), inputs)).exceptions.is_empty()
 }

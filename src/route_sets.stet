@@ -43,6 +43,16 @@ pub fn RouteSet.is_same(self, other: RouteSet) -> Bool {
   @has_default() == other.has_default() and same_racks(@racks(), other.racks())
 }
 
+// Returns the racks that are in the set, in a network that has so many.
+pub fn RouteSet.into_racks(take self, rack_count: Size) -> BitSet {
+  claim every rack in 0..rack_count { result.has(rack) == (old self).has(rack) }
+
+  match take self {
+    :all_but(racks) => racks.complement(rack_count)
+    :only(racks) => racks
+  }
+}
+
 // Returns those of the racks that are in the set.
 pub fn RouteSet.among(self, racks: BitSet) -> BitSet {
   claim every rack: Int { result.has(rack) == (racks.has(rack) and @has(rack)) }
@@ -80,6 +90,14 @@ pub fn RouteSet.union(take self, other: RouteSet) -> RouteSet {
   }
 
   @inverse().without(other).inverse()
+}
+
+pub fn RouteSet.intersection(take self, take other: RouteSet) -> RouteSet {
+  claim every route: Int {
+    result.has(route) == ((old self).has(route) and (old other).has(route))
+  }
+
+  @without(other.inverse())
 }
 
 fn RouteSet.inverse(take self) -> RouteSet {

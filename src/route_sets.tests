@@ -12,6 +12,7 @@ test "sets of routes combine as sets do, with or without the default route" {
   for route in routes {
     expect a.without(b).has(route) == (a.has(route) and not b.has(route))
     expect a.union(b).has(route) == (a.has(route) or b.has(route))
+    expect a.intersection(b).has(route) == (a.has(route) and b.has(route))
     expect a.among(b.racks()).has(route) == (a.has(route) and b.racks().has(route))
   }
 

@@ -4,7 +4,7 @@ part proofs/traffic
 
 import bitset { BitSet }
 import ./delivery { always_arrives, can_deliver, reaches }
-import ./forwarding { leads_down, leads_up }
+import ./forwarding { sent_down, sent_up, uses_child, uses_parent }
 import ./network { Activity, Network }
 import ./rack_sets { add_to_each, union_of }
 import ./route_sets { same_racks }
@@ -192,14 +192,14 @@ fn Routes.delivered_going_down(self, id: Id, switch: Switch) -> BitSet {
   for child, report in switch.heard.children {
     invariant every rack: Int {
       delivered.has(rack)
-        == (switch.report.reach.has(rack) and every other, done in switch.heard.children {
+        == (switch.report.reach.has(rack) and every other, _ in switch.heard.children {
           _rest.has(other)
-            or not done.reach.has(rack)
+            or not uses_child(switch, other, rack)
             or child_delivers(@parents, @going_down, id, other, rack)
         })
     }
 
-    var lost = copy report.reach
+    var lost = sent_down(switch, child, report)
     if @parents[child].has(id) { lost.remove_all(@going_down[child]) }
     delivered.remove_all(lost)
   }
@@ -217,24 +217,20 @@ fn Routes.delivered_going_up(self, id: Id, switch: Switch) -> BitSet {
   var delivered = BitSet.new(), lost = BitSet.new()
   for parent, offer in switch.heard.parents {
     invariant every rack in 0..@rack_count {
-      delivered.has(rack)
-        == any other, done in switch.heard.parents { not _rest.has(other) and done.covers(rack) }
+      delivered.has(rack) == any other, _ in switch.heard.parents {
+        not _rest.has(other) and uses_parent(switch, other, rack)
+      }
     }
 
     invariant every rack in 0..@rack_count {
-      lost.has(rack) == any other, done in switch.heard.parents {
+      lost.has(rack) == any other, _ in switch.heard.parents {
         not _rest.has(other)
-          and done.covers(rack)
+          and uses_parent(switch, other, rack)
           and not parent_delivers(@parents[id], @going_up, other, rack)
       }
     }
 
-    var sent = if offer.has_default() {
-      offer.racks().complement(@rack_count)
-    } else {
-      copy offer.racks()
-    }
-
+    var sent = sent_up(switch, parent, offer).into_racks(@rack_count)
     delivered.add_all(sent)
     if @parents[id].has(parent) { sent.remove_all(@going_up[parent]) }
     lost.add_all(sent)

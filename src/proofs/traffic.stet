@@ -52,17 +52,17 @@ spec fn goes_down(
   rack: Int,
 ) -> Bool {
   (switch.role is :rack(own) and own == rack)
-    or (switch.report.reach.has(rack) and every child, report in switch.heard.children {
-      not report.reach.has(rack) or child_delivers(parents, going_down, id, child, rack)
+    or (switch.report.reach.has(rack) and every child, _ in switch.heard.children {
+      not uses_child(switch, child, rack) or child_delivers(parents, going_down, id, child, rack)
     })
 }
 
 spec fn goes_up(above: [Id], going_up: [BitSet], below: BitSet, switch: Switch, rack: Int) -> Bool {
   below.has(rack)
     or (not switch.report.reach.has(rack)
-      and (any _, offer in switch.heard.parents { offer.covers(rack) })
-      and every parent, offer in switch.heard.parents {
-        not offer.covers(rack) or parent_delivers(above, going_up, parent, rack)
+      and (any parent, _ in switch.heard.parents { uses_parent(switch, parent, rack) })
+      and every parent, _ in switch.heard.parents {
+        not uses_parent(switch, parent, rack) or parent_delivers(above, going_up, parent, rack)
       })
 }
 
@@ -100,7 +100,7 @@ proof fn going_down_is_true(routes: Routes, switches: [Switch], id: Id, rack: Id
   prove every child: Id {
     if routes.going_down[id].has(rack)
         and switches[id].role != :rack(rack)
-        and leads_down(switches[id], child, rack) {
+        and uses_child(switches[id], child, rack) {
       child < id and child_delivers(routes.parents, routes.going_down, id, child, rack)
     }
   }
@@ -125,7 +125,7 @@ proof fn going_up_is_true(routes: Routes, switches: [Switch], id: Id, rack: Id) 
   prove every parent: Id {
     if routes.going_up[id].has(rack)
         and not switches[id].report.reach.has(rack)
-        and leads_up(switches[id], parent, rack) {
+        and uses_parent(switches[id], parent, rack) {
       id < parent and parent_delivers(routes.parents[id], routes.going_up, parent, rack)
     }
   }
