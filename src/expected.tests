@@ -22,7 +22,13 @@ pub fn expected_report(trial: Trial, tables: Bool, trace: Bool) -> Expected {
     if reference.is_settled() { text.add("\n") }
     for fault in trial.faults.filter(fault => fault.at == now) {
       kind = if fault.part is :cable(_) { "cable" } else { "switch" }
-      verb = if fault.action is :failure { "fails" } else { "is repaired" }
+      verb = match fault.action {
+        :failure => "fails"
+        :repair => "is repaired"
+        :drain => "is drained"
+        :undrain => "is undrained"
+      }
+
       text.add("{format_duration(now)}: {kind} {model.part_names(fault.part).join(" ")} {verb}\n")
     }
 
@@ -78,11 +84,20 @@ fn periods(spells: [Spell]) -> List<Lost> {
 
 fn describe(says: Says) -> Text {
   listed = names(members(says.offered.map(is_offered => is_offered != says.has_default)))
-  match (says.has_default, listed.is_empty()) {
+  routes = match (says.has_default, listed.is_empty()) {
     (true, true) => "default"
     (true, false) => "default, except {listed}"
     (false, true) => "no routes"
     (false, false) => "no default, only {listed}"
+  }
+
+  offered = members(says.offered)
+  last_resorts = names(offered.filter(rack => says.last_resorts[rack]))
+  others = names(offered.filter(rack => not says.last_resorts[rack]))
+  if says.default_is_last_resort {
+    routes + if others.is_empty() { "; last resort" } else { "; last resort except for {others}" }
+  } else {
+    if last_resorts.is_empty() { routes } else { "{routes}; last resort for {last_resorts}" }
   }
 }
 
@@ -133,8 +148,7 @@ fn table_entries(reference: Reference, id: Size) -> List<Entry> {
     Entry { text: "n{rack}: {route}" }
   })
 
-  defaults = reference.news(id, 1)
-    .filter_map(((parent, says)) => if says.has_default { parent } else { none })
+  defaults = reference.parents_for(id, none)
   for rack, is_below in reach {
     parents = reference.parents_for(id, rack)
     if is_below or parents == defaults { continue }

@@ -1,16 +1,19 @@
-// Reads the faults file, in which each line breaks or mends one cable or switch.
+// Reads the faults file, in which each line breaks, mends, drains or undrains one cable or switch.
 //
 //     100ms fail a s1    the cable between a and s1 breaks
 //     2s repair s2       the switch s2 starts again
+//     3s drain s1        traffic keeps off the switch s1 where it can
 import ./lines { Line, Time }
 import ./wiring { Id, Wiring }
 
 // A cable is named by its position in the wiring's list.
 pub type Part = cable(Size) | switch(Id)
 
-pub table Action | word: Str {
-  failure        | "fail"
-  repair         | "repair"
+pub table Action | word: Str | verb: Str {
+  failure        | "fail"    | "fails"
+  repair         | "repair"  | "is repaired"
+  drain          | "drain"   | "is drained"
+  undrain        | "undrain" | "is undrained"
 }
 
 pub data Fault { at: Time, action: Action, part: Part }
@@ -18,12 +21,16 @@ pub data Fault { at: Time, action: Action, part: Part }
 // Returns the faults in order of time. Those at the same time keep the file's order.
 pub fn parse(text: Str, wiring: Wiring) -> List<Fault> {
   entries = lines.split(text).map(line => (parse_fault(line, wiring), line))
-  var faults = List<Fault>(), broken = Set<Part>()
+  var faults = List<Fault>(), broken = Set<Part>(), drained = Set<Part>()
   for (fault, line) in entries.sorted_by(((fault, _)) => fault.at) {
     name = part_name(fault.part, wiring)
     match fault.action {
       :failure => if not broken.add(fault.part) { fail line.mistake("{name} has already failed") }
       :repair => if not broken.swap_remove(fault.part) { fail line.mistake("{name} isn't broken") }
+      :drain => if not drained.add(fault.part) { fail line.mistake("{name} is already drained") }
+      :undrain => if not drained.swap_remove(fault.part) {
+        fail line.mistake("{name} isn't drained")
+      }
     }
 
     faults.push(fault)
@@ -42,7 +49,7 @@ pub fn part_name(part: Part, wiring: Wiring) -> Text {
   }
 }
 
-const usage = "expected: TIME fail|repair SWITCH [SWITCH]"
+const usage = "expected: TIME fail|repair|drain|undrain SWITCH [SWITCH]"
 
 fn parse_fault(line: Line, wiring: Wiring) -> Fault {
   [when, word, ..] = line.words else fail line.mistake(usage)
@@ -54,6 +61,10 @@ fn parse_fault(line: Line, wiring: Wiring) -> Fault {
       :cable(number else fail line.mistake("there's no cable between {a} and {b}"))
     }
     else => fail line.mistake(usage)
+  }
+
+  if action is :drain and part is :switch(id) and id < wiring.rack_count {
+    fail line.mistake("{wiring.name(id)} is a rack switch, which can't be drained")
   }
 
   Fault { at: line.time(when), action, part }

@@ -226,10 +226,16 @@ test "the management links use --delay, whatever the cables' delays are" with sc
 }
 
 // Runs the command on a made-up network and faults, checks all that it prints, and returns that.
-fn check_random_run(seed: u64, fewest_racks: Size, most_racks: Size) -> ignorable Text {
+fn check_random_run(
+  seed: u64,
+  fewest_racks: Size,
+  most_racks: Size,
+  has_drains: Bool,
+) -> ignorable Text {
   var rng = random.new(seed)
   rack_count = rng.between(fewest_racks, most_racks)
   var trial = random_trial(edit rng, rack_count)
+  if has_drains { trial = trial.with_drains(edit rng) }
   if rng.chance(0.3) { trial.faults.truncate(trial.faults.size / 2) }
   tables = rng.chance(0.5)
   trace = rng.chance(0.5)
@@ -249,22 +255,41 @@ fn check_random_run(seed: u64, fewest_racks: Size, most_racks: Size) -> ignorabl
 }
 
 test "the whole report agrees with a plain simulation" (seed: u64) with scenarios {
-  with_tool(() => { check_random_run(seed, 1, 16) })
+  with_tool(() => { check_random_run(seed, 1, 16, has_drains: each(false, true)) })
 }
 
 // A set of racks is stored in words of 64 bits.
 test "the whole report agrees with a plain simulation of over 64 racks" (seed: u64) with scenarios {
   set_time_limit(120s)
-  with_tool(() => { check_random_run(seed, 65, 135) })
+  with_tool(() => {
+    check_random_run(seed, 65, 135, has_drains: each(false, true))
+  })
 }
 
 test "the made-up runs reach every wording in the report" with scenarios {
   with_tool(() => {
     var text = ""
-    for seed in 0..100 { text.add(check_random_run(u64(seed), 9, 16)) }
+    for seed in 0..100 {
+      for has_drains in [false, true] { text.add(check_random_run(u64(seed), 9, 16, has_drains)) }
+    }
+
     for wording in [
-      "every rack but", "every rack ->", "onward", "misrouted", "cut off", "advertises",
-      "default, except", "no default, only", "no routes", ": drop", ": down to", " -  ",
+      "every rack but",
+      "every rack ->",
+      "onward",
+      "misrouted",
+      "cut off",
+      "advertises",
+      "default, except",
+      "no default, only",
+      "no routes",
+      ": drop",
+      ": down to",
+      " -  ",
+      "is undrained",
+      "; last resort\n",
+      "; last resort except for",
+      "; last resort for",
     ] {
       expect text.contains(wording)
     }

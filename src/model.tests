@@ -1,5 +1,5 @@
-// A slow, plain picture of a network and what's broken in it, written from the spec's words. It
-// shares no logic with the program. It also makes up networks and faults for the tests.
+// A slow, plain picture of a network and what's broken or drained in it, written from the spec's
+// words. It shares no logic with the program. It also makes up networks and faults for the tests.
 import random { Rng }
 import ./faults { Action, Fault, Part }
 
@@ -8,6 +8,7 @@ pub data Model {
   cables: List<(Size, Size)> = [],
   delays: Map<(Size, Size), Duration> = Map(),  // Of the cables that have their own.
   broken: Set<Part> = Set(),
+  drained: List<Part> = [],  // In the order of their latest drains.
 }
 
 pub fn Model.rack_count(self) -> Size { @levels.count(level => level == 0) }
@@ -45,7 +46,25 @@ pub fn Model.can_deliver(self, id: Size, rack: Size) -> Bool {
 }
 
 pub fn Model.apply(edit self, fault: Fault) {
-  if fault.action is :failure { @broken.add(fault.part) } else { @broken.swap_remove(fault.part) }
+  match fault.action {
+    :failure => @broken.add(fault.part)
+    :repair => @broken.swap_remove(fault.part)
+    :drain => @drained.push(fault.part)
+    :undrain => @drained.retain(part => part != fault.part)
+  }
+}
+
+// Returns true if the cable between two switches, which may come in either order, is drained.
+pub fn Model.is_drained(self, a: Size, b: Size) -> Bool {
+  @drained.any(part => part is :cable(number) and @cables[number] == (min(a, b), max(a, b)))
+}
+
+// Returns the switches at which a part is drained or undrained.
+pub fn Model.ends(self, part: Part) -> List<Size> {
+  match part {
+    :switch(id) => [id]
+    :cable(number) => [@cables[number].0, @cables[number].1]
+  }
 }
 
 // Makes an irregular network of two to five levels, in which each top switch reaches every rack.
@@ -103,12 +122,7 @@ pub fn Model.wiring_text(self) -> Text {
   text
 }
 
-pub fn Model.part_names(self, part: Part) -> List<Text> {
-  match part {
-    :switch(id) => ["n{id}"]
-    :cable(number) => ["n{@cables[number].0}", "n{@cables[number].1}"]
-  }
-}
+pub fn Model.part_names(self, part: Part) -> List<Text> { @ends(part).map(id => "n{id}") }
 
 // Writes the faults file in no order, except among the faults that have the same time.
 pub fn Model.faults_text(self, faults: [Fault], edit rng: Rng) -> Text {
@@ -118,7 +132,13 @@ pub fn Model.faults_text(self, faults: [Fault], edit rng: Rng) -> Text {
     for fault in together {
       var names = @part_names(fault.part)
       rng.shuffle(edit names)
-      word = if fault.action is :failure { "fail" } else { "repair" }
+      word = match fault.action {
+        :failure => "fail"
+        :repair => "repair"
+        :drain => "drain"
+        :undrain => "undrain"
+      }
+
       text.add("{fault.at.micros()}us {word} {names.join(" ")}\n")
     }
 
@@ -153,6 +173,42 @@ pub fn Model.random_faults(self, edit rng: Rng) -> List<Fault> {
   }
 
   faults
+}
+
+// Adds drains and undrains to the faults, some at their times, some just after and some between
+// them, and at last lifts them all.
+pub fn Model.with_random_drains(self, faults: [Fault], edit rng: Rng) -> List<Fault> {
+  var times = List<Duration>()
+  for _ in 0..1 + rng.below(12) {
+    near: Duration = rng.choice(faults).map(fault => fault.at) else 0s
+    times.push(near + if rng.chance(0.4) { (1 + rng.below(3)) * 200ms } else { rng.below(8) * 1ms })
+  }
+
+  var all = copy faults, drained = List<Part>(), last = faults.last().map(fault => fault.at) else 0s
+  for at in times.sorted() {
+    part: Part = if rng.chance(0.15) and rng.choice(drained) is some(again) {
+      again
+    } else if rng.chance(0.2) and rng.choice(faults) is some(fault) {
+      fault.part
+    } else {
+      @random_part(edit rng)
+    }
+
+    if part is :switch(id) and @levels[id] == 0 { continue }
+    action: Action = if drained.has(part) { :undrain } else { :drain }
+    if action is :undrain { drained.retain(other => other != part) } else { drained.push(part) }
+    if rng.chance(0.5) and all.all(fault => fault.at != at or fault.action is :failure | :repair) {
+      all.insert(0, Fault { at, action, part })
+    } else {
+      all.push(Fault { at, action, part })
+    }
+  }
+
+  for part in drained {
+    all.push(Fault { at: last + (1000 + rng.below(4)) * 1ms, action: :undrain, part })
+  }
+
+  all.sorted_by(fault => fault.at)
 }
 
 // Picks the level first, or a network with many racks would seldom have a fault higher up.

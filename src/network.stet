@@ -37,15 +37,16 @@ fn Event.is_lost(self, links: [Link]) -> Bool {
 
 // What happened in one instant.
 pub data Activity {
-  has_faults: Bool,
-  rerouted: List<Id>,    // The switches whose routes may have been changed by news or a lost link.
+  has_failures_or_repairs: Bool,
+  rerouted: List<Id>,    // The switches whose routes news, a lost link or a drain may have changed.
   new_offers: List<Id>,  // The switches whose offers changed.
 }
 
-// Unless there were faults, the same cables work, and only the rerouted switches have new routes.
+// Unless a part failed or was repaired, the same cables work, and only the rerouted switches have
+// new routes.
 pub spec fn Activity.accounts_for(self, before: Network, after: Network) -> Bool {
   identical(after.wiring, before.wiring)
-    and if not @has_faults {
+    and if not @has_failures_or_repairs {
       (every part: Part { after.is_broken(part) == before.is_broken(part) })
         and every id, switch in after.switches {
           @rerouted.has(id) or has_same_routes(switch, before.switches[id])
@@ -69,6 +70,9 @@ pub type Network {
   claim every link in @links { link.is_refreshed(@is_running) }
 
 type Events = SortedMap<Duration, List<Event>>
+
+// What each switch has to take in at one instant.
+type Inboxes = Map<Id, List<Input>>
 
 pub spec fn has_roles(switches: [Switch], wiring: Wiring) -> Bool {
   switches.size == wiring.nodes.size and every id, switch in switches {
@@ -109,10 +113,10 @@ pub spec fn Network.is_broken(self, part: Part) -> Bool {
   }
 }
 
-// A part is broken if the last fault that named it was a failure.
+// A part is broken if it has failed since it was last repaired. Drains have no say in that.
 pub spec fn is_broken_after(was_broken: Bool, faults: [Fault], part: Part) -> Bool {
   last = faults.last() else return was_broken
-  if last.part == part { return last.action is :failure }
+  if last.part == part and last.action is :failure | :repair { return last.action is :failure }
   is_broken_after(was_broken, faults[..faults.size - 1], part)
 }
 
@@ -237,15 +241,21 @@ pub fn Network.advance(edit self, at: Duration, faults: [Fault]) -> ignorable Ac
   }
 
   @now = at
+  var inboxes: Inboxes = Map(), has_failures_or_repairs = false
   for done, fault in faults {
     invariant every part: Part {
       @is_broken(part) == is_broken_after((old self).is_broken(part), faults[..done], part)
     }
 
-    @apply(fault)
+    if fault.action is :drain | :undrain {
+      @post_drain(fault.part, fault.action is :drain, edit inboxes)
+    } else {
+      @apply(fault)
+      has_failures_or_repairs = true
+    }
   }
 
-  var inboxes = Map<Id, List<Input>>(), opened = List<Size>()
+  var opened = List<Size>()
   for event in @events.remove(at) else [] {
     if event.is_lost(@links) { continue }
     match event {
@@ -267,7 +277,7 @@ pub fn Network.advance(edit self, at: Duration, faults: [Fault]) -> ignorable Ac
 
   var rerouted = List<Id>(), new_offers = List<Id>()
   for id, inputs in inboxes {
-    invariant if faults.is_empty() {
+    invariant if not has_failures_or_repairs {
       every other, switch in @switches {
         rerouted.has(other) or has_same_routes(switch, (old @switches)[other])
       }
@@ -295,7 +305,7 @@ pub fn Network.advance(edit self, at: Duration, faults: [Fault]) -> ignorable Ac
     _ = @events.pop_first()
   }
 
-  Activity { has_faults: not faults.is_empty(), rerouted, new_offers: new_offers.sorted() }
+  Activity { has_failures_or_repairs, rerouted, new_offers: new_offers.sorted() }
 }
 
 // Offers go down cables. Reports go up them, and both ways between top switches.
@@ -321,7 +331,20 @@ fn Network.schedule(edit self, wait: Duration, take event: Event) {
   @events.get_or_insert(@now + wait, []).push(event)
 }
 
+// A drain is a setting, so a switch knows of it at once, even if the part is broken.
+fn Network.post_drain(self, part: Part, is_set: Bool, edit inboxes: Inboxes) {
+  match part {
+    :switch(id) => inboxes.get_or_insert(id, []).push(:switch_drain(is_set))
+    :cable(number) => {
+      link = @links[number]
+      inboxes.get_or_insert(link.lower, []).push(:cable_drain(link.upper, is_set))
+      inboxes.get_or_insert(link.upper, []).push(:cable_drain(link.lower, is_set))
+    }
+  }
+}
+
 fn Network.apply(edit self, fault: Fault) {
+  proved require fault.action is :failure | :repair
   claim identical(@wiring, old @wiring)
   claim every part: Part {
     @is_broken(part)
@@ -337,8 +360,11 @@ fn Network.apply(edit self, fault: Fault) {
     :switch(id) => {
       @is_running[id] = fault.action is :repair
 
-      // A switch that fails forgets all that it has heard.
-      if fault.action is :failure { @switches[id] = Switch.new(@switches[id].role) }
+      // A switch that fails forgets all that it has heard, but keeps its drains.
+      if fault.action is :failure {
+        @switches[id] = Switch.new(@switches[id].role, @switches[id].drains)
+      }
+
       for number in @links_of[id] {
         @links[number].refresh(number, @is_running, noticed_at, edit @events)
       }

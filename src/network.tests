@@ -4,15 +4,35 @@ import ./reference { Reference }
 import ./trials { each_trial }
 import ./wiring as wirings
 
-fn settled_step(model: Model, id: Id, rack: Id) -> forwarding.Step {
-  if id == rack { return :deliver }
-  children = model.children(id).filter(child => model.reaches(child, rack))
-  if not children.is_empty() { return :down(children.sorted()) }
-  parents = model.parents(id).filter(parent => model.can_deliver(parent, rack))
-  if parents.is_empty() { :drop } else { :up(parents.sorted()) }
+// Returns the neighbors that can deliver, among the children if there are any, and else the
+// parents.
+fn able_neighbors(model: Model, id: Id, rack: Id) -> List<Id> {
+  if model.reaches(id, rack) {
+    model.children(id).filter(child => model.reaches(child, rack))
+  } else {
+    model.parents(id).filter(parent => model.can_deliver(parent, rack))
+  }
 }
 
-test "once news settles, a switch uses just the neighbors that can deliver" (seed: u64) {
+// Returns true if a packet that's sent to the neighbor can keep off all the drained parts.
+fn is_clear(model: Model, id: Id, neighbor: Id, rack: Id) -> Bool {
+  not model.is_drained(id, neighbor)
+    and not model.drained.has(:switch(neighbor))
+    and (neighbor == rack
+      or able_neighbors(model, neighbor, rack).any(next => is_clear(model, neighbor, next, rack)))
+}
+
+fn settled_step(model: Model, id: Id, rack: Id) -> forwarding.Step {
+  if id == rack { return :deliver }
+  able = able_neighbors(model, id, rack).sorted()
+  clear = able.filter(neighbor => is_clear(model, id, neighbor, rack))
+  used = if clear.is_empty() { able } else { clear }
+  if used.is_empty() { :drop } else if model.reaches(id, rack) { :down(used) } else { :up(used) }
+}
+
+test "once news settles, a switch uses the neighbors that can deliver, or the clear ones" (
+  seed: u64,
+) {
   each_trial(seed, trial => {
     trial.each_instant((model, network, _) => {
       if not network.is_quiet() { return }
@@ -64,8 +84,10 @@ test "news comes at the same times as in a plain simulation, and says the same" 
       for id, switch in network.switches {
         says = reference.says[id]
         expect switch.offer.has_default() == says.has_default
+        expect switch.offer.last_resorts.has_default() == says.default_is_last_resort
         for rack, is_offered in says.offered {
           expect switch.offer.covers(rack) == is_offered
+          expect switch.offer.last_resorts.has(rack) == says.last_resorts[rack]
           expect switch.report.reach.has(rack) == says.reach[rack]
           expect switch.report.known.has(rack) == says.known[rack]
         }

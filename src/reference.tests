@@ -7,12 +7,15 @@ import ./network { Timing }
 // A set of racks, with an item for each rack.
 pub type Racks = List<Bool>
 
-// A report has `reach` and `known`, and an offer has the other two fields.
+// A report has `reach` and `known`, and an offer has `has_default` and `offered`. Each also says
+// which of its routes are last resorts.
 pub data Says {
   reach: Racks = [],
   known: Racks = [],
   has_default: Bool = false,
   offered: Racks = [],
+  last_resorts: Racks = [],
+  default_is_last_resort: Bool = false,
 }
 
 // One direction of a cable or a management link.
@@ -89,6 +92,7 @@ pub fn Reference.advance(edit self, now: Duration, faults: [Fault]) {
       @says[id] = @think(id)
     }
 
+    if fault.action is :drain | :undrain { informed.extend(@model.ends(fault.part)) }
     @follow_links()
   }
 
@@ -109,14 +113,20 @@ pub fn Reference.advance(edit self, now: Duration, faults: [Fault]) {
   for edit channel in @channels {
     since = channel.working_since else continue
     if now < since + @detect { continue }
-    Says { reach, known, has_default, offered } = @says[channel.from]
-    is_downward = @model.levels[channel.to] < @model.levels[channel.from]
-    news = if is_downward { Says { has_default, offered } } else { Says { reach, known } }
+    news = @says[channel.from].told(@model.levels[channel.to] - @model.levels[channel.from])
     if channel.last_sent == news { continue }
     channel.last_sent = news
     channel.on_its_way.push((now + channel.delay, news))
     @message_count += 1
   }
+}
+
+// Returns the part of what a switch says that it tells a neighbor so many levels above it.
+fn Says.told(self, levels_up: Int) -> Says {
+  if levels_up < 0 { return Says { ..self, reach: [], known: [] } }
+  if levels_up == 0 { return Says { reach: @reach, known: @known } }
+  last_resorts = List.filled_by(@reach.size, rack => @reach[rack] and @last_resorts[rack])
+  Says { reach: @reach, known: @known, last_resorts }
 }
 
 fn Reference.follow_links(edit self) {
@@ -139,7 +149,7 @@ fn Reference.follow_links(edit self) {
 }
 
 // Returns the neighbors that a switch has heard from, so many levels above it, with what they said.
-pub fn Reference.news(self, id: Size, levels_up: Int) -> List<(Size, Says)> {
+fn Reference.news(self, id: Size, levels_up: Int) -> List<(Size, Says)> {
   level = @model.levels[id] + levels_up
   @heard[id]
     .filter_map((from, says) => if @model.levels[from] == level { (from, says) } else { none })
@@ -170,24 +180,58 @@ fn Reference.think(self, id: Size) -> Says {
       }
   })
 
-  Says { reach, known, has_default, offered }
+  is_drained = @model.drained.has(:switch(id))
+  last_resorts = List.filled_by(rack_count, rack => {
+    choices = if reach[rack] { @choices_down(id, rack) } else { @choices_up(id, rack) }
+    offered[rack] and (is_drained or are_all_shunned(choices))
+  })
+
+  default_is_last_resort = has_default and (is_drained or are_all_shunned(@choices_up(id, none)))
+  Says { reach, known, has_default, offered, last_resorts, default_is_last_resort }
+}
+
+data Choice { to: Size, is_shunned: Bool }
+
+fn are_all_shunned(choices: [Choice]) -> Bool {
+  not choices.is_empty() and choices.all(choice => choice.is_shunned)
+}
+
+fn in_use(choices: [Choice]) -> List<Size> {
+  uses_all = are_all_shunned(choices)
+  choices
+    .filter_map(choice => if uses_all or not choice.is_shunned { choice.to } else { none })
+    .sorted()
+}
+
+fn Reference.choices_down(self, id: Size, rack: Size) -> List<Choice> {
+  @heard[id].filter_map((from, says) => {
+    if not @is_below(from, id) or not says.reach[rack] { return none }
+    Choice { to: from, is_shunned: says.last_resorts[rack] or @model.is_drained(id, from) }
+  })
+}
+
+// With no rack, these are the choices for the default route.
+fn Reference.choices_up(self, id: Size, rack: Size?) -> List<Choice> {
+  @heard[id].filter_map((from, says) => {
+    if not @is_below(id, from) { return none }
+    (is_offered, is_last_resort) = if rack is some(number) {
+      (says.offered[number], says.last_resorts[number])
+    } else {
+      (says.has_default, says.default_is_last_resort)
+    }
+
+    if not is_offered { return none }
+    Choice { to: from, is_shunned: is_last_resort or @model.is_drained(id, from) }
+  })
 }
 
 // Returns the neighbors to which a switch may send a packet, among its children or its parents.
 pub fn Reference.children_for(self, id: Size, rack: Size) -> List<Size> {
-  @heard[id]
-    .filter_map((from, says) => if says.reach.get(rack) == true and @is_below(from, id) {
-      from
-    } else {
-      none
-    })
-    .sorted()
+  in_use(@choices_down(id, rack))
 }
 
-pub fn Reference.parents_for(self, id: Size, rack: Size) -> List<Size> {
-  @heard[id]
-    .filter_map((from, says) => if says.offered.get(rack) == true { from } else { none })
-    .sorted()
+pub fn Reference.parents_for(self, id: Size, rack: Size?) -> List<Size> {
+  in_use(@choices_up(id, rack))
 }
 
 fn Reference.is_below(self, lower: Size, upper: Size) -> Bool {

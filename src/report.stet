@@ -17,8 +17,7 @@ pub fn summary(wiring: Wiring) -> Text {
 }
 
 pub fn fault(fault: Fault, wiring: Wiring) -> Text {
-  verb = if fault.action is :failure { "fails" } else { "is repaired" }
-  "{time.format_duration(fault.at)}: {faults.part_name(fault.part, wiring)} {verb}\n"
+  "{time.format_duration(fault.at)}: {faults.part_name(fault.part, wiring)} {fault.action.verb}\n"
 }
 
 pub fn settled(at: Duration, message_count: Int) -> Text {
@@ -47,10 +46,18 @@ pub fn exceptions(network: Network, wiring: Wiring) -> Text {
 
 fn describe_offer(offer: Offer, wiring: Wiring) -> Text {
   racks = names(offer.racks().list(), wiring)
-  match offer.routes {
+  routes = match offer.routes {
     :all_but(_) => if racks.is_empty() { "default" } else { "default, except {racks}" }
     :only(_) => if racks.is_empty() { "no routes" } else { "no default, only {racks}" }
   }
+
+  if offer.last_resorts.is_empty() { routes } else { "{routes}; {last_resorts(offer, wiring)}" }
+}
+
+fn last_resorts(offer: Offer, wiring: Wiring) -> Text {
+  if offer.last_resorts is :only(racks) { return "last resort for {names(racks.list(), wiring)}" }
+  others = offer.routes.without(offer.last_resorts).racks().list()
+  if others.is_empty() { "last resort" } else { "last resort except for {names(others, wiring)}" }
 }
 
 // Sums up the routing tables of the running switches, level by level.

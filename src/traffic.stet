@@ -91,7 +91,7 @@ pub fn Survey.update(edit self, network: Network, activity: Activity) -> List<Id
     }
   }
 
-  if activity.has_faults {
+  if activity.has_failures_or_repairs {
     self = Survey.new(network, @routes.rack_count)
     return List.filled_by(@routes.rack_count, rack => rack)
   }

@@ -16,12 +16,19 @@ pub fn random_trial(edit rng: Rng, rack_count: Size) -> Trial {
   Trial { model, wiring, timing, faults: model.random_faults(edit rng) }
 }
 
-// Calls `check` with each of several trials, since one is small and quick.
+pub fn Trial.with_drains(self, edit rng: Rng) -> Trial {
+  Trial { ..self, faults: @model.with_random_drains(@faults, edit rng) }
+}
+
+// Calls `check` with each of several trials, since one is small and quick. Each is tried without
+// drains, and then with some.
 pub fn each_trial(seed: u64, check: fn(Trial)) {
   var rng = random.new(seed)
   for _ in 0..8 {
     rack_count = 1 + rng.below(4)
-    check(random_trial(edit rng, rack_count))
+    trial = random_trial(edit rng, rack_count)
+    check(trial)
+    check(trial.with_drains(edit rng))
   }
 }
 
