@@ -1,21 +1,14 @@
 // Turns the losses at each instant into periods of lost traffic.
 import bitset { BitSet }
+import ./flows { Fan, Flows, merge_sources, pair_count }
 import ./traffic { Cause, Losses }
 import ./wiring { Id }
-
-// Traffic from each of the sources to each of the destinations other than itself.
-pub data Flows { sources: List<Id>, destinations: List<Id> }
 
 // All the traffic that began to be lost at one time and stopped at another, for the same cause. It
 // has no end if the loss outlasts the run.
 pub data Period { start: Duration, end: Duration?, cause: Cause, flows: List<Flows> }
 
-pub fn Period.pair_count(self) -> Int {
-  @flows.sum(flows => {
-    to_itself = BitSet.of(flows.sources).count_shared(BitSet.of(flows.destinations))
-    flows.sources.size * flows.destinations.size - to_itself
-  })
-}
+pub fn Period.pair_count(self) -> Int { pair_count(@flows) }
 
 data Outage {
   source: Id,
@@ -73,33 +66,12 @@ pub fn OutageLog.periods(self) -> List<Period> {
       start: first.start,
       end: first.end,
       cause: first.cause,
-      flows: merge_sources(together),
+      flows: merge_sources(together.map(outage => Fan {
+        source: outage.source,
+        destinations: outage.destinations,
+      })),
     })
   }
 
   periods
-}
-
-// Puts together the sources that lose traffic to the same racks. Racks that lose each other's
-// traffic differ only in leaving themselves out, so those are put together too.
-fn merge_sources(outages: [Outage]) -> List<Flows> {
-  var sharers = Map<List<u64>, Int>()
-  for outage in outages { sharers.increment(outage.racks_involved().key()) }
-
-  var merged = Map<List<u64>, Flows>()
-  for outage in outages {
-    involved = outage.racks_involved()
-    racks = if sharers[involved.key()] > 1 { involved } else { outage.destinations }
-    edit flows =
-      merged.get_or_insert(racks.key(), Flows { sources: [], destinations: racks.list() })
-    flows.sources.push(outage.source)
-  }
-
-  merged.values()
-}
-
-fn Outage.racks_involved(self) -> BitSet {
-  var racks = copy @destinations
-  racks.add(@source)
-  racks
 }

@@ -3,6 +3,7 @@ import bitset { BitSet }
 import time
 import unicode
 import ./faults { Fault }
+import ./flows { Flows }
 import ./forwarding
 import ./network { Network }
 import ./news { Offer }
@@ -111,11 +112,15 @@ pub fn period(period: Period, wiring: Wiring) -> Text {
     "{start} onward"
   }
 
-  var text = "  {span}: {period.cause.label}, {period.pair_count().with_noun("pair", "pairs")}\n"
-  for flows in period.flows {
-    text.add(
-      "    {racks_in_brief(flows.sources, wiring)} -> {racks_in_brief(flows.destinations, wiring)}\n"
-    )
+  heading = "  {span}: {period.cause.label}, {period.pair_count().with_noun("pair", "pairs")}\n"
+  heading + flow_lines(period.flows, "    ", wiring)
+}
+
+fn flow_lines(groups: [Flows], indent: Str, wiring: Wiring) -> Text {
+  var text = ""
+  for flows in groups {
+    sources = racks_in_brief(flows.sources, wiring)
+    text.add("{indent}{sources} -> {racks_in_brief(flows.destinations, wiring)}\n")
   }
 
   text
