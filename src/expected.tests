@@ -1,12 +1,15 @@
 // The report that a run should print, worked out from the plain simulation alone.
 import time { format_duration }
+import ./faults { Part }
+import ./model { Model }
 import ./reference { Racks, Reference, Says }
 import ./trials { Trial }
 
 // A period of lost traffic, with its heading as printed, and each source and destination in order.
 pub data Lost { heading: Text, pairs: List<(Size, Size)> }
 
-// The text runs up to the list of lost traffic, whose lines may group the pairs in any way.
+// The text runs up to the list of lost traffic. Lines of pairs may group them in any way, so the
+// text spells out those of the drained parts.
 pub data Expected { text: Text, lost: List<Lost> }
 
 data Spell { start: Duration, end: Duration?, cause: Text, pair: (Size, Size) }
@@ -21,7 +24,6 @@ pub fn expected_report(trial: Trial, tables: Bool, trace: Bool) -> Expected {
   while reference.next_time(trial.faults) is some(now) {
     if reference.is_settled() { text.add("\n") }
     for fault in trial.faults.filter(fault => fault.at == now) {
-      kind = if fault.part is :cable(_) { "cable" } else { "switch" }
       verb = match fault.action {
         :failure => "fails"
         :repair => "is repaired"
@@ -29,7 +31,7 @@ pub fn expected_report(trial: Trial, tables: Bool, trace: Bool) -> Expected {
         :undrain => "is undrained"
       }
 
-      text.add("{format_duration(now)}: {kind} {model.part_names(fault.part).join(" ")} {verb}\n")
+      text.add("{format_duration(now)}: {part_name(fault.part, model)} {verb}\n")
     }
 
     before = reference.says
@@ -82,6 +84,25 @@ fn periods(spells: [Spell]) -> List<Lost> {
   })
 }
 
+fn part_name(part: Part, model: Model) -> Text {
+  "{if part is :cable(_) { "cable" } else { "switch" }} {model.part_names(part).join(" ")}"
+}
+
+fn drained_parts(reference: Reference) -> Text {
+  var text = if reference.model.drained.is_empty() { "" } else { "  drained:\n" }
+  for part in reference.model.drained {
+    pairs = reference.carried_by(part)
+    text.add("    {part_name(part, reference.model)}: ")
+    if pairs.is_empty() {
+      text.add("idle\n")
+    } else {
+      text.add("still carries {pairs.size.with_noun("pair", "pairs")}\n      {pairs}\n")
+    }
+  }
+
+  text
+}
+
 fn describe(says: Says) -> Text {
   listed = names(members(says.offered.map(is_offered => is_offered != says.has_default)))
   routes = match (says.has_default, listed.is_empty()) {
@@ -111,7 +132,8 @@ fn settled_state(reference: Reference, tables: Bool) -> Text {
     if offer != "default" { exceptions.add("    {names(ids)}: {offer}\n") }
   }
 
-  var text = "  exceptions:{if exceptions.is_empty() { " none" } else { "" }}\n{exceptions}"
+  var text = drained_parts(reference)
+  text.add("  exceptions:{if exceptions.is_empty() { " none" } else { "" }}\n{exceptions}")
   text.add("  table sizes:\n    level  running  smallest  largest  exception entries\n")
   var listings = ""
   for level in Set.of(model.levels) {
@@ -169,6 +191,24 @@ fn members(set: Racks) -> List<Size> {
 
 fn names(ids: [Size]) -> Text { ids.map(id => "n{id}").join(" ") }
 
+// Replaces the lines under each drained part with the list of the pairs that they stand for.
+pub fn spell_out_carried(report: Str, rack_count: Size) -> Text {
+  var text = "", pairs = List<(Size, Size)>()
+  for line in report.lines() {
+    if line.strip_prefix("      ")?.cut_text(" -> ") is some((sources, some(destinations))) {
+      expect not sources.starts_with(" ")
+      pairs.append(read_pairs(sources, destinations, rack_count))
+      continue
+    }
+
+    if not pairs.is_empty() { text.add("      {pairs.sorted()}\n") }
+    pairs.clear()
+    text.add("{line}\n")
+  }
+
+  text
+}
+
 // Reads the printed list of lost traffic, as README.md explains it.
 pub fn read_lost(text: Str, rack_count: Size) -> List<Lost> {
   var lost = List<Lost>()
@@ -178,17 +218,18 @@ pub fn read_lost(text: Str, rack_count: Size) -> List<Lost> {
       continue
     }
 
-    edit period = lost[lost.size - 1]
-    racks = read_racks(destinations, rack_count)
-    for source in read_racks(sources, rack_count) {
-      for rack in racks {
-        if rack != source { period.pairs.push((source, rack)) }
-      }
-    }
+    lost[lost.size - 1].pairs.append(read_pairs(sources, destinations, rack_count))
   }
 
   for edit period in lost { period.pairs.sort() }
   lost
+}
+
+fn read_pairs(sources: Str, destinations: Str, rack_count: Size) -> List<(Size, Size)> {
+  racks = read_racks(destinations, rack_count)
+  read_racks(sources, rack_count).flat_map(source => {
+    racks.filter_map(rack => if rack == source { none } else { (source, rack) })
+  })
 }
 
 fn read_racks(text: Str, rack_count: Size) -> List<Size> {

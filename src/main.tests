@@ -1,7 +1,7 @@
 // These tests run the real main on a simulated machine.
 import random
 import server/scenarios { CommandResult, run_command, write_file }
-import ./expected { expected_report, read_lost }
+import ./expected { expected_report, read_lost, spell_out_carried }
 import ./trials { random_trial }
 
 const pods: Str = embed "../examples/pods.wiring"
@@ -246,11 +246,12 @@ fn check_random_run(
   write_file("w", trial.model.wiring_text())
   write_file("f", trial.model.faults_text(trial.faults, edit rng))
   outcome = run_command(arguments)
-  expect outcome.exit_code == 0 and outcome.stderr == ""
+  expect outcome.exit_code == 0 and outcome.stderr == "" and outcome.stdout.ends_with("\n")
 
   expected = expected_report(trial, tables, trace)
-  expect outcome.stdout.first_bytes(expected.text.size) == expected.text
-  expect read_lost(outcome.stdout[expected.text.size..], rack_count) == expected.lost
+  printed = spell_out_carried(outcome.stdout, rack_count)
+  expect printed.first_bytes(expected.text.size) == expected.text
+  expect read_lost(printed[expected.text.size..], rack_count) == expected.lost
   outcome.stdout
 }
 
@@ -287,6 +288,8 @@ test "the made-up runs reach every wording in the report" with scenarios {
       ": down to",
       " -  ",
       "is undrained",
+      ": idle",
+      "still carries",
       "; last resort\n",
       "; last resort except for",
       "; last resort for",

@@ -1,6 +1,6 @@
 // A slow, plain simulation of the switches and their news, written from README.md and NOTES.md. It
 // keeps its own clock and its own tables, and has to stay free of the program's logic.
-import ./faults { Fault }
+import ./faults { Fault, Part }
 import ./model { Model }
 import ./network { Timing }
 
@@ -276,4 +276,33 @@ pub fn Reference.losses(self) -> List<(Size, Size, Text)> {
   }
 
   losses
+}
+
+// Returns each source and destination that have a working path, and whose packets may cross the
+// part.
+pub fn Reference.carried_by(self, part: Part) -> List<(Size, Size)> {
+  cut_off = Set.of(@losses()
+    .filter_map(((source, rack, cause)) => if cause == "cut off" { (source, rack) } else { none }))
+  ends = @model.ends(part)
+  var pairs = List<(Size, Size)>()
+  for rack in 0..@model.rack_count() {
+    next = List.filled_by(@model.levels.size, id => {
+      if @says[id].reach[rack] { @children_for(id, rack) } else { @parents_for(id, rack) }
+    })
+
+    for source in 0..@model.rack_count() {
+      if cut_off.has((source, rack)) { continue }
+      var seen = Set.of([Size(source)]), todo: List<Size> = [source], crosses = false
+      while todo.pop() is some(id) {
+        for to in next[id] {
+          if ends.all(end => end == id or end == to) { crosses = true }
+          if seen.add(to) { todo.push(to) }
+        }
+      }
+
+      if crosses { pairs.push((source, rack)) }
+    }
+  }
+
+  pairs.sorted()
 }

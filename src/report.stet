@@ -2,8 +2,8 @@
 import bitset { BitSet }
 import time
 import unicode
-import ./faults { Fault }
-import ./flows { Flows }
+import ./faults { Fault, Part }
+import ./flows { Fan, Flows, merge_sources, pair_count }
 import ./forwarding
 import ./network { Network }
 import ./news { Offer }
@@ -28,6 +28,15 @@ pub fn settled(at: Duration, message_count: Int) -> Text {
 pub fn new_offer(id: Id, network: Network, wiring: Wiring) -> Text {
   offer = describe_offer(network.switches[id].offer, wiring)
   "{time.format_duration(network.now)}: {wiring.name(id)} advertises {offer}\n"
+}
+
+// Says what a drained part still carries.
+pub fn drained(part: Part, carried: [Fan], wiring: Wiring) -> Text {
+  name = faults.part_name(part, wiring)
+  if carried.is_empty() { return "    {name}: idle\n" }
+  groups = merge_sources(carried)
+  heading = "    {name}: still carries {pair_count(groups).with_noun("pair", "pairs")}\n"
+  heading + flow_lines(groups, "      ", wiring)
 }
 
 // Lists the exceptions in force, with one line for all the switches that advertise the same.

@@ -1,5 +1,6 @@
 // Takes a network through its faults, and reports as it goes.
-import ./faults { Fault }
+import ./drained { DrainLog, carried, place_of }
+import ./faults { Fault, Part }
 import ./network { Network, Timing }
 import ./outages { OutageLog }
 import ./report
@@ -23,13 +24,16 @@ pub fn run<E>(
   print("\nAt the start\n")
   print_settled(network, wiring, detail, print)
 
-  var coming = faults, messages_before = 0
+  var coming = faults, messages_before = 0, drains = DrainLog.new()
   var survey = Survey.new(network, wiring.rack_count), outages = OutageLog.new()
   while network.next_time(coming) is some(at) {
     due = coming[..coming.partition_point(fault => fault.at <= at)]
     coming = coming[due.size..]
     if network.is_quiet() { print("\n") }
-    for fault in due { print(report.fault(fault, wiring)) }
+    for fault in due {
+      print(report.fault(fault, wiring))
+      drains.record(fault)
+    }
 
     activity = network.advance(at, due)
     for id in activity.new_offers {
@@ -41,6 +45,7 @@ pub fn run<E>(
     log_losses(edit outages, sources, survey, network)
     if network.is_quiet() {
       print(report.settled(at, network.message_count - messages_before))
+      print_drained(drains.parts(), survey, network, wiring, print)
       print_settled(network, wiring, detail, print)
       messages_before = network.message_count
     }
@@ -56,6 +61,23 @@ fn log_losses(edit outages: OutageLog, sources: [Id], survey: Survey, network: N
   proved require identical(survey.network, network)
 
   for source in sources { outages.record(network.now, source, survey.losses(source)) }
+}
+
+fn print_drained<E>(
+  parts: [Part],
+  survey: Survey,
+  network: Network,
+  wiring: Wiring,
+  print: fn(Str) fails E,
+) {
+  proved require identical(survey.network, network)
+
+  if parts.is_empty() { return }
+  print("  drained:\n")
+  for part in parts {
+    fans = carried(network.switches, survey.paths(), place_of(part, wiring))
+    print(report.drained(part, fans, wiring))
+  }
 }
 
 fn print_settled<E>(network: Network, wiring: Wiring, detail: Detail, print: fn(Str) fails E) {

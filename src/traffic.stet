@@ -117,6 +117,18 @@ pub fn Survey.losses(self, source: Id) -> Losses {
   Losses { misrouted, cut_off: @possible[source].complement(@routes.rack_count) }
 }
 
+// Returns, for each rack, the racks to which it has a working path.
+pub fn Survey.paths(self) -> [BitSet] {
+  claim result.size == @network.wiring.rack_count
+  claim @network.has_working_parents(@parents()) and every source, racks in result {
+    every rack: Int {
+      racks.has(rack) == can_deliver(@network.switches, @parents(), source, rack)
+    }
+  }
+
+  @possible[..@routes.rack_count]
+}
+
 fn children_by(parents: [List<Id>]) -> List<List<Id>> {
   claim lists_children(result, parents)
 
