@@ -298,3 +298,78 @@ test "the made-up runs reach every wording in the report" with scenarios {
     }
   })
 }
+
+// Worked examples of drains, each with its whole report.
+
+const flat = "level 0 a b c\nlevel 1 t u\ncable t a b c\ncable u a b c\n"
+
+fn run_with(wiring: Str, faults: Str, options: Str = "") -> CommandResult {
+  write_file("wiring", wiring)
+  write_file("faults", faults)
+  run_command("wiring faults {options}")
+}
+
+const planned_work_report: Str = embed "../test/reports/planned_work.txt"
+
+test "a drained switch fails and is repaired, and no traffic is lost" with scenarios {
+  with_tool(() => {
+    faults = "1s drain sa1\n2s fail sa1\n3s repair sa1\n4s undrain sa1\n"
+    expect run_with(pods, faults) == CommandResult { stdout: planned_work_report }
+  })
+}
+
+const tables_report: Str = embed "../test/reports/tables.txt"
+
+test "tables show the choices in use, and last resorts are traced" with scenarios {
+  with_tool(() => {
+    faults = "1s drain t1\n2s drain t2 sa1\n"
+    expect run_with(pods, faults, "--trace --tables") == CommandResult { stdout: tables_report }
+  })
+}
+
+const no_other_way_report: Str = embed "../test/reports/no_other_way.txt"
+
+test "a drained part carries traffic that has no other way" with scenarios {
+  with_tool(() => {
+    faults = "1s drain t1\n1s drain a1 sa1\n2s fail a1 sa2\n3s fail a1 sa1\n"
+    expect run_with(pods, faults, "--trace") == CommandResult { stdout: no_other_way_report }
+  })
+}
+
+const broken_parts_report: Str = embed "../test/reports/broken_parts.txt"
+
+test "drains are set on broken parts, and listed in the order of the latest" with scenarios {
+  with_tool(() => {
+    faults = "1s fail u\n2s drain u\n2s drain t a\n3s repair u\n4s fail u c\n5s undrain t a\n5s drain t a\n5s undrain u\n5s drain u\n"
+    expect run_with(flat, faults, "--trace") == CommandResult { stdout: broken_parts_report }
+  })
+}
+
+const stranded_report: Str = embed "../test/reports/stranded.txt"
+
+test "a drained switch with no way to the top lists its last resorts" with scenarios {
+  with_tool(() => {
+    faults = "1s drain a m\n2s fail m t\n2s drain m\n"
+    expect run_with(
+      "level 0 a b\nlevel 1 m n\nlevel 2 t\ncable m a b t\ncable n a t\n",
+      faults,
+      "--trace --tables",
+    ) == CommandResult { stdout: stranded_report }
+  })
+}
+
+test "a drain that makes no sense is a mistake in the file" with scenarios {
+  with_tool(() => {
+    for (faults, mistake) in [
+      ("1s drain t\n2s drain a\n", "2: a is a rack switch, which can't be drained"),
+      (
+        "1s drain t a\n2s fail t a\n3s repair t a\n4s drain a t\n",
+        "4: cable a t is already drained",
+      ),
+      ("1s drain t\n2s undrain t a\n", "2: cable a t isn't drained"),
+    ] {
+      expect run_with(flat, faults)
+        == CommandResult { exit_code: 1, stderr: "defroute: faults:{mistake}\n" }
+    }
+  })
+}
