@@ -45,6 +45,25 @@ pub fn Model.can_deliver(self, id: Size, rack: Size) -> Bool {
   @reaches(id, rack) or @parents(id).any(parent => @can_deliver(parent, rack))
 }
 
+// Returns the children that can deliver to the rack, or if there are none, the parents that can.
+pub fn Model.able_neighbors(self, id: Size, rack: Size) -> List<Size> {
+  if @reaches(id, rack) {
+    @children(id).filter(child => @reaches(child, rack))
+  } else {
+    @parents(id).filter(parent => @can_deliver(parent, rack))
+  }
+}
+
+// Returns true if a packet can get from the switch to the rack, and meet no drained part on the
+// way.
+pub fn Model.has_clear_path(self, id: Size, rack: Size) -> Bool {
+  id == rack or @able_neighbors(id, rack).any(next => @is_clear(id, next, rack))
+}
+
+pub fn Model.is_clear(self, id: Size, next: Size, rack: Size) -> Bool {
+  not @is_drained(id, next) and not @drained.has(:switch(next)) and @has_clear_path(next, rack)
+}
+
 pub fn Model.apply(edit self, fault: Fault) {
   match fault.action {
     :failure => @broken.add(fault.part)

@@ -4,28 +4,10 @@ import ./reference { Reference }
 import ./trials { each_trial }
 import ./wiring as wirings
 
-// Returns the neighbors that can deliver, among the children if there are any, and else the
-// parents.
-fn able_neighbors(model: Model, id: Id, rack: Id) -> List<Id> {
-  if model.reaches(id, rack) {
-    model.children(id).filter(child => model.reaches(child, rack))
-  } else {
-    model.parents(id).filter(parent => model.can_deliver(parent, rack))
-  }
-}
-
-// Returns true if a packet that's sent to the neighbor can keep off all the drained parts.
-fn is_clear(model: Model, id: Id, neighbor: Id, rack: Id) -> Bool {
-  not model.is_drained(id, neighbor)
-    and not model.drained.has(:switch(neighbor))
-    and (neighbor == rack
-      or able_neighbors(model, neighbor, rack).any(next => is_clear(model, neighbor, next, rack)))
-}
-
 fn settled_step(model: Model, id: Id, rack: Id) -> forwarding.Step {
   if id == rack { return :deliver }
-  able = able_neighbors(model, id, rack).sorted()
-  clear = able.filter(neighbor => is_clear(model, id, neighbor, rack))
+  able = model.able_neighbors(id, rack).sorted()
+  clear = able.filter(neighbor => model.is_clear(id, neighbor, rack))
   used = if clear.is_empty() { able } else { clear }
   if used.is_empty() { :drop } else if model.reaches(id, rack) { :down(used) } else { :up(used) }
 }
