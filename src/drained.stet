@@ -3,7 +3,7 @@
 import bitset { BitSet }
 import ./faults { Fault, Part }
 import ./flows { Fan }
-import ./forwarding { sent_down, sent_up }
+import ./forwarding { racks_sent_up, sent_down, sent_up }
 import ./switch { Switch }
 import ./wiring { Id, Wiring }
 
@@ -94,7 +94,7 @@ fn crossing_above(
   var racks = BitSet.new()
   for parent, offer in switch.heard.parents {
     if place.is_crossed(id, parent) {
-      racks.add_all(sent_up(switch, parent, offer).into_racks(rack_count))
+      racks.add_all(racks_sent_up(switch, parent, offer, rack_count))
     } else if not sets[parent].is_empty() {
       racks.add_all(sent_up(switch, parent, offer).among(sets[parent]))
     }

@@ -103,6 +103,19 @@ pub fn sent_up(switch: Switch, parent: Id, offer: Offer) -> RouteSet {
   preferred.union(offer.routes.intersection(switch.fallbacks))
 }
 
+// Returns the racks for which the switch uses a parent, in a network that has so many.
+pub fn racks_sent_up(switch: Switch, parent: Id, offer: Offer, rack_count: Size) -> BitSet {
+  claim every rack in 0..rack_count {
+    result.has(rack)
+      == (offer.covers(rack)
+        and (not switch.drains.shuns_parent(parent, offer, rack) or switch.fallbacks.has(rack)))
+  }
+
+  is_shunned = switch.drains.on_cables.has(parent) or not offer.last_resorts.is_empty()
+  if not is_shunned { return offer.routes.members(rack_count) }
+  sent_up(switch, parent, offer).members(rack_count)
+}
+
 // A routing table has an entry for each rack in `below` and in `exceptions`. All other racks share
 // the default route.
 pub data Table { below: BitSet, exceptions: BitSet, default_parents: List<Id> }

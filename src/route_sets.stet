@@ -44,13 +44,10 @@ pub fn RouteSet.is_same(self, other: RouteSet) -> Bool {
 }
 
 // Returns the racks that are in the set, in a network that has so many.
-pub fn RouteSet.into_racks(take self, rack_count: Size) -> BitSet {
-  claim every rack in 0..rack_count { result.has(rack) == (old self).has(rack) }
+pub fn RouteSet.members(self, rack_count: Size) -> BitSet {
+  claim every rack in 0..rack_count { result.has(rack) == @has(rack) }
 
-  match take self {
-    :all_but(racks) => racks.complement(rack_count)
-    :only(racks) => racks
-  }
+  if @has_default() { @racks().complement(rack_count) } else { copy @racks() }
 }
 
 // Returns those of the racks that are in the set.

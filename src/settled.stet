@@ -44,22 +44,29 @@ pub fn check_settled(switches: [Switch], parents: [List<Id>]) -> Bool {
   claim if result { is_settled(switches, parents) }
 
   if parents.size != switches.size { return false }
+  var tops = List<Id>()
+  for id, switch in switches {
+    if is_active_top(switch) { tops.push(id) }
+  }
+
   for id in 0..switches.size {
-    if not check_up_to_date(switches, parents, id) { return false }
+    if not check_up_to_date(switches, parents, tops, id) { return false }
   }
 
   true
 }
 
-fn check_up_to_date(switches: [Switch], parents: [List<Id>], id: Id) -> Bool {
+fn check_up_to_date(switches: [Switch], parents: [List<Id>], tops: [Id], id: Id) -> Bool {
   require id < switches.size and parents.size == switches.size
+  proved require every top, switch in switches {
+    if is_active_top(switch) { tops.has(top) }
+  }
+
   claim if result { is_up_to_date(switches, parents, id) }
 
   heard = switches[id].heard
-  if is_active_top(switches[id]) {
-    for peer, other in switches {
-      if peer != id and is_active_top(other) and not heard.peers.has(peer) { return false }
-    }
+  if is_active_top(switches[id]) and not tops.all(top => top == id or heard.peers.has(top)) {
+    return false
   }
 
   parents[id].all(parent => check_crossed(switches, id, parent))

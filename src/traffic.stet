@@ -4,7 +4,7 @@ part proofs/traffic
 
 import bitset { BitSet }
 import ./delivery { always_arrives, can_deliver, reaches }
-import ./forwarding { sent_down, sent_up, uses_child, uses_parent }
+import ./forwarding { racks_sent_up, sent_down, uses_child, uses_parent }
 import ./network { Activity, Network }
 import ./rack_sets { add_to_each, union_of }
 import ./route_sets { same_racks }
@@ -242,7 +242,7 @@ fn Routes.delivered_going_up(self, id: Id, switch: Switch) -> BitSet {
       }
     }
 
-    var sent = sent_up(switch, parent, offer).into_racks(@rack_count)
+    var sent = racks_sent_up(switch, parent, offer, @rack_count)
     delivered.add_all(sent)
     if @parents[id].has(parent) { sent.remove_all(@going_up[parent]) }
     lost.add_all(sent)
