@@ -36,6 +36,13 @@ pub fn place_of(part: Part, wiring: Wiring) -> Place {
   }
 }
 
+pub fn Place.ends(self) -> (Id, Id) {
+  match self {
+    :switch(id) => (id, id)
+    :cable(lower, upper) => (lower, upper)
+  }
+}
+
 // Returns true if a packet that goes from one switch to the next crosses the part. No packet starts
 // at a drained switch, since a rack switch can't be drained.
 pub fn Place.is_crossed(self, from: Id, to: Id) -> Bool {
@@ -45,9 +52,36 @@ pub fn Place.is_crossed(self, from: Id, to: Id) -> Bool {
   }
 }
 
-// Returns the pairs that the part carries, in order of their sources. `paths` has, for each rack,
-// the racks to which it has a working path.
-pub fn carried(switches: [Switch], paths: [BitSet], place: Place) -> List<Fan> {
+// Returns, for each switch, the racks whose packets may pass through it. `paths` has, for each
+// rack, the racks to which it has a working path.
+pub fn loads_of(switches: [Switch], paths: [BitSet]) -> List<BitSet> {
+  var loads = copy paths
+  loads.grow_to(switches.size, BitSet.new())
+  for id, switch in switches {
+    var rising = copy loads[id]
+    rising.remove_all(switch.report.reach)
+    for parent, offer in switch.heard.parents {
+      loads[parent].add_all(sent_up(switch, parent, offer).among(rising))
+    }
+  }
+
+  for id, switch in reverse switches {
+    for child, report in switch.heard.children {
+      var falling = sent_down(switch, child, report)
+      falling.retain_all(loads[id])
+      loads[child].add_all(falling)
+    }
+  }
+
+  loads
+}
+
+// Returns the pairs that the part carries, in order of their sources.
+pub fn carried(switches: [Switch], paths: [BitSet], loads: [BitSet], place: Place) -> List<Fan> {
+  // A drained plane has thousands of parts, and this spares each a search of the whole network.
+  (lower, upper) = place.ends()
+  if not loads[lower].has_any(loads[upper]) { return [] }
+
   var sets = crossing(switches, place, paths.size), fans = List<Fan>()
   for source, racks in paths {
     sets[source].retain_all(racks)

@@ -77,8 +77,10 @@ fn check_idle_parts(trial: Trial) -> ignorable Int {
   trial.each_instant((model, network, _) => {
     if not network.is_quiet() { return }
     survey = Survey.new(network, trial.wiring.rack_count)
+    loads = loads_of(network.switches, survey.paths())
     for part in model.drained {
-      is_idle = carried(network.switches, survey.paths(), place_of(part, trial.wiring)).is_empty()
+      is_idle =
+        carried(network.switches, survey.paths(), loads, place_of(part, trial.wiring)).is_empty()
       if model.broken.has(part) {
         expect is_idle
       } else if is_idle and check_failure(model, network, part) {

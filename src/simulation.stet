@@ -1,5 +1,5 @@
 // Takes a network through its faults, and reports as it goes.
-import ./drained { DrainLog, carried, place_of }
+import ./drained { DrainLog, carried, loads_of, place_of }
 import ./faults { Fault, Part }
 import ./network { Network, Timing }
 import ./outages { OutageLog }
@@ -74,8 +74,9 @@ fn print_drained<E>(
 
   if parts.is_empty() { return }
   print("  drained:\n")
+  loads = loads_of(network.switches, survey.paths())
   for part in parts {
-    fans = carried(network.switches, survey.paths(), place_of(part, wiring))
+    fans = carried(network.switches, survey.paths(), loads, place_of(part, wiring))
     print(report.drained(part, fans, wiring))
   }
 }

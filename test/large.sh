@@ -40,6 +40,20 @@ expect_line '^  3s to 5s \(2s\): cut off, 2,302 pairs$'
 [ "$(grep 'exceptions:' out | tail -n 1)" = '  exceptions: none' ]
 if grep onward out; then exit 1; fi
 
+# A whole plane is drained, pulled, put back and undrained, and no traffic is lost.
+awk '$1 == "level" && $3 ~ /^(t0[.]|s.*[.]0$)/ {
+  print "1s drain", $3; print "2s fail", $3; print "3s repair", $3; print "4s undrain", $3
+}' wiring > faults
+"$PROGRAM" wiring faults > out
+[ "$(grep -c '^    switch .*: idle$' out)" = $((3 * 72)) ]
+[ "$(grep 'exceptions:' out | tail -n 1)" = '  exceptions: none' ]
+expect_line '^Lost traffic: none$'
+
+# With the whole top level drained, each of its switches carries all the traffic between pods.
+awk '$1 == "level" && $2 == 2 { print "1s drain", $3 }' wiring > faults
+"$PROGRAM" wiring faults > out
+[ "$(grep -c '^    switch .*: still carries 1,299,456 pairs$' out)" = 576 ]
+
 # With many different delays, news arrives in a thousand separate instants.
 awk '$1 != "cable" { print; next }
   { for (i = 3; i <= NF; i++) print "cable", $2, $i, "delay=" 1000 + (n++ * 7919) % 1000 "us" }' \

@@ -30,7 +30,7 @@ fat_tree() {
   }'
 }
 
-# Lists the parts that fail in a kind of outage.
+# Lists the parts that fail or are drained in a kind of outage.
 parts() {
   case $1 in
     lower-cable) echo r0.0 s0.0 ;;
@@ -40,6 +40,8 @@ parts() {
     top) echo t0.0 ;;
     pod) switches_like '^s0[.]' ;;
     plane) switches_like '^t0[.]' ;;
+    whole-plane) switches_like '^(t0[.]|s.*[.]0$)' ;;
+    plane-cables) awk '$1 == "cable" && $2 ~ /[.]0$/ { print $2, $3 }' wiring ;;
     top-level) switches_like '^t' ;;
   esac
 }
@@ -52,10 +54,10 @@ seconds_for() {
   awk -F '[ms ]+' 'NR == 2 { print 60 * $1 + $2 + 60 * $3 + $4 }' cpu
 }
 
-# Fails the parts that standard input lists, repairs them, and checks how long that took. So that
-# the machine's speed doesn't matter, the limit is a multiple of a run with no faults.
+# Fails or drains the parts that standard input lists, undoes that, and checks how long it took. So
+# that the machine's speed doesn't matter, the limit is a multiple of a run with no faults.
 check_outage() {
-  awk '{ print "1s fail", $0; print "2s repair", $0 }' > faults
+  awk -v first="$2" -v second="$3" '{ print "1s", first, $0; print "2s", second, $0 }' > faults
   startup=$(seconds_for wiring) && seconds=$(seconds_for wiring faults) || return 1
   tr -d , < out | awk -v name="$1" -v startup="$startup" -v seconds="$seconds" '
     $2 == "settled" { messages += $4; settlings++ }
@@ -66,12 +68,15 @@ check_outage() {
     }'
 }
 
-[ $# -gt 0 ] || set -- lower-cable upper-cable rack middle top
+[ $# -gt 0 ] || set -- lower-cable upper-cable rack middle top drain:whole-plane drain:plane-cables
 status=0
 for delays in random rising; do
   fat_tree "$delays" > wiring
   for kind in "$@"; do
-    parts "$kind" | check_outage "$kind, $delays delays" || status=1
+    case $kind in
+      drain:*) parts "${kind#drain:}" | check_outage "$kind, $delays delays" drain undrain ;;
+      *) parts "$kind" | check_outage "$kind, $delays delays" fail repair ;;
+    esac || status=1
   done
 done
 
