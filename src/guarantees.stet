@@ -4,7 +4,7 @@
 part proofs/guarantees
 
 import ./faults { Part }
-import ./forwarding { leads_down, leads_up }
+import ./forwarding { leads_down, leads_up, uses_child, uses_parent }
 import ./network { Network }
 import ./delivery { always_arrives, can_deliver, reaches }
 import ./settled { has_crossed, is_active_top, is_settled, is_up_to_date }
@@ -36,7 +36,7 @@ pub proof fn no_parent_is_wrongly_trusted(
   }
 }
 
-// A switch that has to send a packet up uses every parent that can deliver it.
+// A switch that has to send a packet up uses every parent that can deliver it, unless it shuns it.
 pub proof fn no_parent_is_wrongly_avoided(
   switches: [Switch],
   parents: [List<Id>],
@@ -47,12 +47,36 @@ pub proof fn no_parent_is_wrongly_avoided(
   require is_settled(switches, parents), id < switches.size
   require parents[id].has(able), can_deliver(switches, parents, able, rack)
   require not reaches(switches, parents, id, rack)
-  claim forwarding.step(switches[id], rack, :up) is :up(chosen) and chosen.has(able)
+  claim forwarding.step(switches[id], rack, :up) is :up(chosen)
+    and (chosen.has(able) or switches[id].drains.shuns_parent(able, switches[able].offer, rack))
 
   prove has_crossed(switches, id, able)
 
   reach_is_true(switches, parents, id, rack)
   offer_is_complete(switches, parents, able, rack)
+}
+
+pub spec fn is_undrained(switches: [Switch]) -> Bool {
+  every switch in switches { switch.drains.are_lifted() }
+}
+
+// With nothing drained, no route is a last resort, so no switch shuns a choice.
+pub proof fn only_drains_make_last_resorts(
+  switches: [Switch],
+  parents: [List<Id>],
+  id: Id,
+  route: Int,
+) {
+  require is_settled(switches, parents), is_undrained(switches), id < switches.size
+  claim not switches[id].offer.last_resorts.has(route)
+  decreases switches.size - id
+
+  prove is_up_to_date(switches, parents, id)
+
+  no_last_resorts_below(switches, parents, id, route)
+  prove every parent, offer in switches[id].heard.parents { not offer.last_resorts.has(route) } by {
+    only_drains_make_last_resorts(switches, parents, parent, route)
+  }
 }
 
 // A switch that's above a rack sends its packets down, and only to children that lead to it.
@@ -120,8 +144,8 @@ pub spec fn is_whole(switches: [Switch], parents: [List<Id>]) -> Bool {
     }
 }
 
-// After full repair and settling, no exceptions remain, in what a switch advertises or in its
-// table.
+// After full repair, undraining and settling, no exceptions remain, in what a switch advertises or
+// in its table.
 pub proof fn no_exceptions_remain_after_repair(
   network: Network,
   parents: [List<Id>],
@@ -130,7 +154,7 @@ pub proof fn no_exceptions_remain_after_repair(
 ) {
   require every part: Part { not network.is_broken(part) }
   require network.has_working_parents(parents), is_settled(network.switches, parents)
-  require id < network.switches.size
+  require is_undrained(network.switches), id < network.switches.size
   claim not network.switches[id].offer.is_exceptional()
   claim not forwarding.table_of(network.switches[id]).exceptions.has(rack)
 
@@ -138,7 +162,7 @@ pub proof fn no_exceptions_remain_after_repair(
   no_exceptions_remain(network.switches, parents, id, rack)
 }
 
-// Nor is any traffic lost then.
+// Nor is any traffic lost then, even if some parts are still drained.
 pub proof fn nothing_is_lost_after_repair(
   network: Network,
   parents: [List<Id>],
@@ -159,10 +183,20 @@ pub proof fn nothing_is_lost_after_repair(
 // A whole network has no exceptions, even if some of its spare cables are still broken.
 pub proof fn no_exceptions_remain(switches: [Switch], parents: [List<Id>], id: Id, rack: Id) {
   require is_settled(switches, parents), is_whole(switches, parents), id < switches.size
+  require is_undrained(switches)
   claim not switches[id].offer.is_exceptional()
   claim not forwarding.table_of(switches[id]).exceptions.has(rack)
 
   all_have_defaults(switches, parents, id)
+  prove every other in 0..switches.size {
+    every route: Int { not switches[other].offer.last_resorts.has(route) }
+  } by {
+    only_drains_make_last_resorts(switches, parents, other, route)
+  }
+
+  prove every route: Int { switches[id].offer.covers(route) } by {
+    all_is_offered(switches, parents, id, route)
+  }
 
   prove is_up_to_date(switches, parents, id)
   prove every parent, offer in switches[id].heard.parents {

@@ -12,6 +12,10 @@ pub spec fn Drains.is_set(self, neighbor: Id?) -> Bool {
   if neighbor is some(id) { @on_cables.has(id) } else { @on_switch }
 }
 
+pub spec fn Drains.are_lifted(self) -> Bool {
+  not @on_switch and every id: Int { not @on_cables.has(id) }
+}
+
 pub fn Drains.record(edit self, input: Input) {
   match input {
     :switch_drain(is_set) => @on_switch = is_set
@@ -93,6 +97,17 @@ fn Drains.fallbacks_down(self, heard: Heard) -> BitSet {
 
   var chosen = BitSet.new(), preferred = BitSet.new()
   for child, report in heard.children {
+    invariant every rack: Int {
+      chosen.has(rack)
+        == any id, done in heard.children { not _rest.has(id) and done.reach.has(rack) }
+    }
+
+    invariant every rack: Int {
+      preferred.has(rack) == any id, done in heard.children {
+        not _rest.has(id) and done.reach.has(rack) and not @shuns_child(id, done, rack)
+      }
+    }
+
     chosen.add_all(report.reach)
     preferred.add_all(@preferred_down(child, report))
   }
@@ -106,6 +121,17 @@ fn Drains.fallbacks_up(self, heard: Heard) -> RouteSet {
 
   var chosen = RouteSet.new(), preferred = RouteSet.new()
   for parent, offer in heard.parents {
+    invariant every route: Int {
+      chosen.has(route)
+        == any id, done in heard.parents { not _rest.has(id) and done.covers(route) }
+    }
+
+    invariant every route: Int {
+      preferred.has(route) == any id, done in heard.parents {
+        not _rest.has(id) and done.covers(route) and not @shuns_parent(id, done, route)
+      }
+    }
+
     chosen = chosen.union(offer.routes)
     preferred = preferred.union(@preferred_up(parent, offer))
   }

@@ -108,6 +108,20 @@ proof fn chosen_parent_delivers(
   offer_is_sound(switches, parents, chosen, rack)
 }
 
+proof fn no_last_resorts_below(switches: [Switch], parents: [List<Id>], id: Id, rack: Int) {
+  require is_settled(switches, parents), is_undrained(switches), id < switches.size
+  claim if switches[id].report.reach.has(rack) { not switches[id].offer.last_resorts.has(rack) }
+  decreases id
+
+  prove is_up_to_date(switches, parents, id)
+  prove every child, report in switches[id].heard.children {
+    not report.last_resorts.has(rack)
+  } by {
+    prove has_crossed(switches, child, id)
+    no_last_resorts_below(switches, parents, child, rack)
+  }
+}
+
 proof fn all_have_defaults(switches: [Switch], parents: [List<Id>], id: Id) {
   require is_settled(switches, parents), is_whole(switches, parents), id < switches.size
   claim switches[id].offer.has_default()
