@@ -1,9 +1,13 @@
 // Works out which traffic the drained parts still carry. It follows the packets for all racks at
 // once, as sets, and is proved to find the same as following each by `forwarding.step` would.
+part proofs/drained
+
 import bitset { BitSet }
 import ./faults { Fault, Part }
 import ./flows { Fan }
-import ./forwarding { racks_sent_up, sent_down, sent_up }
+import ./forwarding { Heading, racks_sent_up, sent_down, sent_up, uses_child, uses_parent }
+import ./network { Network }
+import ./settled { is_settled }
 import ./switch { Switch }
 import ./wiring { Id, Wiring }
 
@@ -52,40 +56,135 @@ pub fn Place.is_crossed(self, from: Id, to: Id) -> Bool {
   }
 }
 
+// Some packet for the rack may go on from the switch to cross the part.
+pub spec fn may_cross(
+  switches: [Switch],
+  place: Place,
+  id: Int,
+  rack: Id,
+  heading: Heading,
+) -> Bool {
+  decreases if heading is :up { 2 * switches.size - id } else { id }
+
+  if not 0 <= id < switches.size { return false }
+  match forwarding.step(switches[id], rack, heading) {
+    :deliver | :drop => false
+    :down(chosen) => any child in chosen {
+      child < id and (place.is_crossed(id, child) or may_cross(switches, place, child, rack, :down))
+    }
+    :up(chosen) => any parent in chosen {
+      id < parent < switches.size
+        and (place.is_crossed(id, parent) or may_cross(switches, place, parent, rack, :up))
+    }
+  }
+}
+
 // Returns, for each switch, the racks whose packets may pass through it. `paths` has, for each
 // rack, the racks to which it has a working path.
 pub fn loads_of(switches: [Switch], paths: [BitSet]) -> List<BitSet> {
+  proved require is_layered(switches) and paths.size <= switches.size
+  claim has_all_loads(result, switches, paths)
+
   var loads = copy paths
   loads.grow_to(switches.size, BitSet.new())
   for id, switch in switches {
-    var rising = copy loads[id]
-    rising.remove_all(switch.report.reach)
-    for parent, offer in switch.heard.parents {
-      loads[parent].add_all(sent_up(switch, parent, offer).among(rising))
-    }
+    invariant loads.size == switches.size and has_all(loads, paths)
+    invariant every done in 0..id { passes_up(loads, switches, done) }
+
+    pass_up(edit loads, id, switch)
   }
 
+  spec rising = loads
   for id, switch in reverse switches {
-    for child, report in switch.heard.children {
-      var falling = sent_down(switch, child, report)
-      falling.retain_all(loads[id])
-      loads[child].add_all(falling)
+    invariant loads.size == switches.size and has_all(loads, rising)
+    invariant every done in id..switches.size { passes_down(loads, switches, done) }
+
+    pass_down(edit loads, id, switch)
+  }
+
+  proof closed_loads_are_all(rising, loads, switches, paths)
+  loads
+}
+
+fn pass_up(edit loads: [BitSet], id: Id, switch: Switch) {
+  claim every other, racks in loads {
+    every rack: Int {
+      racks.has(rack)
+        == ((old loads)[other].has(rack)
+          or ((old loads)[id].has(rack)
+            and not switch.report.reach.has(rack)
+            and uses_parent(switch, other, rack)))
     }
   }
 
-  loads
+  var rising = copy loads[id]
+  rising.remove_all(switch.report.reach)
+  for parent, offer in switch.heard.parents {
+    invariant every other, racks in loads {
+      every rack: Int {
+        racks.has(rack)
+          == ((old loads)[other].has(rack)
+            or (not _rest.has(other) and rising.has(rack) and uses_parent(switch, other, rack)))
+      }
+    }
+
+    loads[parent].add_all(sent_up(switch, parent, offer).among(rising))
+  }
+}
+
+fn pass_down(edit loads: [BitSet], id: Id, switch: Switch) {
+  claim every other, racks in loads {
+    every rack: Int {
+      racks.has(rack)
+        == ((old loads)[other].has(rack)
+          or ((old loads)[id].has(rack) and uses_child(switch, other, rack)))
+    }
+  }
+
+  passing = copy loads[id]
+  for child, report in switch.heard.children {
+    invariant every other, racks in loads {
+      every rack: Int {
+        racks.has(rack)
+          == ((old loads)[other].has(rack)
+            or (not _rest.has(other) and passing.has(rack) and uses_child(switch, other, rack)))
+      }
+    }
+
+    var falling = sent_down(switch, child, report)
+    falling.retain_all(passing)
+    loads[child].add_all(falling)
+  }
 }
 
 // Returns the pairs that the part carries, in order of their sources.
 pub fn carried(switches: [Switch], paths: [BitSet], loads: [BitSet], place: Place) -> List<Fan> {
+  proved require is_layered(switches) and paths.size <= switches.size
+  proved require has_all_loads(loads, switches, paths)
+  claim every source, racks in paths {
+    every rack in 0..paths.size {
+      (any fan in result { fan.source == source and fan.destinations.has(rack) })
+        == (racks.has(rack) and may_cross(switches, place, source, rack, :up))
+    }
+  }
+
   // A drained plane has thousands of parts, and this spares each a search of the whole network.
   (lower, upper) = place.ends()
   if not loads[lower].has_any(loads[upper]) { return [] }
 
-  var sets = crossing(switches, place, paths.size), fans = List<Fan>()
+  sets = crossing(switches, place, paths.size)
+  var fans = List<Fan>()
   for source, racks in paths {
-    sets[source].retain_all(racks)
-    if not sets[source].is_empty() { fans.push(Fan { source, destinations: sets[source] }) }
+    invariant every other in 0..paths.size {
+      every rack in 0..paths.size {
+        (any fan in fans { fan.source == other and fan.destinations.has(rack) })
+          == (other < source and paths[other].has(rack) and sets[other].has(rack))
+      }
+    }
+
+    var destinations = copy sets[source]
+    destinations.retain_all(racks)
+    if not destinations.is_empty() { fans.push(Fan { source, destinations }) }
   }
 
   fans
@@ -93,19 +192,58 @@ pub fn carried(switches: [Switch], paths: [BitSet], loads: [BitSet], place: Plac
 
 // Returns, for each switch, the racks for which a packet from below may go on to cross the part.
 fn crossing(switches: [Switch], place: Place, rack_count: Size) -> List<BitSet> {
+  proved require is_layered(switches)
+  claim result.size == switches.size
+  claim every id in 0..switches.size {
+    is_crossing_set(result[id], switches, place, id, :up, rack_count)
+  }
+
   var sets = List.filled(switches.size, BitSet.new())
-  for id, switch in switches { sets[id] = crossing_below(id, switch, place, sets) }
+  for id, switch in switches {
+    invariant sets.size == switches.size
+    invariant every done in 0..id {
+      is_crossing_set(sets[done], switches, place, done, :down, rack_count)
+    }
+
+    racks = crossing_below(id, switch, place, sets)
+    proof one_hop_down(racks, sets, switches, place, id, rack_count)
+    sets[id] = racks
+  }
+
   for id, switch in reverse switches {
-    above = crossing_above(id, switch, place, sets, rack_count)
-    sets[id].add_all(above)
+    invariant sets.size == switches.size
+    invariant every left in 0..id {
+      is_crossing_set(sets[left], switches, place, left, :down, rack_count)
+    }
+
+    invariant every done in id..switches.size {
+      is_crossing_set(sets[done], switches, place, done, :up, rack_count)
+    }
+
+    var racks = crossing_above(id, switch, place, sets, rack_count)
+    racks.add_all(sets[id])
+    proof one_hop_up(racks, sets, switches, place, id, rack_count)
+    sets[id] = racks
   }
 
   sets
 }
 
 fn crossing_below(id: Id, switch: Switch, place: Place, sets: [BitSet]) -> BitSet {
+  claim every rack: Int {
+    result.has(rack) == crosses_below(sets, place, id, switch, rack)
+  }
+
   var racks = BitSet.new()
   for child, report in switch.heard.children {
+    invariant every rack: Int {
+      racks.has(rack) == any done, _ in switch.heard.children {
+        not _rest.has(done)
+          and uses_child(switch, done, rack)
+          and leads_across(sets, place, id, done, rack)
+      }
+    }
+
     if place.is_crossed(id, child) {
       racks.add_all(sent_down(switch, child, report))
     } else if not sets[child].is_empty() {
@@ -125,8 +263,20 @@ fn crossing_above(
   sets: [BitSet],
   rack_count: Size,
 ) -> BitSet {
+  claim every rack in 0..rack_count {
+    result.has(rack) == crosses_above(sets, place, id, switch, rack)
+  }
+
   var racks = BitSet.new()
   for parent, offer in switch.heard.parents {
+    invariant every rack in 0..rack_count {
+      racks.has(rack) == any done, _ in switch.heard.parents {
+        not _rest.has(done)
+          and uses_parent(switch, done, rack)
+          and leads_across(sets, place, id, done, rack)
+      }
+    }
+
     if place.is_crossed(id, parent) {
       racks.add_all(racks_sent_up(switch, parent, offer, rack_count))
     } else if not sets[parent].is_empty() {

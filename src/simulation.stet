@@ -1,5 +1,6 @@
 // Takes a network through its faults, and reports as it goes.
-import ./drained { DrainLog, carried, loads_of, place_of }
+import bitset { BitSet }
+import ./drained { DrainLog, carried, is_layered, loads_of, place_of, settled_is_layered }
 import ./faults { Fault, Part }
 import ./network { Network, Timing }
 import ./outages { OutageLog }
@@ -20,12 +21,12 @@ pub fn run<E>(
   print: fn(Str) fails E,
 ) {
   var network = Network.new(wiring, timing)
+  var survey = Survey.new(network, wiring.rack_count)
   print(report.summary(wiring))
   print("\nAt the start\n")
-  print_settled(network, wiring, detail, print)
+  print_settled(network, survey, [], wiring, detail, print)
 
-  var coming = faults, messages_before = 0, drains = DrainLog.new()
-  var survey = Survey.new(network, wiring.rack_count), outages = OutageLog.new()
+  var coming = faults, messages_before = 0, drains = DrainLog.new(), outages = OutageLog.new()
   while network.next_time(coming) is some(at) {
     due = coming[..coming.partition_point(fault => fault.at <= at)]
     coming = coming[due.size..]
@@ -45,8 +46,7 @@ pub fn run<E>(
     log_losses(edit outages, sources, survey, network)
     if network.is_quiet() {
       print(report.settled(at, network.message_count - messages_before))
-      print_drained(drains.parts(), survey, network, wiring, print)
-      print_settled(network, wiring, detail, print)
+      print_settled(network, survey, drains.parts(), wiring, detail, print)
       messages_before = network.message_count
     }
   }
@@ -63,28 +63,25 @@ fn log_losses(edit outages: OutageLog, sources: [Id], survey: Survey, network: N
   for source in sources { outages.record(network.now, source, survey.losses(source)) }
 }
 
-fn print_drained<E>(
-  parts: [Part],
-  survey: Survey,
+fn print_settled<E>(
   network: Network,
+  survey: Survey,
+  drained: [Part],
   wiring: Wiring,
+  detail: Detail,
   print: fn(Str) fails E,
 ) {
   proved require identical(survey.network, network)
 
-  if parts.is_empty() { return }
-  print("  drained:\n")
-  loads = loads_of(network.switches, survey.paths())
-  for part in parts {
-    fans = carried(network.switches, survey.paths(), loads, place_of(part, wiring))
-    print(report.drained(part, fans, wiring))
-  }
-}
-
-fn print_settled<E>(network: Network, wiring: Wiring, detail: Detail, print: fn(Str) fails E) {
   // Carrying the news isn't proved, so this checks what the proofs about settled news assume.
-  if not settled.check_settled(network.switches, network.working_parents()) {
+  parents = network.working_parents()
+  if not settled.check_settled(network.switches, parents) {
     panic("the network is quiet, but a switch's news is out of date")
+  }
+
+  proof settled_is_layered(network, parents)
+  if not drained.is_empty() {
+    print_drained(drained, network, survey.paths(), wiring, print)
   }
 
   print(report.exceptions(network, wiring))
@@ -92,5 +89,23 @@ fn print_settled<E>(network: Network, wiring: Wiring, detail: Detail, print: fn(
   if not detail.tables { return }
   for id, is_running in network.is_running {
     if is_running { print(report.routing_table(id, network, wiring)) }
+  }
+}
+
+fn print_drained<E>(
+  parts: [Part],
+  network: Network,
+  paths: [BitSet],
+  wiring: Wiring,
+  print: fn(Str) fails E,
+) {
+  proved require is_layered(network.switches) and paths.size <= network.switches.size
+
+  print("  drained:\n")
+  loads = loads_of(network.switches, paths)
+  for part in parts {
+    print(
+      report.drained(part, carried(network.switches, paths, loads, place_of(part, wiring)), wiring)
+    )
   }
 }

@@ -1,0 +1,209 @@
+// Why the sets are right. Each switch's set follows from its neighbors' by one hop.
+part of drained
+
+// Each switch's children come before it, and its parents after. A rack switch has no children.
+pub spec fn is_layered(switches: [Switch]) -> Bool {
+  every id, switch in switches {
+    (every child, _ in switch.heard.children { child < id and switch.role is not :rack(_) })
+      and every parent, _ in switch.heard.parents { id < parent < switches.size }
+  }
+}
+
+pub proof fn settled_is_layered(network: Network, parents: [List<Id>]) {
+  require network.has_working_parents(parents), is_settled(network.switches, parents)
+  claim is_layered(network.switches)
+}
+
+spec fn leads_across(sets: [BitSet], place: Place, id: Id, next: Id, rack: Int) -> Bool {
+  place.is_crossed(id, next) or (next < sets.size and sets[next].has(rack))
+}
+
+spec fn crosses_below(sets: [BitSet], place: Place, id: Id, switch: Switch, rack: Int) -> Bool {
+  any child, _ in switch.heard.children {
+    uses_child(switch, child, rack) and leads_across(sets, place, id, child, rack)
+  }
+}
+
+spec fn crosses_above(sets: [BitSet], place: Place, id: Id, switch: Switch, rack: Int) -> Bool {
+  not switch.report.reach.has(rack) and any parent, _ in switch.heard.parents {
+    uses_parent(switch, parent, rack) and leads_across(sets, place, id, parent, rack)
+  }
+}
+
+spec fn is_crossing_set(
+  racks: BitSet,
+  switches: [Switch],
+  place: Place,
+  id: Int,
+  heading: Heading,
+  rack_count: Size,
+) -> Bool {
+  every rack in 0..rack_count {
+    racks.has(rack) == may_cross(switches, place, id, rack, heading)
+  }
+}
+
+proof fn one_hop_down(
+  racks: BitSet,
+  sets: [BitSet],
+  switches: [Switch],
+  place: Place,
+  id: Id,
+  rack_count: Size,
+) {
+  require is_layered(switches), id < switches.size, sets.size == switches.size
+  require every child in 0..id {
+    is_crossing_set(sets[child], switches, place, child, :down, rack_count)
+  }
+
+  require every rack: Int {
+    racks.has(rack) == crosses_below(sets, place, id, switches[id], rack)
+  }
+
+  claim is_crossing_set(racks, switches, place, id, :down, rack_count)
+
+  prove every rack in 0..rack_count {
+    every child in 0..id {
+      if uses_child(switches[id], child, rack)
+          and (place.is_crossed(id, child) or may_cross(switches, place, child, rack, :down)) {
+        racks.has(rack)
+      }
+    }
+  }
+}
+
+proof fn one_hop_up(
+  racks: BitSet,
+  sets: [BitSet],
+  switches: [Switch],
+  place: Place,
+  id: Id,
+  rack_count: Size,
+) {
+  require is_layered(switches), id < switches.size, sets.size == switches.size
+  require is_crossing_set(sets[id], switches, place, id, :down, rack_count)
+  require every parent in id + 1..switches.size {
+    is_crossing_set(sets[parent], switches, place, parent, :up, rack_count)
+  }
+
+  require every rack in 0..rack_count {
+    racks.has(rack) == (sets[id].has(rack) or crosses_above(sets, place, id, switches[id], rack))
+  }
+
+  claim is_crossing_set(racks, switches, place, id, :up, rack_count)
+}
+
+spec fn has_all(sets: [BitSet], parts: [BitSet]) -> Bool {
+  parts.size <= sets.size and every id, racks in parts {
+    every rack: Int {
+      if racks.has(rack) { sets[id].has(rack) }
+    }
+  }
+}
+
+// Wherever a packet may be, the loads have its rack. `rising` has those that came from below.
+spec fn is_closed(rising: [BitSet], loads: [BitSet], switches: [Switch]) -> Bool {
+  rising.size == switches.size
+    and loads.size == switches.size
+    and has_all(loads, rising)
+    and every id in 0..switches.size {
+      passes_up(rising, switches, id) and passes_down(loads, switches, id)
+    }
+}
+
+spec fn passes_up(sets: [BitSet], switches: [Switch], id: Int) -> Bool {
+  0 <= id < switches.size and sets.size == switches.size and every parent in id + 1..switches.size {
+    every rack: Int {
+      if sets[id].has(rack)
+          and not switches[id].report.reach.has(rack)
+          and uses_parent(switches[id], parent, rack) {
+        sets[parent].has(rack)
+      }
+    }
+  }
+}
+
+spec fn passes_down(sets: [BitSet], switches: [Switch], id: Int) -> Bool {
+  0 <= id < switches.size and sets.size == switches.size and every child in 0..id {
+    every rack: Int {
+      if sets[id].has(rack) and uses_child(switches[id], child, rack) { sets[child].has(rack) }
+    }
+  }
+}
+
+proof fn crossing_needs_load(
+  rising: [BitSet],
+  loads: [BitSet],
+  switches: [Switch],
+  place: Place,
+  id: Id,
+  rack: Id,
+  heading: Heading,
+) {
+  require is_closed(rising, loads, switches), id < switches.size
+  require if heading is :up { rising[id].has(rack) } else { loads[id].has(rack) }
+  require may_cross(switches, place, id, rack, heading)
+  claim is_loaded(loads, place, rack)
+  decreases if heading is :up { 2 * switches.size - id } else { id }
+
+  prove passes_up(rising, switches, id) and passes_down(loads, switches, id)
+  prove every child in 0..id {
+    if uses_child(switches[id], child, rack) and may_cross(switches, place, child, rack, :down) {
+      is_loaded(loads, place, rack)
+    }
+  } by {
+    crossing_needs_load(rising, loads, switches, place, child, rack, :down)
+  }
+
+  prove every parent in id + 1..switches.size {
+    if heading is :up
+        and not switches[id].report.reach.has(rack)
+        and uses_parent(switches[id], parent, rack)
+        and may_cross(switches, place, parent, rack, :up) {
+      is_loaded(loads, place, rack)
+    }
+  } by {
+    crossing_needs_load(rising, loads, switches, place, parent, rack, :up)
+  }
+}
+
+spec fn is_loaded(loads: [BitSet], place: Place, rack: Int) -> Bool {
+  match place {
+    :switch(id) => id < loads.size and loads[id].has(rack)
+    :cable(lower, upper) => lower < loads.size
+      and upper < loads.size
+      and loads[lower].has(rack)
+      and loads[upper].has(rack)
+  }
+}
+
+// If some pair's packets may cross a part, their rack is in the loads at both its ends.
+pub spec fn has_all_loads(loads: [BitSet], switches: [Switch], paths: [BitSet]) -> Bool {
+  every source, racks in paths {
+    every place: Place, rack: Id {
+      if racks.has(rack) and may_cross(switches, place, source, rack, :up) {
+        is_loaded(loads, place, rack)
+      }
+    }
+  }
+}
+
+proof fn closed_loads_are_all(
+  rising: [BitSet],
+  loads: [BitSet],
+  switches: [Switch],
+  paths: [BitSet],
+) {
+  require is_closed(rising, loads, switches), has_all(rising, paths)
+  claim has_all_loads(loads, switches, paths)
+
+  prove every source, racks in paths {
+    every place: Place, rack: Id {
+      if racks.has(rack) and may_cross(switches, place, source, rack, :up) {
+        is_loaded(loads, place, rack)
+      }
+    }
+  } by {
+    crossing_needs_load(rising, loads, switches, place, source, rack, :up)
+  }
+}
