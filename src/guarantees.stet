@@ -1,10 +1,12 @@
-// What's proved of a whole network once its news has settled, for any wiring and any faults.
+// What's proved of a whole network, mostly once its news has settled, for any wiring and any
+// faults.
 //
 // Everywhere here, `parents` lists each switch's parents along the cables that really work.
 part proofs/guarantees
 
+import ./drained { Place, is_layered, may_cross, settled_is_layered }
 import ./faults { Part }
-import ./forwarding { leads_down, leads_up, uses_child, uses_parent }
+import ./forwarding { Heading, leads_down, leads_up, uses_child, uses_parent }
 import ./network { Network }
 import ./delivery { always_arrives, can_deliver, reaches }
 import ./settled { has_crossed, is_active_top, is_settled, is_up_to_date }
@@ -85,7 +87,7 @@ pub proof fn packets_descend_to_their_rack(
   parents: [List<Id>],
   id: Id,
   rack: Id,
-  heading: forwarding.Heading,
+  heading: Heading,
 ) {
   require is_settled(switches, parents), id < switches.size, reaches(switches, parents, id, rack)
   claim match forwarding.step(switches[id], rack, heading) {
@@ -204,4 +206,93 @@ pub proof fn no_exceptions_remain(switches: [Switch], parents: [List<Id>], id: I
   } by {
     all_is_offered(switches, parents, parent, rack)
   }
+}
+
+// The two have the same choices, and the first uses them all, as it would if nothing were drained.
+pub spec fn differ_only_in_shunning(plain: Switch, other: Switch) -> Bool {
+  plain.role == other.role and every id: Id, rack: Id {
+    uses_child(plain, id, rack) == leads_down(other, id, rack)
+      and uses_parent(plain, id, rack) == leads_up(other, id, rack)
+  }
+}
+
+// Settled or not, shunning loses no packet that would have arrived without it.
+pub proof fn shunning_loses_nothing(
+  plain: [Switch],
+  shunning: [Switch],
+  parents: [List<Id>],
+  id: Id,
+  rack: Id,
+  heading: Heading,
+) {
+  require plain.size == shunning.size
+  require every other, switch in plain { differ_only_in_shunning(switch, shunning[other]) }
+  require always_arrives(plain, parents, id, rack, heading)
+  claim always_arrives(shunning, parents, id, rack, heading)
+  decreases if heading is :up { 2 * plain.size - id } else { id }
+
+  shunning_narrows_step(plain[id], shunning[id], rack, heading)
+  prove every child in 0..id {
+    if always_arrives(plain, parents, child, rack, :down) {
+      always_arrives(shunning, parents, child, rack, :down)
+    }
+  } by {
+    shunning_loses_nothing(plain, shunning, parents, child, rack, :down)
+  }
+
+  prove every parent in id + 1..plain.size {
+    if heading is :up and always_arrives(plain, parents, parent, rack, :up) {
+      always_arrives(shunning, parents, parent, rack, :up)
+    }
+  } by {
+    shunning_loses_nothing(plain, shunning, parents, parent, rack, :up)
+  }
+}
+
+// The switches' choices, shunned or not, give a path to the rack that avoids every drained part.
+pub spec fn has_clear_path(switches: [Switch], id: Int, rack: Id, heading: Heading) -> Bool {
+  decreases if heading is :up { 2 * switches.size - id } else { id }
+
+  if not 0 <= id < switches.size or switches[id].drains.on_switch { return false }
+  switch = switches[id]
+  if switch.role == :rack(rack) { return true }
+  if switch.report.reach.has(rack) {
+    any child in 0..id {
+      leads_down(switch, child, rack)
+        and not switch.drains.on_cables.has(child)
+        and has_clear_path(switches, child, rack, :down)
+    }
+  } else {
+    heading is :up and any parent in id + 1..switches.size {
+      leads_up(switch, parent, rack)
+        and not switch.drains.on_cables.has(parent)
+        and has_clear_path(switches, parent, rack, :up)
+    }
+  }
+}
+
+pub spec fn is_drained(switches: [Switch], place: Place) -> Bool {
+  match place {
+    :switch(id) => id < switches.size and switches[id].drains.on_switch
+    :cable(lower, upper) => lower < upper < switches.size
+      and switches[lower].drains.on_cables.has(upper)
+      and switches[upper].drains.on_cables.has(lower)
+  }
+}
+
+// A pair crosses no drained part if it has a path that avoids them all.
+pub proof fn clear_paths_are_taken(
+  network: Network,
+  parents: [List<Id>],
+  source: Id,
+  rack: Id,
+  place: Place,
+) {
+  require network.has_working_parents(parents), is_settled(network.switches, parents)
+  require has_clear_path(network.switches, source, rack, :up), is_drained(network.switches, place)
+  claim not may_cross(network.switches, place, source, rack, :up)
+
+  settled_is_layered(network, parents)
+  clear_route_is_preferred(network.switches, parents, source, rack, :up)
+  preferred_route_is_clear(network.switches, parents, place, source, rack, :up)
 }

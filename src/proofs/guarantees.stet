@@ -219,7 +219,7 @@ proof fn descending_packets_arrive(
   parents: [List<Id>],
   id: Id,
   rack: Id,
-  heading: forwarding.Heading,
+  heading: Heading,
 ) {
   require is_settled(switches, parents), reaches(switches, parents, id, rack)
   claim always_arrives(switches, parents, id, rack, heading)
@@ -295,4 +295,103 @@ proof fn all_can_deliver(switches: [Switch], parents: [List<Id>], id: Id, rack: 
   decreases switches.size - id
 
   if switches[id].role is not :top { all_can_deliver(switches, parents, parents[id][0], rack) }
+}
+
+proof fn shunning_narrows_step(plain: Switch, other: Switch, rack: Id, heading: Heading) {
+  require differ_only_in_shunning(plain, other)
+  claim match forwarding.step(plain, rack, heading) {
+    :deliver => forwarding.step(other, rack, heading) is :deliver
+    :down(all) => forwarding.step(other, rack, heading) is :down(used)
+      and every id in used { all.has(id) }
+    :up(all) => forwarding.step(other, rack, heading) is :up(used)
+      and every id in used { all.has(id) }
+    :drop => true
+  }
+
+  if forwarding.step(plain, rack, heading) is :down(all) { prove leads_down(other, all[0], rack) }
+  if forwarding.step(plain, rack, heading) is :up(all) { prove leads_up(other, all[0], rack) }
+  if forwarding.step(other, rack, heading) is :down(used) { prove uses_child(plain, used[0], rack) }
+}
+
+// A switch that has a clear path to a rack doesn't call it a last resort.
+proof fn clear_route_is_preferred(
+  switches: [Switch],
+  parents: [List<Id>],
+  id: Id,
+  rack: Id,
+  heading: Heading,
+) {
+  require is_settled(switches, parents),
+    is_layered(switches),
+    has_clear_path(switches, id, rack, heading)
+  claim prefers(switches[id], rack)
+  decreases if heading is :up { 2 * switches.size - id } else { id }
+
+  prove is_up_to_date(switches, parents, id)
+
+  switch = switches[id]
+  prove every child in 0..id {
+    if leads_down(switch, child, rack)
+        and not switch.drains.on_cables.has(child)
+        and has_clear_path(switches, child, rack, :down) {
+      not switch.fallbacks.has(rack)
+    }
+  } by {
+    prove has_crossed(switches, child, id)
+    clear_route_is_preferred(switches, parents, child, rack, :down)
+  }
+
+  prove every parent in id + 1..switches.size {
+    if heading is :up
+        and not switch.report.reach.has(rack)
+        and leads_up(switch, parent, rack)
+        and not switch.drains.on_cables.has(parent)
+        and has_clear_path(switches, parent, rack, :up) {
+      not switch.fallbacks.has(rack)
+    }
+  } by {
+    prove has_crossed(switches, id, parent)
+    clear_route_is_preferred(switches, parents, parent, rack, :up)
+  }
+
+  prove if switch.role == :rack(rack) { not switch.fallbacks.has(rack) }
+  prove not switch.fallbacks.has(rack)
+}
+
+spec fn prefers(switch: Switch, rack: Id) -> Bool {
+  switch.offer.covers(rack) and not switch.offer.last_resorts.has(rack)
+}
+
+// Packets that follow a route which isn't a last resort meet no drained part.
+proof fn preferred_route_is_clear(
+  switches: [Switch],
+  parents: [List<Id>],
+  place: Place,
+  id: Id,
+  rack: Id,
+  heading: Heading,
+) {
+  require is_settled(switches, parents), is_drained(switches, place), id < switches.size
+  require prefers(switches[id], rack)
+  claim not may_cross(switches, place, id, rack, heading)
+  decreases if heading is :up { 2 * switches.size - id } else { id }
+
+  prove is_up_to_date(switches, parents, id) and not switches[id].fallbacks.has(rack)
+  prove every child in 0..id {
+    if uses_child(switches[id], child, rack) {
+      not place.is_crossed(id, child) and not may_cross(switches, place, child, rack, :down)
+    }
+  } by {
+    prove has_crossed(switches, child, id)
+    preferred_route_is_clear(switches, parents, place, child, rack, :down)
+  }
+
+  prove every parent in id + 1..switches.size {
+    if heading is :up and uses_parent(switches[id], parent, rack) {
+      not place.is_crossed(id, parent) and not may_cross(switches, place, parent, rack, :up)
+    }
+  } by {
+    prove has_crossed(switches, id, parent)
+    preferred_route_is_clear(switches, parents, place, parent, rack, :up)
+  }
 }
