@@ -198,6 +198,8 @@ fn crossing(switches: [Switch], place: Place, rack_count: Size) -> List<BitSet> 
     is_crossing_set(result[id], switches, place, id, :up, rack_count)
   }
 
+  // The first pass makes each set right for packets from above, and the second for those from
+  // below.
   var sets = List.filled(switches.size, BitSet.new())
   for id, switch in switches {
     invariant sets.size == switches.size

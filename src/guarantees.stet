@@ -196,10 +196,6 @@ pub proof fn no_exceptions_remain(switches: [Switch], parents: [List<Id>], id: I
     only_drains_make_last_resorts(switches, parents, other, route)
   }
 
-  prove every route: Int { switches[id].offer.covers(route) } by {
-    all_is_offered(switches, parents, id, route)
-  }
-
   prove is_up_to_date(switches, parents, id)
   prove every parent, offer in switches[id].heard.parents {
     offer.has_default() and offer.covers(rack)

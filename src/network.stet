@@ -242,11 +242,7 @@ pub fn Network.advance(edit self, at: Duration, faults: [Fault]) -> ignorable Ac
 
   @now = at
   var inboxes: Inboxes = Map(), has_failures_or_repairs = false
-  for done, fault in faults {
-    invariant every part: Part {
-      @is_broken(part) == is_broken_after((old self).is_broken(part), faults[..done], part)
-    }
-
+  for fault in faults {
     if fault.action is :drain | :undrain {
       @post_drain(fault.part, fault.action is :drain, edit inboxes)
     } else {

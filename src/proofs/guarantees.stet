@@ -113,7 +113,6 @@ proof fn no_last_resorts_below(switches: [Switch], parents: [List<Id>], id: Id, 
   claim if switches[id].report.reach.has(rack) { not switches[id].offer.last_resorts.has(rack) }
   decreases id
 
-  prove is_up_to_date(switches, parents, id)
   prove every child, report in switches[id].heard.children {
     not report.last_resorts.has(rack)
   } by {
@@ -354,7 +353,6 @@ proof fn clear_route_is_preferred(
     clear_route_is_preferred(switches, parents, parent, rack, :up)
   }
 
-  prove if switch.role == :rack(rack) { not switch.fallbacks.has(rack) }
   prove not switch.fallbacks.has(rack)
 }
 
