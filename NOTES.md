@@ -49,21 +49,7 @@ None.
 - A name has only ASCII letters, digits and `- _ . / :`.
 - Times are rounded down to the microsecond. So that the clock can't overflow, a fault's time is at
   most 100 years, and a delay or the detection time is at most 24h.
-
-### Drains
-- `TIME drain|undrain SWITCH [SWITCH]` sets or lifts a drain at once, at the switch or at both ends of
-  the cable. A drained part still works, and carries news.
-- A drain may be set or lifted on a broken part, and outlasts failure and repair.
-- Draining a rack switch or a drained part, or undraining one that isn't drained, is refused.
-- A switch shuns a choice that's over a drained cable, or that has called that route a last resort.
-  It uses the choices that it doesn't shun, or all of them if it shuns them all.
-- A switch calls a route a last resort if it's drained, or if it has choices and shuns them all. It
-  tells its parents and its children in the usual messages, but top switches don't tell each other.
 - A switch takes in all of an instant's drains and news together, so a drain that's lifted at the
   time that it's set sends no message.
-- Tables show the choices in use. A rack that isn't below has an entry just when those differ from
-  the default route's.
-- A last resort is listed among the exceptions, and traced. Without a default route, it's always
-  worded `last resort for` the racks, and a switch with no routes has none.
-- Whenever news settles, the drained parts are listed in the order of their latest drains, each with
-  the pairs that have a working path and may cross it, or as idle. A broken part is idle.
+- A switch with no default route words its last resorts as `last resort for` the racks, even if all
+  its routes are. One with no routes has no last resorts, even if it's drained.

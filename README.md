@@ -3,6 +3,7 @@
 Simulates a layered data center network whose switches keep a default route, and advertise
 exceptions to it only when faults call for them. You give it the wiring and the faults. It prints the
 exceptions and table sizes each time that news settles, and then every period of lost traffic.
+Before planned work, you can drain a switch or a cable, and it says whether that's safe to pull.
 
 ## Running it
 Build it with `stet build`, and then:
@@ -29,10 +30,10 @@ The first prints, among other things:
         a2 b1 b2 -> a1
 
 A table has an entry for each rack at or below its switch, one for each exception, and the default
-route. `smallest` and `largest` are of the level's tables, and `exception entries` is their total.
-Traffic is *misrouted* if there's a path but some or all packets are sent where they're lost, and
-*cut off* if no working path goes up and then down. A line such as `a b -> a b c` means from each
-rack on the left to each other rack on the right.
+route, and shows the choices in use. `smallest` and `largest` are of the level's tables, and
+`exception entries` is their total. Traffic is *misrouted* if there's a path but some or all packets
+are sent where they're lost, and *cut off* if no working path goes up and then down. A line such as
+`a b -> a b c` means from each rack on the left to each other rack on the right.
 
 | Option | |
 |-|-|
@@ -52,20 +53,90 @@ cables between neighboring levels. Every top switch has to have a path down to e
     cable t a b            # a cable from t to each of a and b
     cable u a b delay=5ms  # news takes longer on these
 
-A **faults** file breaks and mends cables and switches, in any order. In both files, `#` starts a
-comment, even inside a word.
+A **faults** file breaks, mends, drains and undrains cables and switches, in any order. In both
+files, `#` starts a comment, even inside a word.
 
     100ms fail a t   # the cable between a and t
     1.5s fail u      # the switch u
     2m repair a t
+    3m drain t
+    4m undrain t
 
 A fat tree of 2,880 switches and 55,296 cables takes about 0.1 s for each fault, and 100 MB, with
 0.2 MB more for each fault. If its cables all have different delays, the top switches tell each other
 of each rack separately, which takes about 2 s for each million messages. A rack's repair is then
 a second or two, but a whole pod's is 20 million messages, and can need several hundred MB.
+Draining a whole plane takes under a second. Each drained part that still carries traffic adds a
+millisecond or so whenever news settles, so draining every cable at once takes half a minute.
+
+## Planned work
+Pulling the switch sa1 with no warning misroutes 10 pairs for a while. To lose nothing, drain it,
+wait until it's reported idle, do the work, and undrain it once news of the repair has settled.
+That's examples/planned.faults:
+
+    1s drain   sa1
+    2s fail    sa1
+    3s repair  sa1
+    4s undrain sa1
+
+`tmp/main examples/pods.wiring examples/planned.faults` prints this, between its table sizes:
+
+    1s: switch sa1 is drained
+    1.003s: settled, after 10 messages
+      drained:
+        switch sa1: idle
+      exceptions:
+        sa1: default; last resort
+        sb1 t1 t2: default; last resort for a1 a2
+
+    2s: switch sa1 fails
+    2.012s: settled, after 10 messages
+      drained:
+        switch sa1: idle
+      exceptions:
+        sb1 t1 t2: default, except a1 a2
+
+    3s: switch sa1 is repaired
+    3.014s: settled, after 24 messages
+      drained:
+        switch sa1: idle
+      exceptions:
+        sa1: default; last resort
+        sb1 t1 t2: default; last resort for a1 a2
+
+    4s: switch sa1 is undrained
+    4.003s: settled, after 10 messages
+      exceptions: none
+
+    Lost traffic: none
+
+A drain is a setting. It takes effect at once, at the switch or at both ends of the cable. It may be
+set or lifted on a broken part, and outlasts failure and repair. Draining a rack switch or a drained
+part, or undraining a part that isn't drained, is a mistake in the file.
+
+A drained part still works, and traffic that has no way round all the drained parts may still cross
+it. So whenever news settles, they're listed in the order of their latest drains. If a1's other
+cable breaks while its cable to sa1 is drained, the report says:
+
+      drained:
+        cable a1 sa1: still carries 6 pairs
+          a1 -> a2 b1 b2
+          a2 b1 b2 -> a1
+
+A part carries a pair that has a working path, and some of whose packets may cross the part. One
+that carries none is *idle*, as a broken one always is. **An idle part is safe to pull so long as
+every rack keeps a path to the top level,** which the report doesn't check.
+
+A switch that advertises last resorts is listed among the exceptions, with one of these endings:
+
+| Ending | The last resorts |
+|-|-|
+| `; last resort` | Its default route, and every rack that it offers. |
+| `; last resort except for a1 a2` | The same, apart from those racks. |
+| `; last resort for b1 b2` | Only those racks. |
 
 ## The rules that the switches follow
-They're in src/switch.stet and src/forwarding.stet.
+They're in src/switch.stet, src/shunning.stet and src/forwarding.stet.
 1. Each switch tells its parents which racks it reaches by going down.
 2. The top switches compare their reach. Each offers its children a default route, except for the
    racks that it doesn't reach and another does.
@@ -73,7 +144,11 @@ They're in src/switch.stet and src/forwarding.stet.
 4. A switch with no way to the top offers no default, and lists the racks that it can deliver to. Its
    children tell the top level of those, so that default routes that miss them get exceptions too.
 5. A packet goes down if the switch reaches its rack. Otherwise it goes to any parent that offers
-   the rack, unless it came from above, and then it's dropped.
+   the rack, unless it came from above, and then it's dropped. Those are the switch's *choices*.
+6. A switch *shuns* a choice that's over a drained cable, or that has called that route a *last
+   resort*. It uses the choices that it doesn't shun, or all of them if it shuns them all.
+7. It calls a route a last resort if it's drained, or if it has choices and shuns them all. It tells
+   its parents and its children in the usual messages, but top switches don't tell each other.
 
 ## What's proved, checked and tested
 The proofs are about the calls that return, so they don't rule out a panic or an endless run.
@@ -82,35 +157,49 @@ The proofs are about the calls that return, so they don't rule out a panic or an
 - It never sends up a packet that came from above.
 - Below the top, it passes an exception on just when no parent offers the rack and it doesn't reach
   the rack itself.
-- Its table has an exception entry for a rack that it doesn't reach just when the parents that offer
-  that rack aren't those of its default route.
-- It keeps the latest news from each neighbor, forgets a lost one, and reports a change to what it
-  says just when there is one. Carrying that news to its neighbors is only tested.
+- Its table has an exception entry for a rack that it doesn't reach just when the parents that it
+  uses for that rack aren't those that it uses for its default route.
+- It uses its choices, and calls routes last resorts, just as rules 6 and 7 say. Its drains have no
+  say in which racks it reaches or offers.
+- It keeps the latest news from each neighbor and the latest setting of each drain, forgets a lost
+  neighbor, and reports a change to what it says just when there is one. Carrying news and drains to
+  the switches, and keeping drains through a failure, are only tested.
 
 **Proved of an accepted wiring, at every instant of a run:**
 - Its cables join neighboring levels, every way up leads to the top, and every top switch has a path
   down to every rack. The check of those paths refuses no wiring that has them. That the switches
   and cables are the ones that the file names is only tested.
-- A part is broken just when the last fault applied to it was a failure, and a cable works just when
+- A part is broken just when it has failed since it was last repaired, and a cable works just when
   it and both its switches are unbroken. Applying each fault at its time is only tested.
 - A pair of racks is found cut off just when it has no working path, and misrouted just when it has
   one and some packet that follows the switches' rules is lost. Turning those findings into the
   printed periods is only tested.
+- A packet that always arrives when the switches use all their choices also does when they shun
+  some. That a run has the same choices at each moment with its drains as without is only tested.
 
 **Proved of any network whose news has settled** (src/guarantees.stet):
 - No switch sends traffic to a parent that can't deliver it while another can.
-- A switch that has to send a packet up uses every parent that can deliver it, and one that has a
-  path down to the rack uses only children that lead there.
+- A switch that has to send a packet up uses every parent that can deliver it, except those that it
+  shuns, and it shuns none if nothing is drained. One that has a path down to the rack uses only
+  children that lead there.
 - Every packet arrives, unless there's no working path up and then down to its rack.
-- After full repair of any accepted wiring, no exceptions remain and no traffic is lost.
+- After full repair of any accepted wiring, no traffic is lost. If no switch still has a drain set,
+  no exceptions or last resorts remain.
+- In an accepted wiring, a pair crosses no drained part if the switches' choices, shunned or not,
+  give it a path that avoids them all.
+- A part is found to carry a pair just when the pair has a working path and some packet that follows
+  the switches' rules may cross the part (src/drained.stet). Which parts are listed, and turning
+  those pairs into the printed lines, are only tested.
 
 **Checked at run time:** each time that the report says "settled", every switch holds the latest
 news from just the switches that it has working cables to, and every top switch that reaches a rack
 holds the latest from each other that does. That's what those proofs assume.
 
-**Only tested:** that news does settle, when it arrives, the periods of lost traffic, reading the
-files, and the report's counts and wording. The command is run on random networks of two to five
-levels and up to 135 racks, with overlapping faults. All that it prints is compared with a plain
-simulation that has its own clock and tables (src/reference.tests and src/expected.tests). Mistakes
-in the files, and the exit codes, have example tests. test/speed.sh times each kind of fault on the
-large fat tree, and slow/speed.sh, which is run by hand, times the largest outages.
+**Only tested:** that news does settle, when it arrives, the periods of lost traffic, that an idle
+part is safe to pull, reading the files, and the report's counts and wording. The command is run on
+random networks of two to five levels and up to 135 racks, with overlapping faults and drains. All
+that it prints is compared with a plain simulation that has its own clock and tables
+(src/reference.tests and src/expected.tests). On small random networks, src/drained.tests compares
+each run's losses with and without its drains, and fails each idle part in turn. Mistakes in the
+files, and the exit codes, have example tests. test/speed.sh times each kind of fault, and draining
+a plane, on the large fat tree, and slow/speed.sh, which is run by hand, times the largest outages.

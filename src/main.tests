@@ -309,12 +309,12 @@ fn run_with(wiring: Str, faults: Str, options: Str = "") -> CommandResult {
   run_command("wiring faults {options}")
 }
 
+const planned_work: Str = embed "../examples/planned.faults"
 const planned_work_report: Str = embed "../test/reports/planned_work.txt"
 
 test "a drained switch fails and is repaired, and no traffic is lost" with scenarios {
   with_tool(() => {
-    faults = "1s drain sa1\n2s fail sa1\n3s repair sa1\n4s undrain sa1\n"
-    expect run_with(pods, faults) == CommandResult { stdout: planned_work_report }
+    expect run_with(pods, planned_work) == CommandResult { stdout: planned_work_report }
   })
 }
 
