@@ -1,7 +1,11 @@
 # Notes
 
 ## Open questions about the spec
-None.
+- Should a packet that came from above take the default route too? The ticket "Spend no table
+  entries on dropping traffic" sends every packet that has no next switch that way, but SPEC.md says
+  that a packet that has started downward never goes up again (rule 3). The rule is kept, so such a
+  packet is still dropped, which takes no entry. It only happens while news is on its way, and
+  sending the packet up could loop it through the parent that sent it down.
 
 ## Rules that must always hold
 1. Once news settles, no switch sends traffic to a parent that can't deliver it while another can.
@@ -18,6 +22,9 @@ None.
    it a path that avoids them all.
 10. Failing a part that was just reported idle loses no traffic, so long as every rack keeps a path
     to the top level.
+11. No table has an entry that only drops traffic.
+12. Sending a packet along the default route, for want of a choice, never makes a pair lose traffic
+    at a moment when it wouldn't have if such packets were dropped.
 
 ## Other rules that a user would notice
 - Each pair of top switches has a management link, which carries news and no traffic. It works
@@ -28,6 +35,9 @@ None.
 - A rack that no top switch knows of gets no exception. Its traffic follows the default route, is
   dropped, and is reported as cut off. While a top switch reaches it, it does get one, even if no
   other rack has a path to that switch.
+- A packet on its way up, whose rack no parent offers, goes to the parents in use for the default
+  route, or is dropped if there are none. The switch has no entry for that rack, and doesn't offer it.
+- A table lists its default route whenever a parent offers one, even if no rack can be reached by it.
 - A repaired top switch offers a default route as soon as it hears of any rack. If that's before it
   hears from its peers and its other children, the repair loses some traffic, which is reported.
 - A second cable between two switches is refused, so a bundle is one cable, and can't fail in part.
