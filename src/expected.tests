@@ -173,9 +173,8 @@ fn table_entries(reference: Reference, id: Size) -> List<Entry> {
   defaults = reference.parents_for(id, none)
   for rack, is_below in reach {
     parents = reference.parents_for(id, rack)
-    if is_below or parents == defaults { continue }
-    route = if parents.is_empty() { "drop" } else { "up to {names(parents)}" }
-    entries.push(Entry { text: "n{rack}: {route}", is_exception: true })
+    if is_below or parents.is_empty() or parents == defaults { continue }
+    entries.push(Entry { text: "n{rack}: up to {names(parents)}", is_exception: true })
   }
 
   if not defaults.is_empty() {

@@ -34,6 +34,16 @@ pub spec fn uses_parent(switch: Switch, parent: Id, route: Int) -> Bool {
     and (not switch.drains.shuns_parent(parent, offer, route) or switch.fallbacks.has(route))
 }
 
+pub spec fn has_choice_up(switch: Switch, route: Int) -> Bool {
+  any _, offer in switch.heard.parents { offer.covers(route) }
+}
+
+// A packet goes up by its rack's route, or if no parent offers that, by the default route.
+pub spec fn sends_up(switch: Switch, parent: Id, rack: Int) -> Bool {
+  uses_parent(switch, parent, rack)
+    or (not has_choice_up(switch, rack) and uses_parent(switch, parent, default_route))
+}
+
 pub fn step(switch: Switch, rack: Id, heading: Heading) -> Step {
   claim never panics
 
@@ -46,18 +56,19 @@ pub fn step(switch: Switch, rack: Id, heading: Heading) -> Step {
   }
 
   claim if result is :up(ids) {
-    ids.size > 0 and every id: Id { ids.has(id) == uses_parent(switch, id, rack) }
+    ids.size > 0 and every id: Id { ids.has(id) == sends_up(switch, id, rack) }
   }
 
   claim if result is :drop and heading is :up {
-    every id: Id { not leads_up(switch, id, rack) }
+    not has_choice_up(switch, rack) and not has_choice_up(switch, default_route)
   }
 
   if switch.role == :rack(rack) { return :deliver }
   children = children_for(switch, rack)
   if not children.is_empty() { return :down(children) }
   if heading is :down { return :drop }
-  parents = parents_for(switch, rack)
+  var parents = parents_for(switch, rack)
+  if parents.is_empty() { parents = parents_for(switch, default_route) }
   if parents.is_empty() { :drop } else { :up(parents) }
 }
 
@@ -69,7 +80,8 @@ fn children_for(switch: Switch, rack: Id) -> List<Id> {
   })
 }
 
-fn parents_for(switch: Switch, route: Int) -> List<Id> {
+// Returns the parents that the switch uses for a route.
+pub fn parents_for(switch: Switch, route: Int) -> List<Id> {
   is_fallback = switch.fallbacks.has(route)
   switch.heard.parents.filter_map((id, offer) => {
     is_shunned = switch.drains.on_cables.has(id) or offer.last_resorts.has(route)
@@ -127,12 +139,15 @@ pub fn table_of(switch: Switch) -> Table {
     result.default_parents.has(id) == uses_parent(switch, id, default_route)
   }
 
-  // A rack that isn't below has an entry just when the default route would be wrong for it.
+  // A rack that isn't below has an entry just when the switch has choices for it, and those in use
+  // aren't the default route's.
   claim every rack: Id {
     result.exceptions.has(rack)
-      == (not result.below.has(rack) and any id, _ in switch.heard.parents {
-        uses_parent(switch, id, rack) != result.default_parents.has(id)
-      })
+      == (not result.below.has(rack)
+        and has_choice_up(switch, rack)
+        and any id, _ in switch.heard.parents {
+          uses_parent(switch, id, rack) != result.default_parents.has(id)
+        })
   }
 
   var exceptions = BitSet.new()
@@ -148,11 +163,20 @@ pub fn table_of(switch: Switch) -> Table {
   }
 
   exceptions.remove_all(switch.report.reach)
+  if not exceptions.is_empty() { exceptions = offered_from_above(switch).among(exceptions) }
   Table {
     below: switch.report.reach,
     exceptions,
     default_parents: parents_for(switch, default_route),
   }
+}
+
+fn offered_from_above(switch: Switch) -> RouteSet {
+  claim every route: Int { result.has(route) == has_choice_up(switch, route) }
+
+  var routes = RouteSet.new()
+  for _, offer in switch.heard.parents { routes = routes.union(offer.routes) }
+  routes
 }
 
 pub fn Table.entry_count(self) -> Int {

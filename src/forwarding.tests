@@ -17,7 +17,8 @@ test step_from_middle {
   1, :down => :down([10, 11])
   2, :up   => :up([21])
   2, :down => :drop
-  3, :up   => :drop
+  3, :up   => :up([20, 21])
+  3, :down => :drop
   4, :up   => :up([20, 21, 22])
   5, :up   => :up([20, 21])
   5, :down => :drop
@@ -25,14 +26,18 @@ test step_from_middle {
 
 test "a table lists the racks below, the exceptions and one default route" {
   routes = table_of(middle())
-  expect routes.below.list() == [0, 1] and routes.exceptions.list() == [2, 3, 4]
-  expect routes.default_parents == [20, 21] and routes.entry_count() == 6
+  expect routes.below.list() == [0, 1] and routes.exceptions.list() == [2, 4]
+  expect routes.default_parents == [20, 21] and routes.entry_count() == 5
 }
 
 test "a rack switch with no parents delivers only its own traffic" {
   rack = Switch.new(:rack(7))
   expect step(rack, 7, each(Heading.all)) == :deliver and step(rack, 8, :up) == :drop
   expect table_of(rack).entry_count() == 1
+}
+
+test "a switch with no default route drops a packet that no parent offers to take" {
+  expect step(switch_after(:rack(0), [parent(20, only([0, 1]))]), 2, :up) == :drop
 }
 
 fn shunning_middle() -> Switch {
@@ -60,6 +65,18 @@ test step_with_shunning {
 test "a table shows the choices in use" {
   routes = table_of(shunning_middle())
   expect routes.exceptions.list() == [2, 3, 4] and routes.default_parents == [21, 22]
+}
+
+test "a packet with no choices goes to the parents in use for the default route" {
+  var switch = switch_after(:middle, [
+    parent(20, with_last_resorts(all_but([1]), all_but([1]))),
+    parent(21, all_but([1])),
+  ])
+
+  expect step(switch, 1, :up) == :up([21])
+  switch.receive([:cable_drain(21, true)])
+  expect step(switch, 1, :up) == :up([20, 21])
+  expect not switch.offer.covers(1) and not switch.offer.last_resorts.has(1)
 }
 
 test "a shunned parent's exception needs no entry" {

@@ -51,7 +51,7 @@ test "a cut cable brings an exception down its plane, and the repair removes it"
           table sizes:
             level  running  smallest  largest  exception entries
                 0        4         2        3                  3
-                1        4         3        4                  2
+                1        4         2        3                  0
                 2        4         3        4                  0
 
         2s: cable a1 sa1 is repaired
@@ -167,7 +167,6 @@ test "--tables lists every kind of entry" with scenarios {
     expect text.contains("""
       table of sa1:
           a2: down to a2
-          a1: drop
           (default): up to t1 t2
       """)
   })
@@ -247,6 +246,7 @@ fn check_random_run(
   write_file("f", trial.model.faults_text(trial.faults, edit rng))
   outcome = run_command(arguments)
   expect outcome.exit_code == 0 and outcome.stderr == "" and outcome.stdout.ends_with("\n")
+  expect not outcome.stdout.contains("drop")
 
   expected = expected_report(trial, tables, trace)
   printed = spell_out_carried(outcome.stdout, rack_count)
@@ -284,7 +284,6 @@ test "the made-up runs reach every wording in the report" with scenarios {
       "default, except",
       "no default, only",
       "no routes",
-      ": drop",
       ": down to",
       " -  ",
       "is undrained",

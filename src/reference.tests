@@ -234,6 +234,12 @@ pub fn Reference.parents_for(self, id: Size, rack: Size?) -> List<Size> {
   in_use(@choices_up(id, rack))
 }
 
+// Returns where a packet on its way up goes next. With no choices, it takes the default route.
+fn Reference.next_up(self, id: Size, rack: Size) -> List<Size> {
+  parents = @parents_for(id, rack)
+  if parents.is_empty() { @parents_for(id, none) } else { parents }
+}
+
 fn Reference.is_below(self, lower: Size, upper: Size) -> Bool {
   @model.levels[lower] < @model.levels[upper]
 }
@@ -263,7 +269,7 @@ pub fn Reference.losses(self) -> List<(Size, Size, Text)> {
 
     for id in reverse 0..size {
       if @says[id].reach[rack] { continue }
-      parents = @parents_for(id, rack)
+      parents = @next_up(id, rack)
       arrives[id] = not parents.is_empty()
         and parents.all(parent => cables.has((id, parent)) and arrives[parent])
     }
@@ -287,7 +293,7 @@ pub fn Reference.carried_by(self, part: Part) -> List<(Size, Size)> {
   var pairs = List<(Size, Size)>()
   for rack in 0..@model.rack_count() {
     next = List.filled_by(@model.levels.size, id => {
-      if @says[id].reach[rack] { @children_for(id, rack) } else { @parents_for(id, rack) }
+      if @says[id].reach[rack] { @children_for(id, rack) } else { @next_up(id, rack) }
     })
 
     for source in 0..@model.rack_count() {

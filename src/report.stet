@@ -100,7 +100,7 @@ pub fn routing_table(id: Id, network: Network, wiring: Wiring) -> Text {
       :deliver => "deliver"
       :down(children) => "down to {names(children, wiring)}"
       :up(parents) => "up to {names(parents, wiring)}"
-      :drop => "drop"
+      :drop => panic("a rack has an entry only if the switch has choices for it")
     }
 
     text.add("    {wiring.name(rack)}: {route}\n")

@@ -4,10 +4,12 @@ part proofs/traffic
 
 import bitset { BitSet }
 import ./delivery { always_arrives, can_deliver, reaches }
-import ./forwarding { racks_sent_up, sent_down, uses_child, uses_parent }
+import ./forwarding {
+  has_choice_up, parents_for, racks_sent_up, sends_up, sent_down, uses_child, uses_parent,
+}
 import ./network { Activity, Network }
 import ./rack_sets { add_to_each, union_of }
-import ./route_sets { same_racks }
+import ./route_sets { default_route, same_racks }
 import ./switch { Switch }
 import ./wiring { Id }
 
@@ -248,12 +250,28 @@ fn Routes.delivered_going_up(self, id: Id, switch: Switch) -> BitSet {
     lost.add_all(sent)
   }
 
+  unoffered = delivered.complement(@rack_count)
   delivered.remove_all(lost)
+  if not unoffered.is_empty() {
+    delivered.add_all(@delivered_by_default(id, switch, unoffered))
+  }
 
   // Packets for the racks below are sent down, whatever the parents offer.
   delivered.remove_all(switch.report.reach)
   delivered.add_all(@going_down[id])
   delivered
+}
+
+// Returns those of the racks to which the switch's default route delivers every packet.
+fn Routes.delivered_by_default(self, id: Id, switch: Switch, take racks: BitSet) -> BitSet {
+  parents = parents_for(switch, default_route)
+  if parents.is_empty() { return BitSet.new() }
+  for parent in parents {
+    if racks.is_empty() or not @parents[id].has(parent) { return BitSet.new() }
+    racks.retain_all(@going_up[parent])
+  }
+
+  racks
 }
 
 // Returns the racks to which each switch has a path, whatever the tables say.

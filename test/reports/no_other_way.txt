@@ -46,7 +46,7 @@ At the start
   table sizes:
     level  running  smallest  largest  exception entries
         0        4         2        3                  3
-        1        4         3        4                  3
+        1        4         2        4                  1
         2        4         3        4                  0
 
 3s: cable a1 sa1 fails

@@ -30,7 +30,7 @@ At the start
   table sizes:
     level  running  smallest  largest  exception entries
         0        4         2        4                  4
-        1        3         3        5                  2
+        1        3         3        3                  0
         2        4         2        4                  0
 
 3s: switch sa1 is repaired

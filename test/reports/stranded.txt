@@ -72,7 +72,7 @@ At the start
   table sizes:
     level  running  smallest  largest  exception entries
         0        2         2        3                  2
-        1        2         2        3                  1
+        1        2         2        2                  0
         2        1         1        1                  0
   table of a:
     a: deliver
@@ -86,7 +86,6 @@ At the start
     b: down to b
   table of n:
     a: down to a
-    b: drop
     (default): up to t
   table of t:
     a: down to n
