@@ -372,3 +372,74 @@ test "a drain that makes no sense is a mistake in the file" with scenarios {
     }
   })
 }
+
+// Worked examples of packets that a switch has no choices for, each with its whole report.
+
+const three_tops = "level 0 a b\nlevel 1 t u v\ncable a t u v\ncable b t delay=5ms\ncable b u v\n"
+
+const failed_middle_report: Str = embed "../test/reports/failed_middle.txt"
+
+test "a failed middle switch adds no entries to the others of its plane" with scenarios {
+  with_tool(() => {
+    faults = "1s fail sa1\n"
+    expect run_with(pods, faults, "--tables") == CommandResult { stdout: failed_middle_report }
+  })
+}
+
+const same_offers_report: Str = embed "../test/reports/same_offers.txt"
+
+test "a switch that takes the default route to a rack still advertises the exception"
+    with scenarios {
+  with_tool(() => {
+    faults = "1s fail t1\n2s fail sa1 t2\n3s repair t1\n4s repair sa1 t2\n"
+    expect run_with(pods, faults, "--trace") == CommandResult { stdout: same_offers_report }
+  })
+}
+
+const no_shared_top_report: Str = embed "../test/reports/no_shared_top.txt"
+
+test "racks that share no top switch have no entries for each other" with scenarios {
+  with_tool(() => {
+    wiring = "level 0 a b\nlevel 1 t u v\ncable t a b\ncable u a b\ncable v a b\n"
+    faults = "1s fail v\n2s fail a t\n2s fail b u\n"
+    expect run_with(wiring, faults, "--tables") == CommandResult { stdout: no_shared_top_report }
+  })
+}
+
+const early_recovery_report: Str = embed "../test/reports/early_recovery.txt"
+
+test "the default route reaches a repaired rack before the news does" with scenarios {
+  with_tool(() => {
+    wiring = "level 0 a b\nlevel 1 t u\ncable t a\ncable t b delay=5ms\ncable u a b\n"
+    faults = "1s fail a t\n1s fail b u\n2s repair a t\n"
+    expect run_with(wiring, faults) == CommandResult { stdout: early_recovery_report }
+  })
+}
+
+const no_default_report: Str = embed "../test/reports/no_default.txt"
+
+test "a switch with no default route drops packets, and needs no entry to" with scenarios {
+  with_tool(() => {
+    wiring = "level 0 a b\nlevel 1 m n\nlevel 2 t u\ncable m a t u\ncable n b t u\n"
+    faults = "1s fail m t\n1s fail m u\n"
+    expect run_with(wiring, faults, "--tables") == CommandResult { stdout: no_default_report }
+  })
+}
+
+const partial_default_report: Str = embed "../test/reports/partial_default.txt"
+
+test "traffic is still lost while only some of the default route's parents deliver" with scenarios {
+  with_tool(() => {
+    faults = "1s fail a t\n1s fail a u\n1s fail b v\n3s repair a t\n"
+    expect run_with(three_tops, faults) == CommandResult { stdout: partial_default_report }
+  })
+}
+
+const shunned_default_report: Str = embed "../test/reports/shunned_default.txt"
+
+test "traffic that takes the default route keeps off its shunned parents" with scenarios {
+  with_tool(() => {
+    faults = "1s fail a t\n1s fail a u\n1s fail b v\n2s drain u\n3s repair a t\n"
+    expect run_with(three_tops, faults) == CommandResult { stdout: shunned_default_report }
+  })
+}

@@ -40,6 +40,12 @@ expect_line '^  3s to 5s \(2s\): cut off, 2,302 pairs$'
 [ "$(grep 'exceptions:' out | tail -n 1)" = '  exceptions: none' ]
 if grep onward out; then exit 1; fi
 
+# When four middle switches of a plane fail, the others keep their 25 entries.
+for pod in 0 1 2 3; do echo "1s fail s$pod.0"; done > faults
+"$PROGRAM" wiring faults --tables > out
+expect_line '^ +1 +1148 +25 +25 +0$'
+if grep -m 1 drop out; then exit 1; fi
+
 # A whole plane is drained, pulled, put back and undrained, and no traffic is lost.
 awk '$1 == "level" && $3 ~ /^(t0[.]|s.*[.]0$)/ {
   print "1s drain", $3; print "2s fail", $3; print "3s repair", $3; print "4s undrain", $3
