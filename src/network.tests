@@ -1,7 +1,7 @@
 import ./forwarding
 import ./model { Model }
 import ./reference { Reference }
-import ./trials { each_trial }
+import ./trials { each_trial, loss_between }
 import ./wiring as wirings
 
 fn settled_step(model: Model, id: Id, rack: Id) -> forwarding.Step {
@@ -29,6 +29,20 @@ test "once news settles, a switch uses the neighbors that can deliver, or the cl
           }
 
           expect step == settled_step(model, id, rack)
+        }
+      }
+    })
+  })
+}
+
+test "once news settles, every rack that has an entry can be reached by it" (seed: u64) {
+  each_trial(seed, trial => {
+    trial.each_instant((model, network, _) => {
+      if not network.is_quiet() { return }
+      for id, switch in network.switches {
+        routes = forwarding.table_of(switch)
+        for rack in routes.below.list() + routes.exceptions.list() {
+          expect loss_between(model, network, id, rack) is none
         }
       }
     })
