@@ -1,12 +1,18 @@
 // Works out which traffic the drained parts still carry. It follows the packets for all racks at
 // once, as sets, and is proved to find the same as following each by `forwarding.step` would.
+//
+// It follows only the switches' choices. Once news has settled, a packet that has a working path
+// never takes a default route for want of one.
 part proofs/drained
 
 import bitset { BitSet }
 import ./faults { Fault, Part }
 import ./flows { Fan }
-import ./forwarding { Heading, racks_sent_up, sent_down, sent_up, uses_child, uses_parent }
+import ./forwarding {
+  Heading, has_choice_up, racks_sent_up, sent_down, sent_up, uses_child, uses_parent,
+}
 import ./network { Network }
+import ./route_sets { default_route }
 import ./settled { is_settled }
 import ./switch { Switch }
 import ./wiring { Id, Wiring }
@@ -83,6 +89,7 @@ pub spec fn may_cross(
 // rack, the racks to which it has a working path.
 pub fn loads_of(switches: [Switch], paths: [BitSet]) -> List<BitSet> {
   proved require is_layered(switches) and paths.size <= switches.size
+  proved require keeps_to_choices(switches, paths)
   claim has_all_loads(result, switches, paths)
 
   var loads = copy paths
@@ -160,7 +167,7 @@ fn pass_down(edit loads: [BitSet], id: Id, switch: Switch) {
 // Returns the pairs that the part carries, in order of their sources.
 pub fn carried(switches: [Switch], paths: [BitSet], loads: [BitSet], place: Place) -> List<Fan> {
   proved require is_layered(switches) and paths.size <= switches.size
-  proved require has_all_loads(loads, switches, paths)
+  proved require keeps_to_choices(switches, paths) and has_all_loads(loads, switches, paths)
   claim every source, racks in paths {
     every rack in 0..paths.size {
       (any fan in result { fan.source == source and fan.destinations.has(rack) })
@@ -192,7 +199,7 @@ pub fn carried(switches: [Switch], paths: [BitSet], loads: [BitSet], place: Plac
 
 // Returns, for each switch, the racks for which a packet from below may go on to cross the part.
 fn crossing(switches: [Switch], place: Place, rack_count: Size) -> List<BitSet> {
-  proved require is_layered(switches)
+  proved require is_layered(switches) and choices_lead_to_choices(switches)
   claim result.size == switches.size
   claim every id in 0..switches.size {
     is_crossing_set(result[id], switches, place, id, :up, rack_count)

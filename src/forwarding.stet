@@ -17,8 +17,8 @@ pub spec fn leads_down(switch: Switch, child: Id, rack: Id) -> Bool {
   switch.heard.children.get(child) is some(report) and report.reach.has(rack)
 }
 
-pub spec fn leads_up(switch: Switch, parent: Id, rack: Id) -> Bool {
-  switch.heard.parents.get(parent) is some(offer) and offer.covers(rack)
+pub spec fn leads_up(switch: Switch, parent: Id, route: Int) -> Bool {
+  switch.heard.parents.get(parent) is some(offer) and offer.covers(route)
 }
 
 // It uses the choices that it doesn't shun, or all of them if it shuns them all.
@@ -36,6 +36,11 @@ pub spec fn uses_parent(switch: Switch, parent: Id, route: Int) -> Bool {
 
 pub spec fn has_choice_up(switch: Switch, route: Int) -> Bool {
   any _, offer in switch.heard.parents { offer.covers(route) }
+}
+
+pub proof fn some_choice_is_used(switch: Switch, route: Int) {
+  require not switch.report.reach.has(route), has_choice_up(switch, route)
+  claim any parent, _ in switch.heard.parents { uses_parent(switch, parent, route) }
 }
 
 // A packet goes up by its rack's route, or if no parent offers that, by the default route.
@@ -80,8 +85,11 @@ fn children_for(switch: Switch, rack: Id) -> List<Id> {
   })
 }
 
-// Returns the parents that the switch uses for a route.
+// Returns the parents that the switch uses for a route. That means nothing for a rack below it.
 pub fn parents_for(switch: Switch, route: Int) -> List<Id> {
+  claim every id: Id { result.has(id) == uses_parent(switch, id, route) }
+  claim switch.report.reach.has(route) or result.is_empty() == not has_choice_up(switch, route)
+
   is_fallback = switch.fallbacks.has(route)
   switch.heard.parents.filter_map((id, offer) => {
     is_shunned = switch.drains.on_cables.has(id) or offer.last_resorts.has(route)

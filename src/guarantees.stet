@@ -4,13 +4,20 @@
 // Everywhere here, `parents` lists each switch's parents along the cables that really work.
 part proofs/guarantees
 
-import ./drained { Place, is_layered, may_cross, settled_is_layered }
+import ./drained {
+  Place, choices_lead_to_choices, is_layered, keeps_to_choices, may_cross, settled_is_layered,
+  takes_default,
+}
 import ./faults { Part }
-import ./forwarding { Heading, leads_down, leads_up, uses_child, uses_parent }
+import ./forwarding {
+  Heading, has_choice_up, leads_down, leads_up, sends_up, uses_child, uses_parent,
+}
 import ./network { Network }
 import ./delivery { always_arrives, can_deliver, reaches }
+import ./route_sets { default_route }
 import ./settled { has_crossed, is_active_top, is_settled, is_up_to_date }
 import ./switch { Switch, is_listed_by_parent }
+import ./traffic { Survey }
 import ./wiring { Id, is_wired_down }
 
 // No switch sends traffic to a parent that can't deliver it while another can.
@@ -29,6 +36,8 @@ pub proof fn no_parent_is_wrongly_trusted(
     }
   }
 
+  offer_is_complete(switches, parents, able, rack)
+  prove has_crossed(switches, id, able) and has_choice_up(switches[id], rack)
   prove every parent: Id {
     if leads_up(switches[id], parent, rack) {
       parents[id].has(parent) and can_deliver(switches, parents, parent, rack)
@@ -112,6 +121,25 @@ pub proof fn packets_arrive_if_they_can(switches: [Switch], parents: [List<Id>],
   claim always_arrives(switches, parents, id, rack, :up)
 
   climbing_packets_arrive(switches, parents, id, rack)
+}
+
+// No packet that has a working path takes a default route for want of a choice, so that way of
+// sending it has no say in what a drained part carries.
+pub proof fn working_paths_keep_to_choices(survey: Survey, parents: [List<Id>]) {
+  require survey.network.has_working_parents(parents), is_settled(survey.network.switches, parents)
+  claim keeps_to_choices(survey.network.switches, survey.paths())
+
+  switches = survey.network.switches
+  paths = survey.paths()
+  prove is_settled(switches, survey.parents())
+  offers_need_no_default(switches, parents)
+  prove every source, racks in paths {
+    every rack: Id {
+      if racks.has(rack) { switches[source].offer.covers(rack) }
+    }
+  } by {
+    offer_is_complete(switches, survey.parents(), source, rack)
+  }
 }
 
 // Settled or not, traffic that's counted as cut off really is lost.
@@ -209,6 +237,7 @@ pub spec fn differ_only_in_shunning(plain: Switch, other: Switch) -> Bool {
   plain.role == other.role and every id: Id, rack: Id {
     uses_child(plain, id, rack) == leads_down(other, id, rack)
       and uses_parent(plain, id, rack) == leads_up(other, id, rack)
+      and uses_parent(plain, id, default_route) == leads_up(other, id, default_route)
   }
 }
 

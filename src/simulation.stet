@@ -1,7 +1,10 @@
 // Takes a network through its faults, and reports as it goes.
 import bitset { BitSet }
-import ./drained { DrainLog, carried, is_layered, loads_of, place_of, settled_is_layered }
+import ./drained {
+  DrainLog, carried, is_layered, keeps_to_choices, loads_of, place_of, settled_is_layered,
+}
 import ./faults { Fault, Part }
+import ./guarantees { working_paths_keep_to_choices }
 import ./network { Network, Timing }
 import ./outages { OutageLog }
 import ./report
@@ -80,6 +83,7 @@ fn print_settled<E>(
   }
 
   proof settled_is_layered(network, parents)
+  proof working_paths_keep_to_choices(survey, parents)
   if not drained.is_empty() {
     print_drained(drained, network, survey.paths(), wiring, print)
   }
@@ -100,6 +104,7 @@ fn print_drained<E>(
   print: fn(Str) fails E,
 ) {
   proved require is_layered(network.switches) and paths.size <= network.switches.size
+  proved require keeps_to_choices(network.switches, paths)
 
   print("  drained:\n")
   loads = loads_of(network.switches, paths)

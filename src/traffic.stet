@@ -251,6 +251,12 @@ fn Routes.delivered_going_up(self, id: Id, switch: Switch) -> BitSet {
   }
 
   unoffered = delivered.complement(@rack_count)
+  prove every rack in 0..@rack_count {
+    if not switch.report.reach.has(rack) and has_choice_up(switch, rack) { delivered.has(rack) }
+  } by {
+    forwarding.some_choice_is_used(switch, rack)
+  }
+
   delivered.remove_all(lost)
   if not unoffered.is_empty() {
     delivered.add_all(@delivered_by_default(id, switch, unoffered))
@@ -264,9 +270,27 @@ fn Routes.delivered_going_up(self, id: Id, switch: Switch) -> BitSet {
 
 // Returns those of the racks to which the switch's default route delivers every packet.
 fn Routes.delivered_by_default(self, id: Id, switch: Switch, take racks: BitSet) -> BitSet {
+  proved require @is_linked() and id < @parents.size
+  claim every rack: Int {
+    result.has(rack)
+      == ((old racks).has(rack)
+        and route_delivers(@parents[id], @going_up, switch, default_route, rack))
+  }
+
   parents = parents_for(switch, default_route)
   if parents.is_empty() { return BitSet.new() }
-  for parent in parents {
+  prove every parent in parents {
+    switch.heard.parents.has(parent) and uses_parent(switch, parent, default_route)
+  }
+
+  prove uses_parent(switch, parents[0], default_route)
+  for done, parent in parents {
+    invariant every rack: Int {
+      racks.has(rack)
+        == ((old racks).has(rack)
+          and every at in 0..done { parent_delivers(@parents[id], @going_up, parents[at], rack) })
+    }
+
     if racks.is_empty() or not @parents[id].has(parent) { return BitSet.new() }
     racks.retain_all(@going_up[parent])
   }

@@ -14,6 +14,34 @@ pub proof fn settled_is_layered(network: Network, parents: [List<Id>]) {
   claim is_layered(network.switches)
 }
 
+// A packet from below takes the default route, since the switch has no choices for its rack.
+pub spec fn takes_default(switch: Switch, rack: Int) -> Bool {
+  not switch.report.reach.has(rack)
+    and not has_choice_up(switch, rack)
+    and has_choice_up(switch, default_route)
+}
+
+pub spec fn choices_lead_to_choices(switches: [Switch]) -> Bool {
+  every id in 0..switches.size {
+    every parent in 0..switches.size {
+      every rack: Id {
+        if uses_parent(switches[id], parent, rack) { not takes_default(switches[parent], rack) }
+      }
+    }
+  }
+}
+
+// No packet for one of these paths takes a default route, at its first switch or any later one.
+pub spec fn keeps_to_choices(switches: [Switch], paths: [BitSet]) -> Bool {
+  choices_lead_to_choices(switches)
+    and paths.size <= switches.size
+    and every source, racks in paths {
+      every rack: Id {
+        if racks.has(rack) { not takes_default(switches[source], rack) }
+      }
+    }
+}
+
 spec fn leads_across(sets: [BitSet], place: Place, id: Id, next: Id, rack: Int) -> Bool {
   place.is_crossed(id, next) or (next < sets.size and sets[next].has(rack))
 }
@@ -39,7 +67,9 @@ spec fn is_crossing_set(
   rack_count: Size,
 ) -> Bool {
   every rack in 0..rack_count {
-    racks.has(rack) == may_cross(switches, place, id, rack, heading)
+    if heading is :down or (0 <= id < switches.size and not takes_default(switches[id], rack)) {
+      racks.has(rack) == may_cross(switches, place, id, rack, heading)
+    }
   }
 }
 
@@ -81,6 +111,7 @@ proof fn one_hop_up(
   rack_count: Size,
 ) {
   require is_layered(switches), id < switches.size, sets.size == switches.size
+  require choices_lead_to_choices(switches)
   require is_crossing_set(sets[id], switches, place, id, :down, rack_count)
   require every parent in id + 1..switches.size {
     is_crossing_set(sets[parent], switches, place, parent, :up, rack_count)
@@ -142,6 +173,8 @@ proof fn crossing_needs_load(
 ) {
   require is_closed(rising, loads, switches), id < switches.size
   require if heading is :up { rising[id].has(rack) } else { loads[id].has(rack) }
+  require choices_lead_to_choices(switches),
+    heading is :down or not takes_default(switches[id], rack)
   require may_cross(switches, place, id, rack, heading)
   claim is_loaded(loads, place, rack)
   decreases if heading is :up { 2 * switches.size - id } else { id }
@@ -194,7 +227,9 @@ proof fn closed_loads_are_all(
   switches: [Switch],
   paths: [BitSet],
 ) {
-  require is_closed(rising, loads, switches), has_all(rising, paths)
+  require is_closed(rising, loads, switches),
+    has_all(rising, paths),
+    keeps_to_choices(switches, paths)
   claim has_all_loads(loads, switches, paths)
 
   prove every source, racks in paths {

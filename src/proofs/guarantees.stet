@@ -32,6 +32,19 @@ proof fn offer_is_complete(switches: [Switch], parents: [List<Id>], id: Id, rack
   }
 }
 
+// A switch has choices for each rack that it offers, unless it's at the top, and has no default
+// route to take.
+proof fn offers_need_no_default(switches: [Switch], parents: [List<Id>]) {
+  require is_settled(switches, parents)
+  claim every id in 0..switches.size {
+    every rack: Id {
+      if switches[id].offer.covers(rack) { not takes_default(switches[id], rack) }
+    }
+  }
+
+  claim choices_lead_to_choices(switches)
+}
+
 spec fn is_known_at_top(switches: [Switch], rack: Int) -> Bool {
   any top in 0..switches.size {
     is_active_top(switches[top]) and switches[top].report.known.has(rack)
@@ -296,6 +309,16 @@ proof fn all_can_deliver(switches: [Switch], parents: [List<Id>], id: Id, rack: 
   if switches[id].role is not :top { all_can_deliver(switches, parents, parents[id][0], rack) }
 }
 
+proof fn same_choice_up(plain: Switch, other: Switch, rack: Id) {
+  require differ_only_in_shunning(plain, other), not plain.report.reach.has(rack)
+  claim has_choice_up(plain, rack) == has_choice_up(other, rack)
+
+  if has_choice_up(plain, rack) { forwarding.some_choice_is_used(plain, rack) }
+  prove every id, offer in other.heard.parents {
+    if offer.covers(rack) { leads_up(other, id, rack) and uses_parent(plain, id, rack) }
+  }
+}
+
 proof fn shunning_narrows_step(plain: Switch, other: Switch, rack: Id, heading: Heading) {
   require differ_only_in_shunning(plain, other)
   claim match forwarding.step(plain, rack, heading) {
@@ -308,7 +331,11 @@ proof fn shunning_narrows_step(plain: Switch, other: Switch, rack: Id, heading: 
   }
 
   if forwarding.step(plain, rack, heading) is :down(all) { prove leads_down(other, all[0], rack) }
-  if forwarding.step(plain, rack, heading) is :up(all) { prove leads_up(other, all[0], rack) }
+  if forwarding.step(plain, rack, heading) is :up(all) {
+    same_choice_up(plain, other, rack)
+    prove leads_up(other, all[0], rack) or leads_up(other, all[0], default_route)
+  }
+
   if forwarding.step(other, rack, heading) is :down(used) { prove uses_child(plain, used[0], rack) }
 }
 
@@ -375,6 +402,7 @@ proof fn preferred_route_is_clear(
   decreases if heading is :up { 2 * switches.size - id } else { id }
 
   prove is_up_to_date(switches, parents, id) and not switches[id].fallbacks.has(rack)
+  prove not takes_default(switches[id], rack) by { offers_need_no_default(switches, parents) }
   prove every child in 0..id {
     if uses_child(switches[id], child, rack) {
       not place.is_crossed(id, child) and not may_cross(switches, place, child, rack, :down)

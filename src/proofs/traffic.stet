@@ -57,13 +57,26 @@ spec fn goes_down(
     })
 }
 
+// The switch uses some parents for the route, and they all deliver to the rack.
+spec fn route_delivers(
+  above: [Id],
+  going_up: [BitSet],
+  switch: Switch,
+  route: Int,
+  rack: Int,
+) -> Bool {
+  (any parent, _ in switch.heard.parents { uses_parent(switch, parent, route) })
+    and every parent, _ in switch.heard.parents {
+      not uses_parent(switch, parent, route) or parent_delivers(above, going_up, parent, rack)
+    }
+}
+
 spec fn goes_up(above: [Id], going_up: [BitSet], below: BitSet, switch: Switch, rack: Int) -> Bool {
   below.has(rack)
     or (not switch.report.reach.has(rack)
-      and (any parent, _ in switch.heard.parents { uses_parent(switch, parent, rack) })
-      and every parent, _ in switch.heard.parents {
-        not uses_parent(switch, parent, rack) or parent_delivers(above, going_up, parent, rack)
-      })
+      and (route_delivers(above, going_up, switch, rack, rack)
+        or (not has_choice_up(switch, rack)
+          and route_delivers(above, going_up, switch, default_route, rack))))
 }
 
 // A set is fresh if working it out again from the neighbors' sets would change nothing.
@@ -121,24 +134,39 @@ proof fn going_up_is_true(routes: Routes, switches: [Switch], id: Id, rack: Id) 
   claim routes.going_up[id].has(rack) == always_arrives(switches, routes.parents, id, rack, :up)
   decreases switches.size - id
 
-  prove routes.is_fresh_going_up(id, switches[id])
-  prove every parent: Id {
-    if routes.going_up[id].has(rack)
-        and not switches[id].report.reach.has(rack)
-        and uses_parent(switches[id], parent, rack) {
-      id < parent and parent_delivers(routes.parents[id], routes.going_up, parent, rack)
-    }
-  }
+  prove routes.is_fresh_going_up(id, switches[id]) and routes.is_fresh_going_down(id, switches[id])
 
+  goes_up_follows_step(
+    routes.parents[id],
+    routes.going_up,
+    routes.going_down[id],
+    switches[id],
+    rack,
+  )
   going_down_is_true(routes, switches, id, rack)
   prove every parent in id + 1..switches.size {
     routes.going_up[parent].has(rack) == always_arrives(switches, routes.parents, parent, rack, :up)
   } by {
     going_up_is_true(routes, switches, parent, rack)
   }
+}
 
-  if not switches[id].report.reach.has(rack) {
-    prove if routes.going_up[id].has(rack) { forwarding.step(switches[id], rack, :up) is :up(_) }
+proof fn goes_up_follows_step(
+  above: [Id],
+  going_up: [BitSet],
+  below: BitSet,
+  switch: Switch,
+  rack: Id,
+) {
+  claim goes_up(above, going_up, below, switch, rack)
+    == (below.has(rack)
+      or (forwarding.step(switch, rack, :up) is :up(chosen)
+        and every parent in chosen { parent_delivers(above, going_up, parent, rack) }))
+
+  route = if has_choice_up(switch, rack) { Int(rack) } else { default_route }
+  if forwarding.step(switch, rack, :up) is :up(chosen) {
+    prove every parent: Id { chosen.has(parent) == uses_parent(switch, parent, route) }
+    prove uses_parent(switch, chosen[0], route)
   }
 }
 
