@@ -140,6 +140,8 @@ pub fn racks_sent_up(switch: Switch, parent: Id, offer: Offer, rack_count: Size)
 // the default route.
 pub data Table { below: BitSet, exceptions: BitSet, default_parents: List<Id> }
 
+pub spec fn Table.has_entry(self, rack: Id) -> Bool { @below.has(rack) or @exceptions.has(rack) }
+
 pub fn table_of(switch: Switch) -> Table {
   claim every rack: Id { result.below.has(rack) == switch.report.reach.has(rack) }
 
@@ -176,6 +178,19 @@ pub fn table_of(switch: Switch) -> Table {
     below: switch.report.reach,
     exceptions,
     default_parents: parents_for(switch, default_route),
+  }
+}
+
+// No entry drops a packet, and a packet from below that matches none follows the default route.
+pub proof fn packets_follow_the_table(switch: Switch, rack: Id) {
+  claim if table_of(switch).has_entry(rack) {
+    step(switch, rack, :up) is not :drop
+  } else {
+    match step(switch, rack, :up) {
+      :up(ids) => every id: Id { ids.has(id) == table_of(switch).default_parents.has(id) }
+      :drop => every id: Id { not table_of(switch).default_parents.has(id) }
+      :deliver | :down(_) => false
+    }
   }
 }
 

@@ -123,6 +123,19 @@ pub proof fn packets_arrive_if_they_can(switches: [Switch], parents: [List<Id>],
   climbing_packets_arrive(switches, parents, id, rack)
 }
 
+// An entry for a rack that some top switch reaches loses no packet, even at a later switch.
+pub proof fn entries_deliver(switches: [Switch], parents: [List<Id>], id: Id, rack: Id, top: Id) {
+  require is_settled(switches, parents), id < switches.size, top < switches.size
+  require switches[top].role is :top, reaches(switches, parents, top, rack)
+  require forwarding.table_of(switches[id]).has_entry(rack)
+  claim always_arrives(switches, parents, id, rack, :up)
+
+  reach_is_true(switches, parents, top, rack)
+  prove is_active_top(switches[top]) and is_up_to_date(switches, parents, id)
+  offer_is_sound(switches, parents, id, rack)
+  packets_arrive_if_they_can(switches, parents, id, rack)
+}
+
 // No packet that has a working path takes a default route for want of a choice, so that way of
 // sending it has no say in what a drained part carries.
 pub proof fn working_paths_keep_to_choices(survey: Survey, parents: [List<Id>]) {
@@ -229,6 +242,67 @@ pub proof fn no_exceptions_remain(switches: [Switch], parents: [List<Id>], id: I
     offer.has_default() and offer.covers(rack)
   } by {
     all_is_offered(switches, parents, parent, rack)
+  }
+}
+
+// The packet would always arrive, even if each switch dropped those that it has no choices for.
+pub spec fn arrives_unaided(
+  switches: [Switch],
+  parents: [List<Id>],
+  id: Int,
+  rack: Id,
+  heading: Heading,
+) -> Bool {
+  decreases if heading is :up { 2 * switches.size - id } else { id }
+
+  if not (0 <= id < switches.size and parents.size == switches.size) { return false }
+  switch = switches[id]
+  if switch.role == :rack(rack) { return true }
+  if switch.report.reach.has(rack) {
+    every child, _ in switch.heard.children {
+      if uses_child(switch, child, rack) {
+        child < id
+          and parents[child].has(id)
+          and arrives_unaided(switches, parents, child, rack, :down)
+      }
+    }
+  } else {
+    heading is :up and has_choice_up(switch, rack) and every parent, _ in switch.heard.parents {
+      if uses_parent(switch, parent, rack) {
+        id < parent < switches.size
+          and parents[id].has(parent)
+          and arrives_unaided(switches, parents, parent, rack, :up)
+      }
+    }
+  }
+}
+
+// Settled or not, taking the default route loses no packet that would have arrived without it.
+pub proof fn default_route_loses_nothing(
+  switches: [Switch],
+  parents: [List<Id>],
+  id: Id,
+  rack: Id,
+  heading: Heading,
+) {
+  require arrives_unaided(switches, parents, id, rack, heading)
+  claim always_arrives(switches, parents, id, rack, heading)
+  decreases if heading is :up { 2 * switches.size - id } else { id }
+
+  prove every child in 0..id {
+    if arrives_unaided(switches, parents, child, rack, :down) {
+      always_arrives(switches, parents, child, rack, :down)
+    }
+  } by {
+    default_route_loses_nothing(switches, parents, child, rack, :down)
+  }
+
+  prove every parent in id + 1..switches.size {
+    if heading is :up and arrives_unaided(switches, parents, parent, rack, :up) {
+      always_arrives(switches, parents, parent, rack, :up)
+    }
+  } by {
+    default_route_loses_nothing(switches, parents, parent, rack, :up)
   }
 }
 
