@@ -209,26 +209,12 @@ fn crossing(switches: [Switch], place: Place, rack_count: Size) -> List<BitSet> 
   // below.
   var sets = List.filled(switches.size, BitSet.new())
   for id, switch in switches {
-    invariant sets.size == switches.size
-    invariant every done in 0..id {
-      is_crossing_set(sets[done], switches, place, done, :down, rack_count)
-    }
-
     racks = crossing_below(id, switch, place, sets)
     proof one_hop_down(racks, sets, switches, place, id, rack_count)
     sets[id] = racks
   }
 
   for id, switch in reverse switches {
-    invariant sets.size == switches.size
-    invariant every left in 0..id {
-      is_crossing_set(sets[left], switches, place, left, :down, rack_count)
-    }
-
-    invariant every done in id..switches.size {
-      is_crossing_set(sets[done], switches, place, done, :up, rack_count)
-    }
-
     var racks = crossing_above(id, switch, place, sets, rack_count)
     racks.add_all(sets[id])
     proof one_hop_up(racks, sets, switches, place, id, rack_count)

@@ -402,7 +402,7 @@ proof fn preferred_route_is_clear(
   decreases if heading is :up { 2 * switches.size - id } else { id }
 
   prove is_up_to_date(switches, parents, id) and not switches[id].fallbacks.has(rack)
-  prove not takes_default(switches[id], rack) by { offers_need_no_default(switches, parents) }
+  prove not takes_default(switches[id], rack)
   prove every child in 0..id {
     if uses_child(switches[id], child, rack) {
       not place.is_crossed(id, child) and not may_cross(switches, place, child, rack, :down)

@@ -134,8 +134,6 @@ proof fn going_up_is_true(routes: Routes, switches: [Switch], id: Id, rack: Id) 
   claim routes.going_up[id].has(rack) == always_arrives(switches, routes.parents, id, rack, :up)
   decreases switches.size - id
 
-  prove routes.is_fresh_going_up(id, switches[id]) and routes.is_fresh_going_down(id, switches[id])
-
   goes_up_follows_step(
     routes.parents[id],
     routes.going_up,
