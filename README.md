@@ -20,7 +20,7 @@ The first prints, among other things:
       table sizes:
         level  running  smallest  largest  exception entries
             0        4         2        3                  3
-            1        4         3        4                  2
+            1        4         2        3                  0
             2        4         3        4                  0
 
     Lost traffic
@@ -29,11 +29,14 @@ The first prints, among other things:
       100ms to 113ms (13ms): misrouted, 3 pairs
         a2 b1 b2 -> a1
 
-A table has an entry for each rack at or below its switch, one for each exception, and the default
-route, and shows the choices in use. `smallest` and `largest` are of the level's tables, and
-`exception entries` is their total. Traffic is *misrouted* if there's a path but some or all packets
-are sent where they're lost, and *cut off* if no working path goes up and then down. A line such as
-`a b -> a b c` means from each rack on the left to each other rack on the right.
+A table shows the choices in use for each rack at or below its switch, and for the default route.
+Any other rack has an *exception entry* just when the switch has choices for it, and those in use
+aren't the default route's. So no entry is spent on dropping traffic. `smallest` and `largest` are
+of the level's tables, and `exception entries` is their total.
+
+Traffic is *misrouted* if there's a path but some or all packets are sent where they're lost, and
+*cut off* if no working path goes up and then down. A line such as `a b -> a b c` means from each
+rack on the left to each other rack on the right.
 
 | Option | |
 |-|-|
@@ -149,6 +152,8 @@ They're in src/switch.stet, src/shunning.stet and src/forwarding.stet.
    resort*. It uses the choices that it doesn't shun, or all of them if it shuns them all.
 7. It calls a route a last resort if it's drained, or if it has choices and shuns them all. It tells
    its parents and its children in the usual messages, but top switches don't tell each other.
+8. A packet on its way up that a switch has no choices for goes to the parents in use for the default
+   route, or is dropped if there are none. That doesn't mean that the switch offers its rack.
 
 ## What's proved, checked and tested
 The proofs are about the calls that return, so they don't rule out a panic or an endless run.
@@ -157,10 +162,12 @@ The proofs are about the calls that return, so they don't rule out a panic or an
 - It never sends up a packet that came from above.
 - Below the top, it passes an exception on just when no parent offers the rack and it doesn't reach
   the rack itself.
-- Its table has an exception entry for a rack that it doesn't reach just when the parents that it
-  uses for that rack aren't those that it uses for its default route.
-- It uses its choices, and calls routes last resorts, just as rules 6 and 7 say. Its drains have no
-  say in which racks it reaches or offers.
+- Its table has an exception entry for a rack that it doesn't reach just when it has choices for
+  that rack, and those that it uses aren't those that it uses for its default route.
+- No entry drops a packet from below, and one that matches no rack's entry follows the default
+  route, if there is one.
+- It uses its choices and its default route, and calls routes last resorts, just as rules 6 to 8
+  say. Its drains have no say in which racks it reaches or offers.
 - It keeps the latest news from each neighbor and the latest setting of each drain, forgets a lost
   neighbor, and reports a change to what it says just when there is one. Carrying news and drains to
   the switches, and keeping drains through a failure, are only tested.
@@ -176,6 +183,8 @@ The proofs are about the calls that return, so they don't rule out a panic or an
   printed periods is only tested.
 - A packet that always arrives when the switches use all their choices also does when they shun
   some. That a run has the same choices at each moment with its drains as without is only tested.
+- A packet that would always arrive if the switches dropped what they have no choices for also does
+  under rule 8.
 
 **Proved of any network whose news has settled** (src/guarantees.stet):
 - No switch sends traffic to a parent that can't deliver it while another can.
@@ -183,6 +192,9 @@ The proofs are about the calls that return, so they don't rule out a panic or an
   shuns, and it shuns none if nothing is drained. One that has a path down to the rack uses only
   children that lead there.
 - Every packet arrives, unless there's no working path up and then down to its rack.
+- Every packet that follows a rack's entry arrives, if some top switch reaches that rack. For other
+  racks, that's only tested.
+- No packet that has a working path needs rule 8.
 - After full repair of any accepted wiring, no traffic is lost. If no switch still has a drain set,
   no exceptions or last resorts remain.
 - In an accepted wiring, a pair crosses no drained part if the switches' choices, shunned or not,
