@@ -157,20 +157,22 @@ They're in src/switch.stet, src/shunning.stet and src/forwarding.stet.
 
 ## What's proved, checked and tested
 The proofs are about the calls that return, so they don't rule out a panic or an endless run.
+They take each switch's news and drains as given. That those reach the right switches, and that a
+drain outlasts a failure, are only tested.
 
 **Proved of each switch, whatever it has heard:**
-- It never sends up a packet that came from above.
+- It never sends up a packet that came from above. If it doesn't reach that packet's rack, it drops
+  the packet, whatever its table says.
 - Below the top, it passes an exception on just when no parent offers the rack and it doesn't reach
   the rack itself.
 - Its table has an exception entry for a rack that it doesn't reach just when it has choices for
   that rack, and those that it uses aren't those that it uses for its default route.
-- No entry drops a packet from below, and one that matches no rack's entry follows the default
-  route, if there is one.
+- It never drops a packet from below whose rack has an entry, though a later switch may. Any other
+  packet from below follows the default route, if there is one.
 - It uses its choices and its default route, and calls routes last resorts, just as rules 6 to 8
   say. Its drains have no say in which racks it reaches or offers.
 - It keeps the latest news from each neighbor and the latest setting of each drain, forgets a lost
-  neighbor, and reports a change to what it says just when there is one. Carrying news and drains to
-  the switches, and keeping drains through a failure, are only tested.
+  neighbor, and reports a change to what it says just when there is one.
 
 **Proved of an accepted wiring, at every instant of a run:**
 - Its cables join neighboring levels, every way up leads to the top, and every top switch has a path
@@ -181,10 +183,10 @@ The proofs are about the calls that return, so they don't rule out a panic or an
 - A pair of racks is found cut off just when it has no working path, and misrouted just when it has
   one and some packet that follows the switches' rules is lost. Turning those findings into the
   printed periods is only tested.
-- A packet that always arrives when the switches use all their choices also does when they shun
-  some. That a run has the same choices at each moment with its drains as without is only tested.
-- A packet that would always arrive if the switches dropped what they have no choices for also does
-  under rule 8.
+- Shunning loses no packet that would be sure to arrive if the switches used all their choices. That
+  a run has the same choices at each moment with its drains as without is only tested.
+- Taking the default route for want of a choice (rule 8) loses no packet that would be sure to
+  arrive without that rule.
 
 **Proved of any network whose news has settled** (src/guarantees.stet):
 - No switch sends traffic to a parent that can't deliver it while another can.
@@ -194,11 +196,12 @@ The proofs are about the calls that return, so they don't rule out a panic or an
 - Every packet arrives, unless there's no working path up and then down to its rack.
 - Every packet that follows a rack's entry arrives, if some top switch reaches that rack. For other
   racks, that's only tested.
-- No packet that has a working path needs rule 8.
+- No packet that has a working path takes the default route for want of a choice.
 - After full repair of any accepted wiring, no traffic is lost. If no switch still has a drain set,
   no exceptions or last resorts remain.
 - In an accepted wiring, a pair crosses no drained part if the switches' choices, shunned or not,
-  give it a path that avoids them all.
+  give it a path that avoids them all. A switch that reaches a rack has only downward choices for it,
+  so it uses a drained way down even if there's a clear way round through its parents.
 - A part is found to carry a pair just when the pair has a working path and some packet that follows
   the switches' rules may cross the part (src/drained.stet). Which parts are listed, and turning
   those pairs into the printed lines, are only tested.
