@@ -53,3 +53,62 @@ The program does what README.md or NOTES.md says in each of these, so I don't co
    `level 1 t u`, `cable a t u` and `cable b t u delay=1ms`. With `--delay 5ms`, `1s fail u` and
    `2s repair u`, `b -> a` is misrouted from 2.012s to 2.015s. The loss is reported.
 4. **Draining all 55,296 cables took 65 s here,** where README.md says half a minute.
+
+## 2027-01-08, of commit 91d3df0
+A second look, where the review above didn't go. I found no new bug. The code hasn't changed, so its
+bug 1 is still open.
+
+### What I tried
+- 12,000 random runs on two to seven levels. `--trace` replays to the exceptions at each settling,
+  it and `--tables` only add lines, and each period's length and count match its lines. Shuffling
+  the wiring or shifting the clock changes no loss or message count, nor does reordering 200 racks.
+- The same runs on the program from before the last ticket (aa81a16). The offers, messages and
+  drained parts are the same, and no pair loses traffic that didn't. Eight large runs are as fast,
+  to within this machine's noise, which is about a third.
+- 46,000 runs of README.md's planned work, on one or several idle parts, with other parts broken and
+  drained. Pulling and undraining lost nothing. Putting a part back did in 95, all of which had
+  cables faster than `--delay` (gap 1).
+- Files reached through links, pipes and a slow FIFO, given twice over, joined together, or in
+  UTF-16 or Latin-1. Each is read rightly or refused.
+- Time and memory of 23 kinds of outage and drain under seven patterns of delays on a 720-switch fat
+  tree, and most of them on the 2,880-switch one. Also two-level networks of up to 4,096 racks,
+  networks of 10 and 5,001 levels, and 200,000 faults in a row.
+
+### Gaps for the owner to decide
+README.md or NOTES.md names the ground of each, so I don't count them as bugs.
+
+1. **README.md's steps "to lose nothing" can lose traffic when a top switch is put back,** though
+   it's drained and reported idle throughout. Wire `level 0 a b`, `level 1 t u`, `cable t a b` and
+   `cable u a b delay=5us`, and use the default options and these faults:
+
+       1s fail b u
+       2s drain t
+       2s drain u
+       3s fail u
+       4s repair u
+       5s undrain u
+
+   `a -> b` is misrouted from 4.01001s to 4.011005s, which is reported. Without `2s drain t`, the
+   repair loses nothing. This is gap 3 above, but staff are told that a drain makes the work safe.
+   Should the repair be safe, or the advice carry a warning?
+2. **With uneven delays, restarting the large fat tree takes 8 GB, or more than 16 GB.** README.md
+   warns that uneven delays cost more, but the most that it mentions is several hundred MB, for a
+   pod. `wiring` and `uneven` are the files that test/large.sh makes, and the faults are:
+
+       awk '$1 == "level" { print "1s fail", $3; print "2s repair", $3 }' wiring > restart
+
+   | Cables' delays | Faults | Time | Memory |
+   |-|-|-|-|
+   | `wiring`: all 1ms | `restart` | 0.4 s | 81 MB |
+   | `uneven`: 1ms to 2ms | `restart` | 67 s | 8.3 GB |
+   | 1ms to 11ms (`% 10000` in `uneven`'s recipe), with `--delay 20ms` | `restart` | I stopped it at 89 s | over 16 GB |
+   | 1us to 1ms (`1 +` in that recipe) | Just the lines for `s0.*`, one pod | 10 s | 1.1 GB |
+
+   Should such a run fit on an ordinary machine, or should README.md say that it doesn't?
+3. **Uneven delays slow other work too, beyond README.md's 2 s for each million messages.** Draining
+   and undraining every middle switch of the fat tree takes 1 s with equal delays. With random ones
+   of 1ms to 11ms it took 48 s for 4 million messages. Planned work on one of 4 top switches over
+   4,096 racks goes from 0.1 s to 75 s, for 14 million. Other runs shared the machine in both.
+4. **A delay under a microsecond, as a short fiber has, is refused with a misleading reason.**
+   `delay=500ns` gets "a delay must be more than 0s", and `--delay 500ns` "has to be a length of
+   time". Only NOTES.md says that times are rounded down to the microsecond.
