@@ -443,3 +443,36 @@ test "traffic that takes the default route keeps off its shunned parents" with s
     expect run_with(three_tops, faults) == CommandResult { stdout: shunned_default_report }
   })
 }
+
+// Worked examples of a top switch that's repaired, each with its whole report.
+
+const fast_top = "level 0 a b\nlevel 1 t u\ncable t a b\ncable u a b delay=5us\n"
+
+const drained_top_repair_report: Str = embed "../test/reports/drained_top_repair.txt"
+
+test "putting back an idle top switch loses nothing, though the other is drained" with scenarios {
+  with_tool(() => {
+    faults = "1s fail b u\n2s drain t\n2s drain u\n3s fail u\n4s repair u\n5s undrain u\n"
+    expect run_with(fast_top, faults, "--trace")
+      == CommandResult { stdout: drained_top_repair_report }
+  })
+}
+
+const top_repair_report: Str = embed "../test/reports/top_repair.txt"
+
+test "a repaired top switch hears nothing until its peers' news is due" with scenarios {
+  with_tool(() => {
+    wiring = "level 0 a b\nlevel 1 t u\ncable a t u\ncable b t u delay=1ms\n"
+    expect run_with(wiring, "1s fail u\n2s repair u\n", "--delay 5ms --trace")
+      == CommandResult { stdout: top_repair_report }
+  })
+}
+
+const held_news_lost_report: Str = embed "../test/reports/held_news_lost.txt"
+
+test "news that waits for a repaired top switch is lost if its cable breaks" with scenarios {
+  with_tool(() => {
+    faults = "1s fail u\n2s repair u\n2.0105s fail b u\n3s repair b u\n"
+    expect run_with(fast_top, faults, "--trace") == CommandResult { stdout: held_news_lost_report }
+  })
+}
