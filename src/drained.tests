@@ -7,17 +7,12 @@ import ./trials { Trial, each_trial, loss_between }
 
 type Pair = (Id, Id)
 
-fn all_pairs(model: Model) -> List<Pair> {
-  racks = List.filled_by(model.rack_count(), rack => Id(rack))
-  racks.flat_map(source => racks.map(rack => (source, rack)))
-}
-
 data Moment { at: Duration, lost: Set<Pair> }
 
 fn history(trial: Trial) -> List<Moment> {
   var moments: List<Moment> = [Moment { at: 0s, lost: Set() }]
   trial.each_instant((model, network, _) => {
-    lost = all_pairs(model)
+    lost = model.all_pairs()
       .filter(((source, rack)) => loss_between(model, network, source, rack) is not none)
     moments.push(Moment { at: network.now, lost: Set.of(lost) })
   })
@@ -56,7 +51,7 @@ test "once news settles, a pair crosses no drained part if it has a way round th
   each_trial(seed, trial => {
     trial.each_instant((model, network, _) => {
       if not network.is_quiet() { return }
-      for (source, rack) in all_pairs(model) {
+      for (source, rack) in model.all_pairs() {
         if not model.can_deliver(source, rack) { continue }
         expect meets_drain(model, network, source, rack) == not model.has_clear_path(source, rack)
       }
@@ -101,7 +96,7 @@ fn check_failure(before: Model, settled: Network, part: Part) -> Bool {
   while network.next_time(due) is some(at) {
     network.advance(at, due)
     due.clear()
-    for (source, rack) in all_pairs(model) {
+    for (source, rack) in model.all_pairs() {
       expect loss_between(model, network, source, rack)
         == loss_between(before, settled, source, rack)
     }

@@ -13,6 +13,16 @@ pub data Model {
 
 pub fn Model.rack_count(self) -> Size { @levels.count(level => level == 0) }
 
+pub fn Model.racks(self) -> List<Size> { List.filled_by(@rack_count(), rack => Size(rack)) }
+
+pub fn Model.tops(self) -> List<Size> {
+  List.filled_by(@levels.size, id => Size(id)).filter(id => @is_top(id))
+}
+
+pub fn Model.all_pairs(self) -> List<(Size, Size)> {
+  @racks().flat_map(source => @racks().map(rack => (source, rack)))
+}
+
 pub fn Model.is_top(self, id: Size) -> Bool { @levels[id] == @levels.last() }
 pub fn Model.is_running(self, id: Size) -> Bool { not @broken.has(:switch(id)) }
 
@@ -43,6 +53,15 @@ pub fn Model.reaches(self, id: Size, rack: Size) -> Bool {
 
 pub fn Model.can_deliver(self, id: Size, rack: Size) -> Bool {
   @reaches(id, rack) or @parents(id).any(parent => @can_deliver(parent, rack))
+}
+
+// Returns the running racks that have no working path up to the top level.
+pub fn Model.stranded_racks(self) -> List<Size> {
+  @racks().filter(rack => @is_running(rack) and not @leads_to_top(rack))
+}
+
+fn Model.leads_to_top(self, id: Size) -> Bool {
+  @is_top(id) or @parents(id).any(parent => @leads_to_top(parent))
 }
 
 // Returns the children that can deliver to the rack, or if there are none, the parents that can.

@@ -1,7 +1,7 @@
 import ./forwarding
 import ./model { Model }
 import ./reference { Reference }
-import ./trials { each_trial, loss_between }
+import ./trials { Settled, each_trial, loss_between }
 import ./wiring as wirings
 
 fn settled_step(model: Model, id: Id, rack: Id) -> forwarding.Step {
@@ -54,6 +54,29 @@ test "after full repair and settling, no exceptions remain" (seed: u64) {
     network = trial.each_instant((_, _, _) => {})
     expect network.switches.all(switch => not switch.offer.is_exceptional())
     expect network.switches.all(switch => forwarding.table_of(switch).exceptions.is_empty())
+  })
+}
+
+fn check_repair(take settled: Settled, parts: [Part]) {
+  if settled.model.stranded_racks().is_empty() { expect settled.change(:repair, parts).is_empty() }
+}
+
+test "a repair after news has settled loses nothing, if the running racks reach the top" (
+  seed: u64,
+) {
+  each_trial(seed, trial => {
+    trial.each_instant((model, network, _) => {
+      if not network.is_quiet() { return }
+      for part in model.broken { check_repair(Settled { model, network }, [part]) }
+      check_repair(Settled { model, network }, model.broken.keys())
+
+      // The made-up faults seldom break a top switch, so each is pulled and put back here.
+      for top in model.tops().filter(id => model.is_running(id)) {
+        var settled = Settled { model, network }
+        settled.change(:failure, [:switch(top)])
+        check_repair(settled, [:switch(top)])
+      }
+    })
   })
 }
 

@@ -1,6 +1,6 @@
 // Made-up runs, in which the network and the model go through the same faults.
 import random { Rng }
-import ./faults { Fault }
+import ./faults { Action, Fault, Part }
 import ./forwarding { Heading }
 import ./model { Model, random_model }
 import ./network { Network, Timing }
@@ -12,7 +12,9 @@ pub data Trial { model: Model, wiring: Wiring, timing: Timing, faults: List<Faul
 pub fn random_trial(edit rng: Rng, rack_count: Size) -> Trial {
   model = random_model(edit rng, rack_count)
   wiring = parse(model.wiring_text()) catch e { panic("bad wiring: {e.message}") }
-  timing = Timing { delay: (1 + rng.below(3)) * 1ms, detect: rng.below(6) * 1ms }
+
+  // At 8ms, the management links are slower than most of the cables that have their own delays.
+  timing = Timing { delay: [1ms, 2ms, 3ms, 8ms][rng.below(4)], detect: rng.below(6) * 1ms }
   Trial { model, wiring, timing, faults: model.random_faults(edit rng) }
 }
 
@@ -68,4 +70,26 @@ fn always_arrives(model: Model, network: Network, at: Size, rack: Size, heading:
 pub fn loss_between(model: Model, network: Network, source: Size, rack: Size) -> Cause? {
   if always_arrives(model, network, source, rack, :up) { return none }
   if model.can_deliver(source, rack) { :misrouted } else { :cut_off }
+}
+
+// A network whose news has settled, and its model.
+pub data Settled { model: Model, network: Network }
+
+// Fails or repairs the parts together, and lets news settle. Returns the pairs whose traffic was
+// getting through, and was then lost at some instant.
+pub fn Settled.change(edit self, action: Action, parts: [Part]) -> ignorable Set<(Size, Size)> {
+  working = @model.all_pairs()
+    .filter(((source, rack)) => loss_between(@model, @network, source, rack) is none)
+  var due = parts.map(part => Fault { at: @network.now + 1s, action, part })
+  for fault in due { @model.apply(fault) }
+  var lost = Set<(Size, Size)>()
+  while @network.next_time(due) is some(at) {
+    @network.advance(at, due)
+    due.clear()
+    for (source, rack) in working {
+      if loss_between(@model, @network, source, rack) is not none { lost.add((source, rack)) }
+    }
+  }
+
+  lost
 }
