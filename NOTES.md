@@ -1,11 +1,7 @@
 # Notes
 
 ## Open questions about the spec
-- Should a packet that came from above take the default route too? The ticket "Spend no table
-  entries on dropping traffic" sends every packet that has no next switch that way, but SPEC.md says
-  that a packet that has started downward never goes up again (rule 3). The rule is kept, so such a
-  packet is still dropped, which takes no entry. It only happens while news is on its way, and
-  sending the packet up could loop it through the parent that sent it down.
+None.
 
 ## Rules that must always hold
 1. Once news settles, no switch sends traffic to a parent that can't deliver it while another can.
@@ -25,6 +21,8 @@
 11. No table has an entry that only drops traffic.
 12. Sending a packet along the default route, for want of a choice, never makes a pair lose traffic
     at a moment when it wouldn't have if such packets were dropped.
+13. A repair made once news has settled loses no traffic that was getting through, so long as every
+    running rack had a path to the top level.
 
 ## Other rules that a user would notice
 - Each pair of top switches has a management link, which carries news and no traffic. It works
@@ -38,8 +36,9 @@
 - A packet on its way up, whose rack no parent offers, goes to the parents in use for the default
   route, or is dropped if there are none. The switch has no entry for that rack, and doesn't offer it.
 - A table lists its default route whenever a parent offers one, even if no rack can be reached by it.
-- A repaired top switch offers a default route as soon as it hears of any rack. If that's before it
-  hears from its peers and its other children, the repair loses some traffic, which is reported.
+- A repaired top switch waits for its peers' news whether or not any peer is running. News that's
+  kept waiting is still on its way, so it holds up settling, and is lost if its link breaks. The
+  switch's own sending, its drains and its noticing of links don't wait, nor does any other repair.
 - A second cable between two switches is refused, so a bundle is one cable, and can't fail in part.
 - A run starts with everything working and settled, and ends when news settles after the last fault.
 - Packets take no time to cross the network. Only news and noticing a change take time.

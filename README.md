@@ -139,7 +139,8 @@ A switch that advertises last resorts is listed among the exceptions, with one o
 | `; last resort for b1 b2` | Only those racks. |
 
 ## The rules that the switches follow
-They're in src/switch.stet, src/shunning.stet and src/forwarding.stet.
+They're in src/switch.stet, src/shunning.stet and src/forwarding.stet, and the last is in
+src/network.stet.
 1. Each switch tells its parents which racks it reaches by going down.
 2. The top switches compare their reach. Each offers its children a default route, except for the
    racks that it doesn't reach and another does.
@@ -154,6 +155,8 @@ They're in src/switch.stet, src/shunning.stet and src/forwarding.stet.
    its parents and its children in the usual messages, but top switches don't tell each other.
 8. A packet on its way up that a switch has no choices for goes to the parents in use for the default
    route, or is dropped if there are none. That doesn't mean that the switch offers its rack.
+9. A repaired top switch waits until its peers' news is due, which is the detection time plus
+   `--delay` after its latest repair. News that would reach it sooner arrives then, in order.
 
 ## What's proved, checked and tested
 The proofs are about the calls that return, so they don't rule out a panic or an endless run.

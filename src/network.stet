@@ -2,6 +2,7 @@
 //
 // A working link delivers news in order. A link that breaks loses the news that's on it. Both ends
 // notice each change to a link after the detection time, and when it's back they start afresh.
+// News for a repaired top switch stays on its way until its peers' is due.
 import sorted { SortedMap }
 import ./faults { Fault, Part }
 import ./lines { Delay }
@@ -60,8 +61,9 @@ pub type Network {
   pub readonly now: Duration = 0s,
   pub readonly message_count: Int = 0,
   pub readonly wiring: ProofOnly<Wiring>,
-  detect: Duration,
-  links: List<Link>,  // The cables come first, in the wiring's order.
+  timing: Timing,
+  waits_until: List<Duration>,  // No news reaches a switch before its time here.
+  links: List<Link>,            // The cables come first, in the wiring's order.
   links_of: List<List<Size>>,
   events: Events,
 }
@@ -148,7 +150,8 @@ pub fn Network.new(wiring: Wiring, timing: Timing) -> Network {
     switches: List.filled_by(wiring.nodes.size, id => Switch.new(role_of(id, wiring))),
     is_running,
     wiring: proof_only(wiring),
-    detect: timing.detect,
+    timing,
+    waits_until: List.filled(wiring.nodes.size, 0s),
     links_of: list_links(links, wiring.nodes.size),
     links,
     events,
@@ -319,12 +322,9 @@ fn Network.send(edit self, number: Size, sender: Id) {
   }
 
   to = if sender == link.lower { link.upper } else { link.lower }
-  @schedule(link.delay, :arrival(number, link.session, to, news))
+  due = max(@now + link.delay, @waits_until[to])
+  @events.get_or_insert(due, []).push(:arrival(number, link.session, to, news))
   @message_count += 1
-}
-
-fn Network.schedule(edit self, wait: Duration, take event: Event) {
-  @events.get_or_insert(@now + wait, []).push(event)
 }
 
 // A drain is a setting, so a switch knows of it at once, even if the part is broken.
@@ -347,7 +347,7 @@ fn Network.apply(edit self, fault: Fault) {
       == if part == fault.part { fault.action is :failure } else { (old self).is_broken(part) }
   }
 
-  noticed_at = @now + @detect
+  noticed_at = @now + @timing.detect
   match fault.part {
     :cable(number) => {
       @links[number].is_cut = fault.action is :failure
@@ -359,6 +359,9 @@ fn Network.apply(edit self, fault: Fault) {
       // A switch that fails forgets all that it has heard, but keeps its drains.
       if fault.action is :failure {
         @switches[id] = Switch.new(@switches[id].role, @switches[id].drains)
+      } else if @switches[id].role is :top {
+        // If it heard of a rack before its peers' news, its default route would lack exceptions.
+        @waits_until[id] = noticed_at + @timing.delay
       }
 
       for number in @links_of[id] {

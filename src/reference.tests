@@ -26,7 +26,7 @@ data Channel {
   working_since: Duration? = none,
   breaks: List<Duration> = [],              // The times of the breaks that `to` has yet to notice.
   last_sent: Says? = none,                  // What `from` last sent since it began to work.
-  on_its_way: List<(Duration, Says)> = [],  // Each with the time that it arrives.
+  on_its_way: List<(Duration, Says)> = [],  // Each with the time that it would arrive.
 }
 
 pub type Reference {
@@ -36,12 +36,13 @@ pub type Reference {
   pub readonly says: List<Says> = [],
   heard: List<Map<Size, Says>>,
   channels: List<Channel> = [],
-  detect: Duration,
+  repaired_at: Map<Size, Duration> = Map(),  // Each switch's latest repair.
+  timing: Timing,
 }
 
 pub fn Reference.new(model: Model, timing: Timing) -> Reference {
   size = model.levels.size
-  var reference = Reference { model, heard: List.filled(size, Map()), detect: timing.detect }
+  var reference = Reference { model, heard: List.filled(size, Map()), timing }
   for from in 0..size {
     reference.says.push(reference.think(from))
     for to in 0..size {
@@ -71,12 +72,21 @@ pub fn Reference.new(model: Model, timing: Timing) -> Reference {
 pub fn Reference.next_time(self, faults: [Fault]) -> Duration? {
   var times: List<Duration> = faults.map(fault => fault.at)
   for channel in @channels {
-    for (arrival, _) in channel.on_its_way { times.push(arrival) }
-    for at in channel.breaks { times.push(at + @detect) }
-    if channel.working_since is some(at) { times.push(at + @detect) }
+    for (due, _) in channel.on_its_way { times.push(@arrival(channel.to, due)) }
+    for at in channel.breaks { times.push(at + @timing.detect) }
+    if channel.working_since is some(at) { times.push(at + @timing.detect) }
   }
 
   times.filter(at => at > @now).min()
+}
+
+// Returns when news reaches a switch. A repaired top switch waits until its peers' news is due.
+fn Reference.arrival(self, to: Size, due: Duration) -> Duration {
+  if @model.is_top(to) and @repaired_at.get(to) is some(at) {
+    max(due, at + @timing.detect + @timing.delay)
+  } else {
+    due
+  }
 }
 
 pub fn Reference.is_settled(self) -> Bool { @next_time([]) is none }
@@ -92,17 +102,21 @@ pub fn Reference.advance(edit self, now: Duration, faults: [Fault]) {
       @says[id] = @think(id)
     }
 
+    if fault.part is :switch(id) and fault.action is :repair { @repaired_at[id] = now }
     if fault.action is :drain | :undrain { informed.extend(@model.ends(fault.part)) }
     @follow_links()
   }
 
+  is_waiting = List.filled_by(@says.size, id => @arrival(id, now) > now)
   for edit channel in @channels {
-    if channel.on_its_way.first() is some((arrival, _)) and arrival == now {
+    while not is_waiting[channel.to]
+        and channel.on_its_way.first() is some((due, _))
+        and due <= now {
       @heard[channel.to][channel.from] = channel.on_its_way.remove(0).1
       informed.add(channel.to)
     }
 
-    while channel.breaks.first() == now - @detect {
+    while channel.breaks.first() == now - @timing.detect {
       channel.breaks.remove(0)
       @heard[channel.to].swap_remove(channel.from)
       informed.add(channel.to)
@@ -112,7 +126,7 @@ pub fn Reference.advance(edit self, now: Duration, faults: [Fault]) {
   for id in informed { @says[id] = @think(id) }
   for edit channel in @channels {
     since = channel.working_since else continue
-    if now < since + @detect { continue }
+    if now < since + @timing.detect { continue }
     news = @says[channel.from].told(@model.levels[channel.to] - @model.levels[channel.from])
     if channel.last_sent == news { continue }
     channel.last_sent = news

@@ -60,11 +60,23 @@ awk '$1 == "level" && $2 == 2 { print "1s drain", $3 }' wiring > faults
 "$PROGRAM" wiring faults > out
 [ "$(grep -c '^    switch .*: still carries 1,299,456 pairs$' out)" = 576 ]
 
+# Prints the wiring with a thousand different delays, from so many microseconds up.
+with_delays_from() {
+  awk -v least="$1" '$1 != "cable" { print; next }
+    { for (i = 3; i <= NF; i++) print "cable", $2, $i, "delay=" least + (n++ * 7919) % 1000 "us" }' \
+    wiring
+}
+
 # With many different delays, news arrives in a thousand separate instants.
-awk '$1 != "cable" { print; next }
-  { for (i = 3; i <= NF; i++) print "cable", $2, $i, "delay=" 1000 + (n++ * 7919) % 1000 "us" }' \
-  wiring > uneven
+with_delays_from 1000 > uneven
 echo '1s fail r0.0 s0.0' > faults
 "$PROGRAM" uneven faults > out
 expect_line '^ +0 +1152 +2 +3 +1151$'
 if grep onward out; then exit 1; fi
+
+# A top switch is put back with no loss, though its cables are faster than its management links.
+with_delays_from 1 > fast
+printf '1s fail t0.0\n2s repair t0.0\n' > faults
+"$PROGRAM" fast faults > out
+expect_line '^  1s to .*: misrouted'
+if grep -m 1 '^  2[.0-9]*s ' out; then exit 1; fi
