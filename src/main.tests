@@ -476,3 +476,25 @@ test "news that waits for a repaired top switch is lost if its cable breaks" wit
     expect run_with(fast_top, faults, "--trace") == CommandResult { stdout: held_news_lost_report }
   })
 }
+
+// Worked examples of idle parts that aren't safe to pull, each with its whole report.
+
+const idle_but_needed_report: Str = embed "../test/reports/idle_but_needed.txt"
+
+test "there's a warning if an idle cable is some racks' only way to the top" with scenarios {
+  with_tool(() => {
+    wiring = "level 0 a b c\nlevel 1 s u\nlevel 2 t\ncable s a b c t\ncable u a t\n"
+    faults = "1s drain s t\n2s fail s t\n3s undrain s t\n4s drain s b\n"
+    expect run_with(wiring, faults) == CommandResult { stdout: idle_but_needed_report }
+  })
+}
+
+const idle_together_report: Str = embed "../test/reports/idle_together.txt"
+
+test "the warning is of all the idle parts together, and names no failed rack" with scenarios {
+  with_tool(() => {
+    wiring = "level 0 a b c\nlevel 1 s\nlevel 2 t u\ncable s a b c t u\n"
+    faults = "1s fail c\n2s drain t\n3s drain s u\n4s undrain t\n"
+    expect run_with(wiring, faults) == CommandResult { stdout: idle_together_report }
+  })
+}

@@ -66,6 +66,7 @@ At the start
   drained:
     switch t1: idle
     cable a1 sa1: idle
+    warning: without the idle parts, no path to the top from a1
   exceptions:
     t1: default; last resort
   table sizes:
