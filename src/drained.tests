@@ -1,9 +1,11 @@
 // The three things that staff rely on when they drain a part.
+import random
 import ./forwarding
 import ./model { Model }
 import ./network { Network }
+import ./simulation { Detail }
 import ./traffic { Survey }
-import ./trials { Trial, each_trial, loss_between }
+import ./trials { Settled, Trial, each_trial, loss_between }
 
 type Pair = (Id, Id)
 
@@ -59,13 +61,6 @@ test "once news settles, a pair crosses no drained part if it has a way round th
   })
 }
 
-fn all_reach_the_top(model: Model) -> Bool {
-  tops = List.filled_by(model.levels.size, id => Id(id)).filter(id => model.is_top(id))
-  List
-    .filled_by(model.rack_count(), rack => tops.any(top => model.reaches(top, rack)))
-    .all(it => it)
-}
-
 // Fails each idle part in turn whenever news settles, and returns how many failures it tried.
 fn check_idle_parts(trial: Trial) -> ignorable Int {
   var tried = 0
@@ -88,20 +83,11 @@ fn check_idle_parts(trial: Trial) -> ignorable Int {
 }
 
 // Checks that failing the part loses nothing more, unless it leaves a rack with no path to the top.
-fn check_failure(before: Model, settled: Network, part: Part) -> Bool {
-  var model = copy before, network = copy settled
-  var due: List<Fault> = [Fault { at: settled.now + 1s, action: :failure, part }]
-  model.apply(due[0])
-  if not all_reach_the_top(model) { return false }
-  while network.next_time(due) is some(at) {
-    network.advance(at, due)
-    due.clear()
-    for (source, rack) in model.all_pairs() {
-      expect loss_between(model, network, source, rack)
-        == loss_between(before, settled, source, rack)
-    }
-  }
-
+fn check_failure(model: Model, network: Network, part: Part) -> Bool {
+  var pulled = Settled { model, network }
+  lost = pulled.change(:failure, [part])
+  if not pulled.model.stranded_racks().is_empty() { return false }
+  expect lost.is_empty()
   true
 }
 
@@ -116,4 +102,35 @@ test "the made-up runs have many idle parts to fail" {
   }
 
   expect tried > 200
+}
+
+// Returns what the report says each time that news settles.
+fn reports_on_settling(trial: Trial) -> List<Text> {
+  var report = ""
+  detail = Detail { tables: false, trace: false }
+  simulation.run(trial.wiring, trial.faults, trial.timing, detail, text => report.add(text))
+  pieces: List<Text> = report.split_text(": settled").map(piece => copy piece)
+  copy pieces[1..]
+}
+
+test "with no warning, failing any or all of the parts reported idle loses no traffic" (seed: u64) {
+  var rng = random.new(seed)
+  each_trial(seed, trial => {
+    var reports = reports_on_settling(trial)
+    trial.each_instant((model, network, _) => {
+      if not network.is_quiet() { return }
+      report = reports.remove(0)
+      if report.contains("warning") { return }
+      idle = model.drained.filter(
+        part => report.contains("    {faults.part_name(part, trial.wiring)}: idle\n")
+      )
+
+      var selections: List<List<Part>> = [idle, idle.filter(_ => rng.chance(0.5))]
+      for part in idle { selections.push([part]) }
+      for parts in selections {
+        var pulled = Settled { model, network }
+        expect pulled.change(:failure, parts).is_empty()
+      }
+    })
+  })
 }
