@@ -16,8 +16,8 @@ None.
    them, even while news is on its way.
 9. Once news settles, a pair crosses no drained part if its switches' choices, shunned or not, give
    it a path that avoids them all.
-10. Failing a part that was just reported idle loses no traffic, so long as every rack keeps a path
-    to the top level.
+10. Failing a part that was just reported idle loses no traffic, so long as every running rack keeps
+    a path to the top level. When there's no warning, failing any or all of those parts loses none.
 11. No table has an entry that only drops traffic.
 12. Sending a packet along the default route, for want of a choice, never makes a pair lose traffic
     at a moment when it wouldn't have if such packets were dropped.

@@ -74,8 +74,8 @@ millisecond or so whenever news settles, so draining every cable at once takes h
 
 ## Planned work
 Pulling the switch sa1 with no warning misroutes 10 pairs for a while. To lose nothing, drain it,
-wait until it's reported idle, do the work, and undrain it once news of the repair has settled.
-That's examples/planned.faults:
+check that it's reported idle with no warning, pull it, put it back and undrain it, and let news
+settle after each step. That's examples/planned.faults:
 
     1s drain   sa1
     2s fail    sa1
@@ -127,8 +127,16 @@ cable breaks while its cable to sa1 is drained, the report says:
           a2 b1 b2 -> a1
 
 A part carries a pair that has a working path, and some of whose packets may cross the part. One
-that carries none is *idle*, as a broken one always is. **An idle part is safe to pull so long as
-every rack keeps a path to the top level,** which the report doesn't check.
+that carries none is *idle*, as a broken one always is. **Any or all of the idle parts are safe to
+pull, unless the list ends with a warning:**
+
+      drained:
+        cable s t: idle
+        warning: without the idle parts, no path to the top from b c
+
+It names each running rack that would have no working path up to the top level if all the idle parts
+were pulled together, even one that has none already. It's left out if no part is idle. A repair
+that's made once news has settled loses nothing, so long as every running rack has such a path.
 
 A switch that advertises last resorts is listed among the exceptions, with one of these endings:
 

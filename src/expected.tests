@@ -90,17 +90,28 @@ fn part_name(part: Part, model: Model) -> Text {
 
 fn drained_parts(reference: Reference) -> Text {
   var text = if reference.model.drained.is_empty() { "" } else { "  drained:\n" }
+  var pulled = copy reference.model, has_idle = false
   for part in reference.model.drained {
     pairs = reference.carried_by(part)
     text.add("    {part_name(part, reference.model)}: ")
     if pairs.is_empty() {
       text.add("idle\n")
+      pulled.broken.add(part)
+      has_idle = true
     } else {
       text.add("still carries {pairs.size.with_noun("pair", "pairs")}\n      {pairs}\n")
     }
   }
 
-  text
+  stranded = pulled.stranded_racks()
+  if not has_idle or stranded.is_empty() { return text }
+  "{text}    warning: without the idle parts, no path to the top from {shortened(stranded, pulled)}\n"
+}
+
+fn shortened(racks: [Size], model: Model) -> Text {
+  others = model.racks().filter(rack => not racks.has(rack))
+  if racks.size <= 8 or racks.size <= others.size { return names(racks) }
+  if others.is_empty() { "every rack" } else { "every rack but {names(others)}" }
 }
 
 fn describe(says: Says) -> Text {

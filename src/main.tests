@@ -289,6 +289,9 @@ test "the made-up runs reach every wording in the report" with scenarios {
       "is undrained",
       ": idle",
       "still carries",
+      "no path to the top from n",
+      "no path to the top from every rack\n",
+      "no path to the top from every rack but",
       "; last resort\n",
       "; last resort except for",
       "; last resort for",

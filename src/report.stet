@@ -39,6 +39,11 @@ pub fn drained(part: Part, carried: [Fan], wiring: Wiring) -> Text {
   heading + flow_lines(groups, "      ", wiring)
 }
 
+pub fn warning(stranded: [Id], wiring: Wiring) -> Text {
+  racks = racks_in_brief(stranded, wiring)
+  "    warning: without the idle parts, no path to the top from {racks}\n"
+}
+
 // Lists the exceptions in force, with one line for all the switches that advertise the same.
 pub fn exceptions(network: Network, wiring: Wiring) -> Text {
   var advertisers = Map<Text, List<Id>>()

@@ -1,7 +1,7 @@
 // Takes a network through its faults, and reports as it goes.
 import bitset { BitSet }
 import ./drained {
-  DrainLog, carried, is_layered, keeps_to_choices, loads_of, place_of, settled_is_layered,
+  DrainLog, Place, carried, is_layered, keeps_to_choices, loads_of, place_of, settled_is_layered,
 }
 import ./faults { Fault, Part }
 import ./guarantees { working_paths_keep_to_choices }
@@ -9,6 +9,7 @@ import ./network { Network, Timing }
 import ./outages { OutageLog }
 import ./report
 import ./settled
+import ./stranded { stranded_racks }
 import ./traffic { Survey }
 import ./wiring { Id, Wiring }
 
@@ -85,7 +86,7 @@ fn print_settled<E>(
   proof settled_is_layered(network, parents)
   proof working_paths_keep_to_choices(survey, parents)
   if not drained.is_empty() {
-    print_drained(drained, network, survey.paths(), wiring, print)
+    print_drained(drained, network, parents, survey.paths(), wiring, print)
   }
 
   print(report.exceptions(network, wiring))
@@ -99,18 +100,25 @@ fn print_settled<E>(
 fn print_drained<E>(
   parts: [Part],
   network: Network,
+  parents: [List<Id>],
   paths: [BitSet],
   wiring: Wiring,
   print: fn(Str) fails E,
 ) {
   proved require is_layered(network.switches) and paths.size <= network.switches.size
-  proved require keeps_to_choices(network.switches, paths)
+  proved require keeps_to_choices(network.switches, paths) and network.has_working_parents(parents)
 
   print("  drained:\n")
   loads = loads_of(network.switches, paths)
+  var idle = Set<Place>()
   for part in parts {
-    print(
-      report.drained(part, carried(network.switches, paths, loads, place_of(part, wiring)), wiring)
-    )
+    place = place_of(part, wiring)
+    fans = carried(network.switches, paths, loads, place)
+    print(report.drained(part, fans, wiring))
+    if fans.is_empty() { idle.add(place) }
   }
+
+  if idle.is_empty() { return }
+  racks = stranded_racks(network, parents, idle)
+  if not racks.is_empty() { print(report.warning(racks, wiring)) }
 }

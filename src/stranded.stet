@@ -1,0 +1,47 @@
+// Finds the racks that pulling some parts would leave with no path to the top level. The top level
+// would forget such a rack, at least briefly, and then default routes would draw its traffic.
+//
+// Everywhere here, `parents` lists each switch's parents along the cables that really work.
+import ./drained { Place }
+import ./network { Network }
+import ./switch { Switch }
+import ./wiring { Id }
+
+// There's a working path up from the switch to the top level that has none of the pulled parts.
+pub spec fn leads_to_top(
+  switches: [Switch],
+  parents: [List<Id>],
+  pulled: Set<Place>,
+  id: Id,
+) -> Bool {
+  decreases switches.size - id
+
+  if not (id < switches.size and parents.size == switches.size) { return false }
+  if pulled.has(:switch(id)) { return false }
+  switches[id].role is :top or any parent in parents[id] {
+    id < parent < switches.size
+      and not pulled.has(:cable(id, parent))
+      and leads_to_top(switches, parents, pulled, parent)
+  }
+}
+
+// Returns the running racks that would have no path to the top, even if they have none already.
+pub fn stranded_racks(network: Network, parents: [List<Id>], pulled: Set<Place>) -> List<Id> {
+  proved require network.has_working_parents(parents)
+  claim every rack: Id {
+    result.has(rack)
+      == (rack < network.wiring.rack_count
+        and not network.is_broken(:switch(rack))
+        and not leads_to_top(network.switches, parents, pulled, rack))
+  }
+
+  var has_path = List.filled(parents.size, false), stranded = List<Id>()
+  for id, switch in reverse network.switches {
+    has_path[id] = not pulled.has(:switch(id))
+      and (switch.role is :top
+        or parents[id].any(parent => has_path[parent] and not pulled.has(:cable(id, parent))))
+    if switch.role is :rack(_) and network.is_running[id] and not has_path[id] { stranded.push(id) }
+  }
+
+  stranded
+}
