@@ -1,7 +1,9 @@
+import random
+import ./faults { Action }
 import ./forwarding
 import ./model { Model }
 import ./reference { Reference }
-import ./trials { Settled, each_trial, loss_between }
+import ./trials { Settled, Trial, each_trial, loss_between }
 import ./wiring as wirings
 
 fn settled_step(model: Model, id: Id, rack: Id) -> forwarding.Step {
@@ -147,4 +149,43 @@ test "a rack that only a stranded switch reaches is still reached from its own p
   var network = Network.new(wiring, Timing { delay: 1ms, detect: 10ms })
   run_quietly(edit network, faults.parse("0s fail a r\n0s fail s t", wiring))
   expect forwarding.step(network.switches[1], 0, :up) == :up([3])
+}
+
+// Makes a run in which some of a few racks and many top switches fail, and then start together.
+fn restart_of_wide_top(edit rng: random.Rng) -> Trial {
+  var model = Model { levels: List.filled(rng.between(2, 4), 0) }
+  model.levels.grow_by(rng.between(20, 40), 1)
+  for rack in model.racks() {
+    for top in model.tops() {
+      model.cables.push((rack, top))
+      model.delays[(rack, top)] = rng.between(1, 3) * 1ms
+    }
+  }
+
+  ids = (model.racks() + model.tops()).filter(_ => rng.chance(0.8))
+  var faults = List<Fault>()
+  for (at, action) in [(1s, Action.failure), (2s, Action.repair)] {
+    for id in ids { faults.push(Fault { at, action, part: :switch(id) }) }
+  }
+
+  timing = Timing { delay: rng.between(1, 3) * 1ms, detect: 10ms }
+  Trial { wiring: wirings.parse(model.wiring_text()), model, timing, faults }
+}
+
+// Management links grow with the square of the top level, so memory mustn't follow their messages.
+test "an instant's news takes room for each cable and switch, and not each management link" (
+  seed: u64,
+) {
+  var rng = random.new(seed), size_before = 0
+  trial = restart_of_wide_top(edit rng)
+  trial.each_instant((model, network, _) => {
+    size = network.events.values().sum(events => events.size)
+
+    // Until the repairs are noticed, each link has its own change to tell of, just once.
+    if network.now > 2s + trial.timing.detect {
+      expect size - size_before <= 2 * model.cables.size + model.levels.size
+    }
+
+    size_before = size
+  })
 }
