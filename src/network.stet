@@ -6,8 +6,8 @@
 import sorted { SortedMap }
 import ./faults { Fault, Part }
 import ./lines { Delay }
-import ./news { News }
-import ./switch { Input, Role, Switch, has_same_routes }
+import ./news { News, Report }
+import ./switch { Changes, Input, Role, Switch, has_same_routes }
 import ./wiring { Id, Wiring }
 
 pub data Timing {
@@ -23,17 +23,23 @@ data Link {
   delay: Duration,
   is_cut: Bool = false,
   is_working: Bool = false,  // It isn't cut, and both its switches are running.
-  is_open: Bool = false,     // It's working, and its switches have noticed.
+  opened_in: Int? = none,    // If it's working, the instant in which its switches noticed that.
   session: Int = 0,          // Counts the changes to `is_working`, to tell what's out of date.
 }
 
 type Event =
   | arrival(link: Size, session: Int, to: Id, News)
+  | broadcast(Broadcast)
   | noticed_working(link: Size, session: Int)
   | noticed_broken(link: Size)
 
-fn Event.is_lost(self, links: [Link]) -> Bool {
-  self is :arrival(number, session, _, _) and links[number].session != session
+// A top switch's report on its way to all its peers, whom it reaches at the same time. A restart
+// can have hundreds of millions of those messages on their way, which is too many to keep apart.
+data Broadcast { sender: Id, sent_in: Int, report: Frozen<Report> }
+
+// Returns true if it was sent on this one of its sender's links, which hasn't broken since.
+fn Broadcast.is_on(self, link: Link) -> Bool {
+  not link.is_cable and link.opened_in is some(instant) and instant < @sent_in
 }
 
 // What happened in one instant.
@@ -61,6 +67,7 @@ pub type Network {
   pub readonly now: Duration = 0s,
   pub readonly message_count: Int = 0,
   pub readonly wiring: ProofOnly<Wiring>,
+  instant: Int = 0,  // Counts the instants that have been run.
   timing: Timing,
   waits_until: List<Duration>,  // No news reaches a switch before its time here.
   links: List<Link>,            // The cables come first, in the wiring's order.
@@ -244,6 +251,7 @@ pub fn Network.advance(edit self, at: Duration, faults: [Fault]) -> ignorable Ac
   }
 
   @now = at
+  @instant += 1
   var inboxes: Inboxes = Map(), has_failures_or_repairs = false
   for fault in faults {
     if fault.action is :drain | :undrain {
@@ -256,13 +264,12 @@ pub fn Network.advance(edit self, at: Duration, faults: [Fault]) -> ignorable Ac
 
   var opened = List<Size>()
   for event in @events.remove(at) else [] {
-    if event.is_lost(@links) { continue }
+    if @is_lost(event) { continue }
     match event {
       :arrival(number, _, to, news) => {
-        link = @links[number]
-        from = if to == link.lower { link.upper } else { link.lower }
-        inboxes.get_or_insert(to, []).push(:heard(from, news))
+        inboxes.get_or_insert(to, []).push(:heard(@links[number].other_end(to), news))
       }
+      :broadcast(broadcast) => @post_broadcast(broadcast, edit inboxes)
       :noticed_working(number, session) => if @links[number].session == session {
         opened.push(number)
       }
@@ -285,30 +292,54 @@ pub fn Network.advance(edit self, at: Duration, faults: [Fault]) -> ignorable Ac
     changes = @switches[id].receive(inputs)
     if changes.routes { rerouted.push(id) }
     if changes.offer { new_offers.push(id) }
-    if not changes.report and not changes.offer { continue }
-    for number in copy @links_of[id] {
-      link = @links[number]
-      has_news = if link.is_offer_from(id) { changes.offer } else { changes.report }
-      if link.is_open and has_news { @send(number, id) }
-    }
+    if changes.report or changes.offer { @announce(id, changes) }
   }
 
   for number in opened {
-    @links[number].is_open = true
+    @links[number].opened_in = @instant
     @send(number, @links[number].lower)
     @send(number, @links[number].upper)
   }
 
   // News that was lost isn't on its way, so the network mustn't wait for it to arrive.
-  while @events.first() is some(next) and next.value.all(event => event.is_lost(@links)) {
+  while @events.first() is some(next) and next.value.all(event => @is_lost(event)) {
     _ = @events.pop_first()
   }
 
   Activity { has_failures_or_repairs, rerouted, new_offers: new_offers.sorted() }
 }
 
+fn Network.is_lost(self, event: Event) -> Bool {
+  match event {
+    :arrival(number, session, _, _) => @links[number].session != session
+    :broadcast(broadcast) =>
+      not @links_of[broadcast.sender].any(number => broadcast.is_on(@links[number]))
+    :noticed_working(_, _) | :noticed_broken(_) => false
+  }
+}
+
+fn Link.other_end(self, id: Id) -> Id {
+  if id == @lower { @upper } else { @lower }
+}
+
 // Offers go down cables. Reports go up them, and both ways between top switches.
 fn Link.is_offer_from(self, sender: Id) -> Bool { @is_cable and sender == @upper }
+
+// Sends what has changed at a switch on each of its open links.
+fn Network.announce(edit self, sender: Id, changes: Changes) {
+  var peer_count = 0
+  for number in copy @links_of[sender] {
+    link = @links[number]
+    has_news = if link.is_offer_from(sender) { changes.offer } else { changes.report }
+    if link.opened_in is none or not has_news { continue }
+    if link.is_cable { @send(number, sender) } else { peer_count += 1 }
+  }
+
+  if peer_count == 0 { return }
+  broadcast = Broadcast { sender, sent_in: @instant, report: @switches[sender].report }
+  @events.get_or_insert(@now + @timing.delay, []).push(:broadcast(broadcast))
+  @message_count += peer_count
+}
 
 fn Network.send(edit self, number: Size, sender: Id) {
   link = @links[number]
@@ -321,10 +352,19 @@ fn Network.send(edit self, number: Size, sender: Id) {
     :from_peer(switch.report)
   }
 
-  to = if sender == link.lower { link.upper } else { link.lower }
+  to = link.other_end(sender)
   due = max(@now + link.delay, @waits_until[to])
   @events.get_or_insert(due, []).push(:arrival(number, link.session, to, news))
   @message_count += 1
+}
+
+fn Network.post_broadcast(self, broadcast: Broadcast, edit inboxes: Inboxes) {
+  for number in @links_of[broadcast.sender] {
+    link = @links[number]
+    if not broadcast.is_on(link) { continue }
+    peer = link.other_end(broadcast.sender)
+    inboxes.get_or_insert(peer, []).push(:heard(broadcast.sender, :from_peer(broadcast.report)))
+  }
 }
 
 // A drain is a setting, so a switch knows of it at once, even if the part is broken.
@@ -384,7 +424,7 @@ fn Link.refresh(
   is_working = not @is_cut and is_running[@lower] and is_running[@upper]
   if is_working == @is_working { return }
   @is_working = is_working
-  @is_open = false
+  @opened_in = none
   @session += 1
   events.get_or_insert(noticed_at, [])
     .push(if is_working { :noticed_working(number, @session) } else { :noticed_broken(number) })
