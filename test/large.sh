@@ -55,6 +55,28 @@ awk '$1 == "level" && $3 ~ /^(t0[.]|s.*[.]0$)/ {
 [ "$(grep 'exceptions:' out | tail -n 1)" = '  exceptions: none' ]
 expect_line '^Lost traffic: none$'
 
+# Runs the program, saves its report in the file out, and prints the seconds of CPU that it took.
+seconds_for() {
+  ("$PROGRAM" "$@" > out && times > cpu) || exit 1
+  awk -F '[ms ]+' 'NR == 2 { print 60 * $1 + $2 + 60 * $3 + $4 }' cpu
+}
+
+# One cable of each rack is drained, each to a different switch, and those of eight pods are replaced.
+# They're all idle, so that takes about as long as it does without the drains.
+awk 'BEGIN { for (pod = 0; pod < 48; pod++) for (i = 0; i < 24; i++) {
+  cable = "r" pod "." i " s" pod "." i
+  print "1s drain", cable
+  if (pod < 8) { print 2 * pod + 2 "s fail", cable; print 2 * pod + 3 "s repair", cable }
+} }' > faults
+grep -v drain faults > undrained
+without=$(seconds_for wiring undrained)
+with=$(seconds_for wiring faults)
+[ "$(grep -c '^    cable .*: idle$' out)" = $((17 * 1152)) ]
+expect_line '^Lost traffic: none$'
+if grep -m 1 warning out; then exit 1; fi
+echo "scattered cables: $with s with their drains, and $without s without"
+awk -v with="$with" -v without="$without" 'BEGIN { exit with > 2.5 * without }'
+
 # With the whole top level drained, each of its switches carries all the traffic between pods.
 awk '$1 == "level" && $2 == 2 { print "1s drain", $3 }' wiring > faults
 "$PROGRAM" wiring faults > out
