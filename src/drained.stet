@@ -164,6 +164,12 @@ fn pass_down(edit loads: [BitSet], id: Id, switch: Switch) {
   }
 }
 
+// Returns true if the part may carry some pair.
+fn is_in_use(loads: [BitSet], place: Place) -> Bool {
+  (lower, upper) = place.ends()
+  loads[lower].has_any(loads[upper])
+}
+
 // Returns the pairs that the part carries, in order of their sources.
 pub fn carried(switches: [Switch], paths: [BitSet], loads: [BitSet], place: Place) -> List<Fan> {
   proved require is_layered(switches) and paths.size <= switches.size
@@ -176,8 +182,7 @@ pub fn carried(switches: [Switch], paths: [BitSet], loads: [BitSet], place: Plac
   }
 
   // A drained plane has thousands of parts, and this spares each a search of the whole network.
-  (lower, upper) = place.ends()
-  if not loads[lower].has_any(loads[upper]) { return [] }
+  if not is_in_use(loads, place) { return [] }
 
   sets = crossing(switches, place, paths.size)
   var fans = List<Fan>()

@@ -1,4 +1,4 @@
-// The three things that staff rely on when they drain a part.
+// What staff rely on when they drain a part.
 import random
 import ./forwarding
 import ./model { Model }
@@ -130,6 +130,22 @@ test "with no warning, failing any or all of the parts reported idle loses no tr
       for parts in selections {
         var pulled = Settled { model, network }
         expect pulled.change(:failure, parts).is_empty()
+      }
+    })
+  })
+}
+
+test "only a part that carries traffic costs a search of the network" (seed: u64) {
+  each_trial(seed, trial => {
+    var places: List<Place> = trial.model.cables.map(((lower, upper)) => :cable(lower, upper))
+    for id in trial.model.rack_count()..trial.model.levels.size { places.push(:switch(id)) }
+    trial.each_instant((_, network, _) => {
+      if not network.is_quiet() { return }
+      survey = Survey.new(network, trial.wiring.rack_count)
+      loads = loads_of(network.switches, survey.paths())
+      for place in places {
+        fans = carried(network.switches, survey.paths(), loads, place)
+        expect is_in_use(loads, place) == not fans.is_empty()
       }
     })
   })
