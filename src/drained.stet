@@ -46,13 +46,6 @@ pub fn place_of(part: Part, wiring: Wiring) -> Place {
   }
 }
 
-pub fn Place.ends(self) -> (Id, Id) {
-  match self {
-    :switch(id) => (id, id)
-    :cable(lower, upper) => (lower, upper)
-  }
-}
-
 // Returns true if a packet that goes from one switch to the next crosses the part. No packet starts
 // at a drained switch, since a rack switch can't be drained.
 pub fn Place.is_crossed(self, from: Id, to: Id) -> Bool {
@@ -164,10 +157,28 @@ fn pass_down(edit loads: [BitSet], id: Id, switch: Switch) {
   }
 }
 
-// Returns true if the part may carry some pair.
-fn is_in_use(loads: [BitSet], place: Place) -> Bool {
-  (lower, upper) = place.ends()
-  loads[lower].has_any(loads[upper])
+// Returns true if the part carries some pair.
+fn is_in_use(switches: [Switch], loads: [BitSet], place: Place) -> Bool {
+  claim result or every rack: Int { not is_loaded(loads, switches, place, rack) }
+
+  match place {
+    :switch(id) => not loads[id].is_empty()
+    :cable(lower, upper) => sends_any(switches[lower], upper, loads[lower])
+      or sends_any(switches[upper], lower, loads[upper])
+  }
+}
+
+// Returns true if the switch sends packets for any of the racks to this neighbor.
+fn sends_any(switch: Switch, neighbor: Id, racks: BitSet) -> Bool {
+  claim result == any rack: Int { racks.has(rack) and sends_to(switch, neighbor, rack) }
+
+  if switch.heard.children.get(neighbor) is some(report)
+      and sent_down(switch, neighbor, report).has_any(racks) {
+    return true
+  }
+
+  offer = switch.heard.parents.get(neighbor) else return false
+  not switch.report.reach.has_all(sent_up(switch, neighbor, offer).among(racks))
 }
 
 // Returns the pairs that the part carries, in order of their sources.
@@ -182,7 +193,7 @@ pub fn carried(switches: [Switch], paths: [BitSet], loads: [BitSet], place: Plac
   }
 
   // A drained plane has thousands of parts, and this spares each a search of the whole network.
-  if not is_in_use(loads, place) { return [] }
+  if not is_in_use(switches, loads, place) { return [] }
 
   sets = crossing(switches, place, paths.size)
   var fans = List<Fan>()

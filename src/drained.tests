@@ -145,7 +145,7 @@ test "only a part that carries traffic costs a search of the network" (seed: u64
       loads = loads_of(network.switches, survey.paths())
       for place in places {
         fans = carried(network.switches, survey.paths(), loads, place)
-        expect is_in_use(loads, place) == not fans.is_empty()
+        expect is_in_use(network.switches, loads, place) == not fans.is_empty()
       }
     })
   })

@@ -176,13 +176,13 @@ proof fn crossing_needs_load(
   require choices_lead_to_choices(switches),
     heading is :down or not takes_default(switches[id], rack)
   require may_cross(switches, place, id, rack, heading)
-  claim is_loaded(loads, place, rack)
+  claim is_loaded(loads, switches, place, rack)
   decreases if heading is :up { 2 * switches.size - id } else { id }
 
   prove passes_up(rising, switches, id) and passes_down(loads, switches, id)
   prove every child in 0..id {
     if uses_child(switches[id], child, rack) and may_cross(switches, place, child, rack, :down) {
-      is_loaded(loads, place, rack)
+      is_loaded(loads, switches, place, rack)
     }
   } by {
     crossing_needs_load(rising, loads, switches, place, child, rack, :down)
@@ -193,29 +193,40 @@ proof fn crossing_needs_load(
         and not switches[id].report.reach.has(rack)
         and uses_parent(switches[id], parent, rack)
         and may_cross(switches, place, parent, rack, :up) {
-      is_loaded(loads, place, rack)
+      is_loaded(loads, switches, place, rack)
     }
   } by {
     crossing_needs_load(rising, loads, switches, place, parent, rack, :up)
   }
 }
 
-spec fn is_loaded(loads: [BitSet], place: Place, rack: Int) -> Bool {
+spec fn sends_to(switch: Switch, neighbor: Id, rack: Int) -> Bool {
+  uses_child(switch, neighbor, rack)
+    or (not switch.report.reach.has(rack) and uses_parent(switch, neighbor, rack))
+}
+
+spec fn hands_on(loads: [BitSet], switches: [Switch], from: Id, to: Id, rack: Int) -> Bool {
+  from < loads.size
+    and from < switches.size
+    and loads[from].has(rack)
+    and sends_to(switches[from], to, rack)
+}
+
+spec fn is_loaded(loads: [BitSet], switches: [Switch], place: Place, rack: Int) -> Bool {
   match place {
     :switch(id) => id < loads.size and loads[id].has(rack)
-    :cable(lower, upper) => lower < loads.size
-      and upper < loads.size
-      and loads[lower].has(rack)
-      and loads[upper].has(rack)
+    :cable(lower, upper) =>
+      hands_on(loads, switches, lower, upper, rack) or hands_on(loads, switches, upper, lower, rack)
   }
 }
 
-// If some pair's packets may cross a part, their rack is in the loads at both its ends.
+// If some pair's packets may cross a part, their rack is in the load of that switch, or of an end
+// of that cable which sends them over it.
 pub spec fn has_all_loads(loads: [BitSet], switches: [Switch], paths: [BitSet]) -> Bool {
   every source, racks in paths {
     every place: Place, rack: Id {
       if racks.has(rack) and may_cross(switches, place, source, rack, :up) {
-        is_loaded(loads, place, rack)
+        is_loaded(loads, switches, place, rack)
       }
     }
   }
@@ -235,7 +246,7 @@ proof fn closed_loads_are_all(
   prove every source, racks in paths {
     every place: Place, rack: Id {
       if racks.has(rack) and may_cross(switches, place, source, rack, :up) {
-        is_loaded(loads, place, rack)
+        is_loaded(loads, switches, place, rack)
       }
     }
   } by {
