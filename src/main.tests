@@ -501,3 +501,30 @@ test "the warning is of all the idle parts together, and names no failed rack" w
     expect run_with(wiring, faults) == CommandResult { stdout: idle_together_report }
   })
 }
+
+// Times that aren't whole microseconds.
+
+test "a delay that's under a microsecond is refused for that reason" with scenarios {
+  with_tool(() => {
+    expect run_with("level 0 a b\nlevel 1 t u\ncable t a b\ncable u a b delay=500ns\n", "")
+      == CommandResult {
+        exit_code: 1,
+        stderr: "defroute: wiring:4: a delay must be at least 1us, and at most 24h\n",
+      }
+
+    expect run_with(flat, "", "--delay 500ns") == CommandResult {
+      exit_code: 2,
+      stderr: "defroute: --delay: must be at least 1us, and at most 24h (see --help)\n",
+    }
+  })
+}
+
+const short_times_report: Str = embed "../test/reports/short_times.txt"
+
+test "the options are rounded down to the microsecond" with scenarios {
+  with_tool(() => {
+    wiring = "level 0 a b\nlevel 1 t u\ncable t a b\ncable u a b\n"
+    expect run_with(wiring, "1s fail a u\n", "--delay 1.5us --detect 2500ns")
+      == CommandResult { stdout: short_times_report }
+  })
+}
