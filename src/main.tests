@@ -528,3 +528,40 @@ test "the options are rounded down to the microsecond" with scenarios {
       == CommandResult { stdout: short_times_report }
   })
 }
+
+// Gives the command a time in one of the four places that take one.
+fn run_with_time(place: Str, time: Str) -> CommandResult {
+  match place {
+    "cable" => run_with("{flat}level 1 v\ncable v a b c delay={time}", "1s fail a v")
+    "fault" => run_with(flat, "{time} fail a u")
+    else => run_with(flat, "1s fail a u", "{place}={time}")
+  }
+}
+
+test "any time is rounded down to the microsecond, and refused only if that's out of range" (
+  seed: u64,
+) with scenarios {
+  var rng = random.new(seed)
+  day = 24h.micros()
+  micros = [-1, 0, 1, rng.below(5000), day, day + 1][rng.below(6)]
+  nanos = micros * 1000 + [0, 1, 999, rng.below(1000)][rng.below(4)]
+  written = if micros < 0 or rng.chance(0.5) {
+    "{nanos}ns"
+  } else {
+    "{micros}.{(nanos % 1000).zero_pad(3)}us"
+  }
+
+  with_tool(() => {
+    for place in ["cable", "fault", "--delay", "--detect"] {
+      (is_in_range, range) = match place {
+        "fault" => (0 <= micros, "from 0s to 100 years")
+        "--detect" => (0 <= micros <= day, "from 0s to 24h")
+        else => (1 <= micros <= day, "at least 1us, and at most 24h")
+      }
+
+      outcome = run_with_time(place, written)
+      expect outcome == run_with_time(place, "{micros}us")
+      expect if is_in_range { outcome.exit_code == 0 } else { outcome.stderr.contains(range) }
+    }
+  })
+}
