@@ -56,8 +56,9 @@ None.
   what isn't broken, is refused as a likely mistake.
 - A line of either file ends with LF, CR LF or CR, and so does its comment.
 - A name has only ASCII letters, digits and `- _ . / :`.
-- Times are rounded down to the microsecond. So that the clock can't overflow, a fault's time is at
-  most 100 years, and a delay or the detection time is at most 24h.
+- Times in the files and the options are rounded down to the microsecond, and a delay has to be at
+  least 1us. So that the clock can't overflow, a fault's time is at most 100 years, and a delay or
+  the detection time is at most 24h.
 - A switch takes in all of an instant's drains and news together, so a drain that's lifted at the
   time that it's set sends no message.
 - A switch with no default route words its last resorts as `last resort for` the racks, even if all

@@ -7,7 +7,7 @@ pub data Mistake { line: Int?, message: Text }
 pub data Line { number: Int, words: List<Text> }
 
 // A Duration stops growing at 36,000 years. These limits keep the simulated clock far from that.
-pub type Delay = Duration where 0s < it <= 24h, "must be more than 0s, and at most 24h"
+pub type Delay = Duration where 1us <= it <= 24h
 pub type Time = Duration where 0s <= it <= 876_000h
 
 // Returns the lines that have any words. A line ends with LF, CR LF or CR.
@@ -25,7 +25,7 @@ pub fn split(text: Str) -> List<Line> {
 pub fn Line.mistake(self, message: Str) -> Mistake { Mistake { line: @number, message } }
 
 pub fn Line.delay(self, word: Str) -> Delay {
-  Delay.of(@duration(word)) else fail @mistake("a delay must be more than 0s, and at most 24h")
+  Delay.of(@duration(word)) else fail @mistake("a delay must be at least 1us, and at most 24h")
 }
 
 pub fn Line.time(self, word: Str) -> Time {

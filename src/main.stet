@@ -2,8 +2,9 @@
 import cli
 import io
 import system
+import time
 import ./faults
-import ./lines { Delay, Mistake }
+import ./lines { Mistake }
 import ./network { Timing }
 import ./simulation { Detail }
 import ./wiring
@@ -12,15 +13,33 @@ import ./wiring
 data Options {
   wiring: cli.File,
   faults: cli.File?,
-  delay: Delay = 1ms,        // how long news takes between neighbors
-  detect: Detection = 10ms,  // how long it takes to notice a fault or a repair
-  tables: Bool,              // print every routing table whenever news settles
-  trace: Bool,               // print each change to what a switch advertises
+  delay: DelayOption = TimeOption { length: 1ms },  // how long news takes between neighbors
+  // how long it takes to notice a fault or a repair
+  detect: DetectOption = TimeOption { length: 10ms },
+  tables: Bool,  // print every routing table whenever news settles
+  trace: Bool,   // print each change to what a switch advertises
 }
 
-type Detection = Duration where 0s <= it <= 24h, "must be from 0s to 24h"
+// A time that's rounded down to the microsecond, as in the files. As a Duration, it would be
+// refused.
+data TimeOption { length: Duration }
 
-Options is cli.Cli { wiring as "WIRING", faults as "FAULTS" }
+TimeOption is Shown {
+  fn text(self) -> Text { time.format_duration(@length) }
+}
+
+TimeOption is FromText {
+  misfit = "has to be a length of time, such as 250ms, 30s or 1h30m"
+
+  fn read(text: Str) -> TimeOption? { TimeOption { length: try time.parse_duration(text) } }
+}
+
+type DelayOption = TimeOption where 1us <= it.length <= 24h, "must be at least 1us, and at most 24h"
+type DetectOption = TimeOption where 0s <= it.length <= 24h, "must be from 0s to 24h"
+
+Options is cli.Cli {
+  wiring as "WIRING", faults as "FAULTS", delay as "--delay TIME", detect as "--detect TIME"
+}
 
 data Failure { exit_code: u8, message: Text }
 
@@ -40,7 +59,7 @@ fn run(options: Options) {
     []
   }
 
-  timing = Timing { delay: options.delay, detect: options.detect }
+  timing = Timing { delay: options.delay.length, detect: options.detect.length }
   detail = Detail { tables: options.tables, trace: options.trace }
   io.with_stdout(
     print => simulation.run(wired, schedule, timing, detail, text => print(text))

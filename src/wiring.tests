@@ -33,8 +33,8 @@ test mistake_in {
   "level 2 u\ncable a u"    => "5: a and u aren't one level apart"
   "cable a t"               => "4: there's already a cable between a and t"
   "cable a t delay=soon"    => "4: soon isn't a time, such as 5ms"
-  "cable a t delay=0s"      => "4: a delay must be more than 0s, and at most 24h"
-  "cable a t delay=25h"     => "4: a delay must be more than 0s, and at most 24h"
+  "cable a t delay=0s"      => "4: a delay must be at least 1us, and at most 24h"
+  "cable a t delay=25h"     => "4: a delay must be at least 1us, and at most 24h"
   "level 0 c"               => "c has no cable to the level above"
   "level 999999999999999 u" => "t has no cable to the level above"
   "level 1 u\ncable u a"    => "u has no path down to rack b"
