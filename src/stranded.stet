@@ -37,6 +37,17 @@ pub fn stranded_racks(network: Network, parents: [List<Id>], pulled: Set<Place>)
 
   var has_path = List.filled(parents.size, false), stranded = List<Id>()
   for id, switch in reverse network.switches {
+    invariant has_path.size == parents.size and every done in id..parents.size {
+      has_path[done] == leads_to_top(network.switches, parents, pulled, done)
+    }
+
+    invariant every rack: Id {
+      stranded.has(rack)
+        == (id <= rack < network.wiring.rack_count
+          and network.is_running[rack]
+          and not has_path[rack])
+    }
+
     has_path[id] = not pulled.has(:switch(id))
       and (switch.role is :top
         or parents[id].any(parent => has_path[parent] and not pulled.has(:cable(id, parent))))
