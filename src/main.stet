@@ -20,8 +20,8 @@ data Options {
   trace: Bool,   // print each change to what a switch advertises
 }
 
-// A time that's rounded down to the microsecond, as in the files. As a Duration, it would be
-// refused.
+// A time that's rounded down to the microsecond, as in the files. An option that's a plain Duration
+// refuses 1.5us.
 data TimeOption { length: Duration }
 
 TimeOption is Shown {

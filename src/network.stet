@@ -336,6 +336,8 @@ fn Network.announce(edit self, sender: Id, changes: Changes) {
   }
 
   if peer_count == 0 { return }
+
+  // The peers have noticed their links, so by the time that this arrives, none is still waiting.
   broadcast = Broadcast { sender, sent_in: @instant, report: @switches[sender].report }
   @events.get_or_insert(@now + @timing.delay, []).push(:broadcast(broadcast))
   @message_count += peer_count
