@@ -65,12 +65,24 @@ files, `#` starts a comment, even inside a word.
     3m drain t
     4m undrain t
 
+Times in the files and the options are rounded down to the microsecond. A delay is at least 1us.
+
+### Time and memory
 A fat tree of 2,880 switches and 55,296 cables takes about 0.1 s for each fault, and 100 MB, with
-0.2 MB more for each fault. If its cables all have different delays, the top switches tell each other
-of each rack separately, which takes about 2 s for each million messages. A rack's repair is then
-a second or two, but a whole pod's is 20 million messages, and can need several hundred MB.
-Draining a whole plane takes under a second. Each drained part that still carries traffic adds a
-millisecond or so whenever news settles, so draining every cable at once takes half a minute.
+0.2 MB more for each fault. Drained parts that are idle add little. Each that still carries traffic
+adds a millisecond or so whenever news settles. Uneven delays cost much more, since the switches
+then pass on news of each rack separately. These figures vary with the pattern of the delays:
+
+| Work | Cables' delays | Time | Memory |
+|-|-|-|-|
+| Restarting every switch, or draining a plane | equal | under 1 s | 100 MB |
+| Draining a cable of each rack, and replacing them a pod at a time | equal | 10 s | 100 MB |
+| Draining every cable | equal | 40 s | 100 MB |
+| Restarting a rack | 1ms to 2ms | 1 s | 100 MB |
+| Restarting a pod's middle switches | 1ms to 11ms | 5 to 25 s | 120 MB |
+| Draining and undraining every middle switch | 1ms to 11ms | 40 s | 200 MB |
+| Restarting every switch | 1ms to 2ms | up to 90 s | up to 1.5 GB |
+| Restarting every switch | 1ms to 11ms | 5 to 12 minutes | 2 to 3.5 GB |
 
 ## Planned work
 Pulling the switch sa1 with no warning misroutes 10 pairs for a while. To lose nothing, drain it,
@@ -194,6 +206,9 @@ drain outlasts a failure, are only tested.
 - A pair of racks is found cut off just when it has no working path, and misrouted just when it has
   one and some packet that follows the switches' rules is lost. Turning those findings into the
   printed periods is only tested.
+- A rack is found for the warning just when it's running, and has no working path up to the top
+  level that avoids the given parts (src/stranded.stet). That those are the idle parts, and when and
+  how the line is printed, are only tested.
 - Shunning loses no packet that would be sure to arrive if the switches used all their choices. That
   a run has the same choices at each moment with its drains as without is only tested.
 - Taking the default route for want of a choice (rule 8) loses no packet that would be sure to
@@ -221,11 +236,14 @@ drain outlasts a failure, are only tested.
 news from just the switches that it has working cables to, and every top switch that reaches a rack
 holds the latest from each other that does. That's what those proofs assume.
 
-**Only tested:** that news does settle, when it arrives, the periods of lost traffic, that an idle
-part is safe to pull, reading the files, and the report's counts and wording. The command is run on
-random networks of two to five levels and up to 135 racks, with overlapping faults and drains. All
-that it prints is compared with a plain simulation that has its own clock and tables
-(src/reference.tests and src/expected.tests). On small random networks, src/drained.tests compares
-each run's losses with and without its drains, and fails each idle part in turn. Mistakes in the
-files, and the exit codes, have example tests. test/speed.sh times each kind of fault, and draining
-a plane, on the large fat tree, and slow/speed.sh, which is run by hand, times the largest outages.
+**Only tested:** that news does settle, when it arrives (including rule 9), the periods of lost
+traffic, that idle parts are safe to pull and repairs lose nothing, reading the files and options,
+and the report's counts and wording. The command is run on random networks of two to five levels and
+up to 135 racks, with overlapping faults and drains. All that it prints is compared with a plain
+simulation that has its own clock and tables (src/reference.tests and src/expected.tests). On small
+random networks, src/drained.tests compares each run's losses with and without its drains, and fails
+the idle parts singly and together, and src/network.tests repairs the broken ones likewise. Mistakes
+in the files, and the exit codes, have example tests. On the large fat tree, test/speed.sh times
+each kind of fault and draining a plane, and test/large.sh times planned work on scattered cables.
+Two scripts are run by hand: slow/speed.sh times the largest outages, and slow/memory.sh measures
+the memory of a restart.
