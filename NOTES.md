@@ -25,41 +25,37 @@ None.
     running rack had a path to the top level.
 
 ## Other rules that a user would notice
-- Each pair of top switches has a management link, which carries news and no traffic. It works
-  whenever both switches run, and a fault can't name it.
-- A wiring in which some top switch can't reach some rack is refused. To study one, wire it in full
-  and fail the missing cables at 0s, which starts the report with a brief loss.
-- The list of racks from a switch that has no path to the top is reported as an exception.
-- A rack that no top switch knows of gets no exception. Its traffic follows the default route, is
-  dropped, and is reported as cut off. While a top switch reaches it, it does get one, even if no
-  other rack has a path to that switch.
-- A packet on its way up, whose rack no parent offers, goes to the parents in use for the default
-  route, or is dropped if there are none. The switch has no entry for that rack, and doesn't offer it.
-- A table lists its default route whenever a parent offers one, even if no rack can be reached by it.
-- A repaired top switch waits for its peers' news whether or not any peer is running. News that's
-  kept waiting is still on its way, so it holds up settling, and is lost if its link breaks. The
-  switch's own sending, its drains and its noticing of links don't wait, nor does any other repair.
+### The files
+- A line of either file ends with LF, CR LF or CR, and so does its comment.
+- A name has only ASCII letters, digits and `- _ . / :`.
 - A second cable between two switches is refused, so a bundle is one cable, and can't fail in part.
+- Faults at the same time happen in the file's order. Failing what has already failed, or repairing
+  what isn't broken, is refused as a likely mistake.
+- So that the clock can't overflow, a fault's time is at most 100 years, and a delay or the
+  detection time is at most 24h.
+
+### The network
 - A run starts with everything working and settled, and ends when news settles after the last fault.
 - Packets take no time to cross the network. Only news and noticing a change take time.
-- Both ends of a link notice every change to it, however brief, after the detection time. News on a
-  link that breaks is lost, and both ends send theirs again once they notice the repair.
-- News is lost even if it was due at the very time of the break. Lost news doesn't hold up settling.
-- The count of messages includes those that were lost on the way. None is sent on a broken link.
-- A cable's own delay doesn't apply to the management links, which always use `--delay`.
+- Each pair of top switches has a management link, which carries news and no traffic, and always
+  takes `--delay`. It works whenever both switches run, and a fault can't name it.
+- Both ends of a link notice every change to it, however brief, after the detection time. Once they
+  notice a repair, both send their news again.
+- A link that breaks loses the news that's on it, even news that's due at that very time or is
+  waiting for a repaired top switch. News holds up settling until it arrives or is lost, and counts
+  as a message either way. None is sent on a broken link.
 - A switch that fails forgets what it has heard. Repairing it doesn't repair its broken cables.
+- A switch takes in all of an instant's drains and news together, so a drain that's lifted at the
+  time that it's set sends no message.
 - A top switch that reaches no rack advertises no routes.
+- A rack that no top switch knows of gets no exception, and its traffic is reported as cut off.
+  While a top switch reaches it, it does get one, even if no other rack has a path to that switch.
+
+### The report
+- The list of racks from a switch that has no path to the top is reported as an exception.
+- A switch with no default route words its last resorts as `last resort for` the racks, even if all
+  its routes are. One with no routes has no last resorts, even if it's drained.
+- A table lists its default route whenever a parent offers one, even if no rack can be reached by it.
 - A failed switch is left out of the exceptions, the table sizes and the trace. If it's a rack
   switch, traffic to and from its rack is cut off.
 - A pair whose loss changes from misrouted to cut off, or back, starts a new period.
-- Faults at the same time happen in the file's order. Failing what has already failed, or repairing
-  what isn't broken, is refused as a likely mistake.
-- A line of either file ends with LF, CR LF or CR, and so does its comment.
-- A name has only ASCII letters, digits and `- _ . / :`.
-- Times in the files and the options are rounded down to the microsecond, and a delay has to be at
-  least 1us. So that the clock can't overflow, a fault's time is at most 100 years, and a delay or
-  the detection time is at most 24h.
-- A switch takes in all of an instant's drains and news together, so a drain that's lifted at the
-  time that it's set sends no message.
-- A switch with no default route words its last resorts as `last resort for` the racks, even if all
-  its routes are. One with no routes has no last resorts, even if it's drained.

@@ -49,7 +49,9 @@ It exits with 0 even if traffic was lost, with 1 for a mistake in a file, with 2
 or a file that can't be read, and with 3 if it can't write its output.
 
 A **wiring** file lists the switches of each level, where level 0 has one for each rack, and the
-cables between neighboring levels. Every top switch has to have a path down to every rack.
+cables between neighboring levels. Every top switch has to have a path down to every rack. To study a
+network in which one doesn't, wire it in full and fail the missing cables at 0s, which starts the
+report with a brief loss.
 
     level 0 a b
     level 1 t u
@@ -176,7 +178,8 @@ src/network.stet.
 8. A packet on its way up that a switch has no choices for goes to the parents in use for the default
    route, or is dropped if there are none. That doesn't mean that the switch offers its rack.
 9. A repaired top switch waits until its peers' news is due, which is the detection time plus
-   `--delay` after its latest repair. News that would reach it sooner arrives then, in order.
+   `--delay` after its latest repair, even if no peer is running. News that would reach it sooner
+   arrives then, in order. Its own sending, its drains and its noticing of links don't wait.
 
 ## What's proved, checked and tested
 The proofs are about the calls that return, so they don't rule out a panic or an endless run.
