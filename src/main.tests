@@ -301,63 +301,12 @@ test "the made-up runs reach every wording in the report" with scenarios {
   })
 }
 
-// Worked examples of drains, each with its whole report.
-
 const flat = "level 0 a b c\nlevel 1 t u\ncable t a b c\ncable u a b c\n"
 
 fn run_with(wiring: Str, faults: Str, options: Str = "") -> CommandResult {
   write_file("wiring", wiring)
   write_file("faults", faults)
   run_command("wiring faults {options}")
-}
-
-const planned_work: Str = embed "../examples/planned.faults"
-const planned_work_report: Str = embed "../test/reports/planned_work.txt"
-
-test "a drained switch fails and is repaired, and no traffic is lost" with scenarios {
-  with_tool(() => {
-    expect run_with(pods, planned_work) == CommandResult { stdout: planned_work_report }
-  })
-}
-
-const tables_report: Str = embed "../test/reports/tables.txt"
-
-test "tables show the choices in use, and last resorts are traced" with scenarios {
-  with_tool(() => {
-    faults = "1s drain t1\n2s drain t2 sa1\n"
-    expect run_with(pods, faults, "--trace --tables") == CommandResult { stdout: tables_report }
-  })
-}
-
-const no_other_way_report: Str = embed "../test/reports/no_other_way.txt"
-
-test "a drained part carries traffic that has no other way" with scenarios {
-  with_tool(() => {
-    faults = "1s drain t1\n1s drain a1 sa1\n2s fail a1 sa2\n3s fail a1 sa1\n"
-    expect run_with(pods, faults, "--trace") == CommandResult { stdout: no_other_way_report }
-  })
-}
-
-const broken_parts_report: Str = embed "../test/reports/broken_parts.txt"
-
-test "drains are set on broken parts, and listed in the order of the latest" with scenarios {
-  with_tool(() => {
-    faults = "1s fail u\n2s drain u\n2s drain t a\n3s repair u\n4s fail u c\n5s undrain t a\n5s drain t a\n5s undrain u\n5s drain u\n"
-    expect run_with(flat, faults, "--trace") == CommandResult { stdout: broken_parts_report }
-  })
-}
-
-const stranded_report: Str = embed "../test/reports/stranded.txt"
-
-test "a drained switch with no way to the top lists its last resorts" with scenarios {
-  with_tool(() => {
-    faults = "1s drain a m\n2s fail m t\n2s drain m\n"
-    expect run_with(
-      "level 0 a b\nlevel 1 m n\nlevel 2 t\ncable m a b t\ncable n a t\n",
-      faults,
-      "--trace --tables",
-    ) == CommandResult { stdout: stranded_report }
-  })
 }
 
 test "a drain that makes no sense is a mistake in the file" with scenarios {
@@ -376,132 +325,6 @@ test "a drain that makes no sense is a mistake in the file" with scenarios {
   })
 }
 
-// Worked examples of packets that a switch has no choices for, each with its whole report.
-
-const three_tops = "level 0 a b\nlevel 1 t u v\ncable a t u v\ncable b t delay=5ms\ncable b u v\n"
-
-const failed_middle_report: Str = embed "../test/reports/failed_middle.txt"
-
-test "a failed middle switch adds no entries to the others of its plane" with scenarios {
-  with_tool(() => {
-    faults = "1s fail sa1\n"
-    expect run_with(pods, faults, "--tables") == CommandResult { stdout: failed_middle_report }
-  })
-}
-
-const same_offers_report: Str = embed "../test/reports/same_offers.txt"
-
-test "a switch that takes the default route to a rack still advertises the exception"
-    with scenarios {
-  with_tool(() => {
-    faults = "1s fail t1\n2s fail sa1 t2\n3s repair t1\n4s repair sa1 t2\n"
-    expect run_with(pods, faults, "--trace") == CommandResult { stdout: same_offers_report }
-  })
-}
-
-const no_shared_top_report: Str = embed "../test/reports/no_shared_top.txt"
-
-test "racks that share no top switch have no entries for each other" with scenarios {
-  with_tool(() => {
-    wiring = "level 0 a b\nlevel 1 t u v\ncable t a b\ncable u a b\ncable v a b\n"
-    faults = "1s fail v\n2s fail a t\n2s fail b u\n"
-    expect run_with(wiring, faults, "--tables") == CommandResult { stdout: no_shared_top_report }
-  })
-}
-
-const early_recovery_report: Str = embed "../test/reports/early_recovery.txt"
-
-test "the default route reaches a repaired rack before the news does" with scenarios {
-  with_tool(() => {
-    wiring = "level 0 a b\nlevel 1 t u\ncable t a\ncable t b delay=5ms\ncable u a b\n"
-    faults = "1s fail a t\n1s fail b u\n2s repair a t\n"
-    expect run_with(wiring, faults) == CommandResult { stdout: early_recovery_report }
-  })
-}
-
-const no_default_report: Str = embed "../test/reports/no_default.txt"
-
-test "a switch with no default route drops packets, and needs no entry to" with scenarios {
-  with_tool(() => {
-    wiring = "level 0 a b\nlevel 1 m n\nlevel 2 t u\ncable m a t u\ncable n b t u\n"
-    faults = "1s fail m t\n1s fail m u\n"
-    expect run_with(wiring, faults, "--tables") == CommandResult { stdout: no_default_report }
-  })
-}
-
-const partial_default_report: Str = embed "../test/reports/partial_default.txt"
-
-test "traffic is still lost while only some of the default route's parents deliver" with scenarios {
-  with_tool(() => {
-    faults = "1s fail a t\n1s fail a u\n1s fail b v\n3s repair a t\n"
-    expect run_with(three_tops, faults) == CommandResult { stdout: partial_default_report }
-  })
-}
-
-const shunned_default_report: Str = embed "../test/reports/shunned_default.txt"
-
-test "traffic that takes the default route keeps off its shunned parents" with scenarios {
-  with_tool(() => {
-    faults = "1s fail a t\n1s fail a u\n1s fail b v\n2s drain u\n3s repair a t\n"
-    expect run_with(three_tops, faults) == CommandResult { stdout: shunned_default_report }
-  })
-}
-
-// Worked examples of a top switch that's repaired, each with its whole report.
-
-const fast_top = "level 0 a b\nlevel 1 t u\ncable t a b\ncable u a b delay=5us\n"
-
-const drained_top_repair_report: Str = embed "../test/reports/drained_top_repair.txt"
-
-test "putting back an idle top switch loses nothing, though the other is drained" with scenarios {
-  with_tool(() => {
-    faults = "1s fail b u\n2s drain t\n2s drain u\n3s fail u\n4s repair u\n5s undrain u\n"
-    expect run_with(fast_top, faults, "--trace")
-      == CommandResult { stdout: drained_top_repair_report }
-  })
-}
-
-const top_repair_report: Str = embed "../test/reports/top_repair.txt"
-
-test "a repaired top switch hears nothing until its peers' news is due" with scenarios {
-  with_tool(() => {
-    wiring = "level 0 a b\nlevel 1 t u\ncable a t u\ncable b t u delay=1ms\n"
-    expect run_with(wiring, "1s fail u\n2s repair u\n", "--delay 5ms --trace")
-      == CommandResult { stdout: top_repair_report }
-  })
-}
-
-const held_news_lost_report: Str = embed "../test/reports/held_news_lost.txt"
-
-test "news that waits for a repaired top switch is lost if its cable breaks" with scenarios {
-  with_tool(() => {
-    faults = "1s fail u\n2s repair u\n2.0105s fail b u\n3s repair b u\n"
-    expect run_with(fast_top, faults, "--trace") == CommandResult { stdout: held_news_lost_report }
-  })
-}
-
-// Worked examples of idle parts that aren't safe to pull, each with its whole report.
-
-const idle_but_needed_report: Str = embed "../test/reports/idle_but_needed.txt"
-
-test "there's a warning if an idle cable is some racks' only way to the top" with scenarios {
-  with_tool(() => {
-    wiring = "level 0 a b c\nlevel 1 s u\nlevel 2 t\ncable s a b c t\ncable u a t\n"
-    faults = "1s drain s t\n2s fail s t\n3s undrain s t\n4s drain s b\n"
-    expect run_with(wiring, faults) == CommandResult { stdout: idle_but_needed_report }
-  })
-}
-
-const idle_together_report: Str = embed "../test/reports/idle_together.txt"
-
-test "the warning is of all the idle parts together, and names no failed rack" with scenarios {
-  with_tool(() => {
-    wiring = "level 0 a b c\nlevel 1 s\nlevel 2 t u\ncable s a b c t u\n"
-    faults = "1s fail c\n2s drain t\n3s drain s u\n4s undrain t\n"
-    expect run_with(wiring, faults) == CommandResult { stdout: idle_together_report }
-  })
-}
-
 // Times that aren't whole microseconds.
 
 test "a delay that's under a microsecond is refused for that reason" with scenarios {
@@ -516,16 +339,6 @@ test "a delay that's under a microsecond is refused for that reason" with scenar
       exit_code: 2,
       stderr: "defroute: --delay: must be at least 1us, and at most 24h (see --help)\n",
     }
-  })
-}
-
-const short_times_report: Str = embed "../test/reports/short_times.txt"
-
-test "the options are rounded down to the microsecond" with scenarios {
-  with_tool(() => {
-    wiring = "level 0 a b\nlevel 1 t u\ncable t a b\ncable u a b\n"
-    expect run_with(wiring, "1s fail a u\n", "--delay 1.5us --detect 2500ns")
-      == CommandResult { stdout: short_times_report }
   })
 }
 
@@ -564,4 +377,26 @@ test "any time is rounded down to the microsecond, and refused only if that's ou
       expect if is_in_range { outcome.exit_code == 0 } else { outcome.stderr.contains(range) }
     }
   })
+}
+
+const examples: [(Str, Str)] = embed "../examples/"
+const transcripts: [(Str, Str)] = embed "../test/reports/"
+
+// A transcript shows each input after `$ cat NAME`, and then the whole report after its command.
+// The command may also name the files in examples/.
+fn check_transcript(transcript: Str) {
+  (inputs, some(session)) = transcript.cut_text("$ tmp/main ") else panic("there's no command")
+  for (name, text) in examples { write_file("examples/{name}", text) }
+  for input in inputs.split_text("$ cat ").list()[1..] {
+    (name, some(text)) = input.cut('\n') else panic("a file's name ends its line")
+    write_file(name, text)
+  }
+
+  (arguments, some(report)) = session.cut('\n') else panic("there's no report")
+  expect run_command(arguments) == CommandResult { stdout: report }
+}
+
+test "each worked example in test/reports prints its whole report" with scenarios {
+  (_, transcript) = each(transcripts)
+  with_tool(() => check_transcript(transcript))
 }

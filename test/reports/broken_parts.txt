@@ -1,3 +1,21 @@
+Drains are set on broken parts, and listed in the order of the latest.
+
+$ cat wiring
+level 0 a b c
+level 1 t u
+cable t a b c
+cable u a b c
+$ cat faults
+1s fail u
+2s drain u
+2s drain t a
+3s repair u
+4s fail u c
+5s undrain t a
+5s drain t a
+5s undrain u
+5s drain u
+$ tmp/main wiring faults --trace
 3 racks, 5 switches in 2 levels, 6 cables
 
 At the start

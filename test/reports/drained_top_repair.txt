@@ -1,3 +1,18 @@
+Putting back an idle top switch loses nothing, though the other is drained.
+
+$ cat wiring
+level 0 a b
+level 1 t u
+cable t a b
+cable u a b delay=5us
+$ cat faults
+1s fail b u
+2s drain t
+2s drain u
+3s fail u
+4s repair u
+5s undrain u
+$ tmp/main wiring faults --trace
 2 racks, 4 switches in 2 levels, 4 cables
 
 At the start

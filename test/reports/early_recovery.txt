@@ -1,3 +1,16 @@
+The default route reaches a repaired rack before the news does.
+
+$ cat wiring
+level 0 a b
+level 1 t u
+cable t a
+cable t b delay=5ms
+cable u a b
+$ cat faults
+1s fail a t
+1s fail b u
+2s repair a t
+$ tmp/main wiring faults
 2 racks, 4 switches in 2 levels, 4 cables
 
 At the start

@@ -1,3 +1,8 @@
+A failed middle switch adds no entries to the others of its plane.
+
+$ cat faults
+1s fail sa1
+$ tmp/main examples/pods.wiring faults --tables
 4 racks, 12 switches in 3 levels, 16 cables
 
 At the start

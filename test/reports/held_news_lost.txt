@@ -1,3 +1,16 @@
+News that waits for a repaired top switch is lost if its cable breaks.
+
+$ cat wiring
+level 0 a b
+level 1 t u
+cable t a b
+cable u a b delay=5us
+$ cat faults
+1s fail u
+2s repair u
+2.0105s fail b u
+3s repair b u
+$ tmp/main wiring faults --trace
 2 racks, 4 switches in 2 levels, 4 cables
 
 At the start

@@ -1,3 +1,17 @@
+There's a warning if an idle cable is some racks' only way to the top.
+
+$ cat wiring
+level 0 a b c
+level 1 s u
+level 2 t
+cable s a b c t
+cable u a t
+$ cat faults
+1s drain s t
+2s fail s t
+3s undrain s t
+4s drain s b
+$ tmp/main wiring faults
 3 racks, 6 switches in 3 levels, 6 cables
 
 At the start

@@ -1,3 +1,16 @@
+The warning is of all the idle parts together, and names no failed rack.
+
+$ cat wiring
+level 0 a b c
+level 1 s
+level 2 t u
+cable s a b c t u
+$ cat faults
+1s fail c
+2s drain t
+3s drain s u
+4s undrain t
+$ tmp/main wiring faults
 3 racks, 6 switches in 3 levels, 5 cables
 
 At the start

@@ -1,3 +1,15 @@
+A switch with no default route drops packets, and needs no entry to.
+
+$ cat wiring
+level 0 a b
+level 1 m n
+level 2 t u
+cable m a t u
+cable n b t u
+$ cat faults
+1s fail m t
+1s fail m u
+$ tmp/main wiring faults --tables
 2 racks, 6 switches in 3 levels, 6 cables
 
 At the start

@@ -1,3 +1,11 @@
+A drained part carries traffic that has no other way.
+
+$ cat faults
+1s drain t1
+1s drain a1 sa1
+2s fail a1 sa2
+3s fail a1 sa1
+$ tmp/main examples/pods.wiring faults --trace
 4 racks, 12 switches in 3 levels, 16 cables
 
 At the start

@@ -1,3 +1,16 @@
+Racks that share no top switch have no entries for each other.
+
+$ cat wiring
+level 0 a b
+level 1 t u v
+cable t a b
+cable u a b
+cable v a b
+$ cat faults
+1s fail v
+2s fail a t
+2s fail b u
+$ tmp/main wiring faults --tables
 2 racks, 5 switches in 2 levels, 6 cables
 
 At the start

@@ -1,3 +1,6 @@
+A drained switch fails and is repaired, and no traffic is lost.
+
+$ tmp/main examples/pods.wiring examples/planned.faults
 4 racks, 12 switches in 3 levels, 16 cables
 
 At the start

@@ -1,3 +1,11 @@
+A switch that takes the default route to a rack still advertises the exception.
+
+$ cat faults
+1s fail t1
+2s fail sa1 t2
+3s repair t1
+4s repair sa1 t2
+$ tmp/main examples/pods.wiring faults --trace
 4 racks, 12 switches in 3 levels, 16 cables
 
 At the start

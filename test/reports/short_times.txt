@@ -1,3 +1,8 @@
+The options are rounded down to the microsecond.
+
+$ cat faults
+1s fail a u
+$ tmp/main examples/small.wiring faults --delay 1.5us --detect 2500ns
 2 racks, 4 switches in 2 levels, 4 cables
 
 At the start

@@ -1,3 +1,18 @@
+Traffic that takes the default route keeps off its shunned parents.
+
+$ cat wiring
+level 0 a b
+level 1 t u v
+cable a t u v
+cable b t delay=5ms
+cable b u v
+$ cat faults
+1s fail a t
+1s fail a u
+1s fail b v
+2s drain u
+3s repair a t
+$ tmp/main wiring faults
 2 racks, 5 switches in 2 levels, 6 cables
 
 At the start

@@ -1,3 +1,16 @@
+A drained switch with no way to the top lists its last resorts.
+
+$ cat wiring
+level 0 a b
+level 1 m n
+level 2 t
+cable m a b t
+cable n a t
+$ cat faults
+1s drain a m
+2s fail m t
+2s drain m
+$ tmp/main wiring faults --trace --tables
 2 racks, 5 switches in 3 levels, 5 cables
 
 At the start

@@ -1,3 +1,9 @@
+Tables show the choices in use, and last resorts are traced.
+
+$ cat faults
+1s drain t1
+2s drain t2 sa1
+$ tmp/main examples/pods.wiring faults --trace --tables
 4 racks, 12 switches in 3 levels, 16 cables
 
 At the start

@@ -1,3 +1,14 @@
+A repaired top switch hears nothing until its peers' news is due.
+
+$ cat wiring
+level 0 a b
+level 1 t u
+cable a t u
+cable b t u delay=1ms
+$ cat faults
+1s fail u
+2s repair u
+$ tmp/main wiring faults --delay 5ms --trace
 2 racks, 4 switches in 2 levels, 4 cables
 
 At the start
