@@ -2,7 +2,7 @@
 // report.tests tries each part of what it prints, and simulation.tests tries whole runs.
 import random
 import server/scenarios { CommandResult, run_command, write_file }
-import ./samples { pods, two_racks_with }
+import ./samples { pods, two_racks, two_racks_with }
 
 // Runs the command on a machine that has just these files, each a name and its text.
 pub fn run_on(files: [(Text, Str)], arguments: Str) -> CommandResult {
@@ -36,8 +36,41 @@ const flat = "level 0 a b c\nlevel 1 t u\ncable t a b c\ncable u a b c\n"
 
 // The files.
 
+test "a wiring needs no faults, and may mix its comments, line endings and order" with scenarios {
+  wiring = "# Row 1\r\ncable spine:2 dc1/r_2 dc1/r-1.a delay=2ms\r\n"
+    + "level 1 spine:2 spine:1# the top\rlevel 0 dc1/r_2\tdc1/r-1.a\n\n"
+    + "cable dc1/r_2 spine:1\ncable spine:1 dc1/r-1.a"
+  expect report_of(wiring, options: "--tables") == """
+    2 racks, 4 switches in 2 levels, 4 cables
+
+    At the start
+      exceptions: none
+      table sizes:
+        level  running  smallest  largest  exception entries
+            0        2         2        2                  0
+            1        2         2        2                  0
+      table of dc1/r_2:
+        dc1/r_2: deliver
+        (default): up to spine:2 spine:1
+      table of dc1/r-1.a:
+        dc1/r-1.a: deliver
+        (default): up to spine:2 spine:1
+      table of spine:2:
+        dc1/r_2: down to dc1/r_2
+        dc1/r-1.a: down to dc1/r-1.a
+      table of spine:1:
+        dc1/r_2: down to dc1/r_2
+        dc1/r-1.a: down to dc1/r-1.a
+
+    Lost traffic: none
+
+    """
+}
+
 test "a file that can't be read is named" with scenarios {
   expect run_on([], "x") == refusal(2, "x: no such file or folder")
+  expect run_on([("wiring", two_racks)], "wiring missing")
+    == refusal(2, "missing: no such file or folder")
 }
 
 test "a mistake names its file and line" with scenarios {
@@ -46,9 +79,19 @@ test "a mistake names its file and line" with scenarios {
   expect run_with("level 0 a\nlevel 1 t") == refusal(1, "wiring: a has no cable to the level above")
 }
 
+test "a top switch that can't reach a rack is refused" with scenarios {
+  expect run_with(two_racks_with("cable t a b\ncable u a\n"))
+    == refusal(1, "wiring: u has no path down to rack b")
+}
+
 test "a mistake in the faults stops the run before it prints anything" with scenarios {
   expect run_with(pods, "1s fail t1\n2s repair t2")
     == refusal(1, "faults:2: switch t2 isn't broken")
+}
+
+test "failing a part twice is refused at the later time" with scenarios {
+  expect run_with(two_racks, "2s fail a t\n1s fail t a\n3s repair a t\n")
+    == refusal(1, "faults:1: cable a t has already failed")
 }
 
 test "a drain that makes no sense is a mistake in the file" with scenarios {
