@@ -51,8 +51,7 @@ test "once news settles, a pair crosses no drained part if it has a way round th
   seed: u64,
 ) {
   each_trial(seed, trial => {
-    trial.each_instant((model, network, _) => {
-      if not network.is_quiet() { return }
+    trial.each_settling((model, network) => {
       for (source, rack) in model.all_pairs() {
         if not model.can_deliver(source, rack) { continue }
         expect meets_drain(model, network, source, rack) == not model.has_clear_path(source, rack)
@@ -64,8 +63,7 @@ test "once news settles, a pair crosses no drained part if it has a way round th
 // Fails each idle part in turn whenever news settles, and returns how many failures it tried.
 fn check_idle_parts(trial: Trial) -> ignorable Int {
   var tried = 0
-  trial.each_instant((model, network, _) => {
-    if not network.is_quiet() { return }
+  trial.each_settling((model, network) => {
     survey = Survey.new(network, trial.wiring.rack_count)
     loads = loads_of(network.switches, survey.paths())
     for part in model.drained {
@@ -117,8 +115,7 @@ test "with no warning, failing any or all of the parts reported idle loses no tr
   var rng = random.new(seed)
   each_trial(seed, trial => {
     var reports = reports_on_settling(trial)
-    trial.each_instant((model, network, _) => {
-      if not network.is_quiet() { return }
+    trial.each_settling((model, network) => {
       report = reports.remove(0)
       if report.contains("warning") { return }
       idle = model.drained.filter(
@@ -139,8 +136,7 @@ test "only a part that carries traffic costs a search of the network" (seed: u64
   each_trial(seed, trial => {
     var places: List<Place> = trial.model.cables.map(((lower, upper)) => :cable(lower, upper))
     for id in trial.model.rack_count()..trial.model.levels.size { places.push(:switch(id)) }
-    trial.each_instant((_, network, _) => {
-      if not network.is_quiet() { return }
+    trial.each_settling((_, network) => {
       survey = Survey.new(network, trial.wiring.rack_count)
       loads = loads_of(network.switches, survey.paths())
       for place in places {

@@ -36,9 +36,8 @@ test mistake_in {
   "2s fail t\n1s repair t"   => "2: switch t isn't broken"
 }
 
-fn mistake_in_drains(text: Str) -> Text { mistake_in(text) }
-
-test mistake_in_drains {
+// Drains and undrains.
+test mistake_in {
   "1s drain a t\n1s drain t"             => "none"
   "1s fail t\n2s drain t\n3s undrain t"  => "none"
   "2s undrain t\n1s drain t\n2s drain t" => "none"

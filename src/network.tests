@@ -3,6 +3,7 @@ import ./faults { Action }
 import ./forwarding
 import ./model { Model }
 import ./reference { Reference }
+import ./samples { two_racks }
 import ./trials { Settled, Trial, each_trial, loss_between }
 import ./wiring as wirings
 
@@ -18,8 +19,7 @@ test "once news settles, a switch uses the neighbors that can deliver, or the cl
   seed: u64,
 ) {
   each_trial(seed, trial => {
-    trial.each_instant((model, network, _) => {
-      if not network.is_quiet() { return }
+    trial.each_settling((model, network) => {
       for id, switch in network.switches {
         for rack in 0..model.rack_count() {
           // With no way to deliver, a switch may still follow its default route.
@@ -39,8 +39,7 @@ test "once news settles, a switch uses the neighbors that can deliver, or the cl
 
 test "once news settles, every rack that has an entry can be reached by it" (seed: u64) {
   each_trial(seed, trial => {
-    trial.each_instant((model, network, _) => {
-      if not network.is_quiet() { return }
+    trial.each_settling((model, network) => {
       for id, switch in network.switches {
         routes = forwarding.table_of(switch)
         for rack in routes.below.list() + routes.exceptions.list() {
@@ -67,8 +66,7 @@ test "a repair after news has settled loses nothing, if the running racks reach 
   seed: u64,
 ) {
   each_trial(seed, trial => {
-    trial.each_instant((model, network, _) => {
-      if not network.is_quiet() { return }
+    trial.each_settling((model, network) => {
       for part in model.broken { check_repair(Settled { model, network }, [part]) }
       check_repair(Settled { model, network }, model.broken.keys())
 
@@ -87,8 +85,9 @@ test "news settles within four passes through the levels" (seed: u64) {
   each_trial(seed, trial => {
     last = trial.faults.last() else return
     hops = 4 * trial.wiring.top_level + 1
+    longest_delay = max(trial.timing.delay, trial.model.delays.values().max() else 0s)
     trial.each_instant((_, network, _) => {
-      expect network.now <= last.at + trial.timing.detect + hops * 9ms
+      expect network.now <= last.at + trial.timing.detect + hops * longest_delay
     })
   })
 }
@@ -129,7 +128,7 @@ fn run_quietly(edit network: Network, faults: [Fault]) {
 }
 
 test "news that's lost in a flap too short to notice in time is sent again" {
-  wiring = wirings.parse("level 0 a b\nlevel 1 t u\ncable a t u\ncable b t u")
+  wiring = wirings.parse(two_racks)
   var network = Network.new(wiring, Timing { delay: 2ms, detect: 10ms })
 
   // t sends its exception for a at 10ms, and the cable to b breaks while that's on its way.
@@ -138,7 +137,7 @@ test "news that's lost in a flap too short to notice in time is sent again" {
 }
 
 test "a rack that nobody can reach leaves no exceptions" {
-  wiring = wirings.parse("level 0 a b\nlevel 1 t u\ncable a t u\ncable b t u")
+  wiring = wirings.parse(two_racks)
   var network = Network.new(wiring, Timing { delay: 1ms, detect: 10ms })
   run_quietly(edit network, faults.parse("0s fail a", wiring))
   expect forwarding.table_of(network.switches[1]).exceptions.is_empty()

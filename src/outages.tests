@@ -1,7 +1,7 @@
 import ./trials { each_trial, loss_between }
 
 // One pair's loss, from its start to its end.
-type Spell = (Id, Id, Cause, Duration, Duration?)
+data Spell { pair: (Id, Id), cause: Cause, start: Duration, end: Duration? = none }
 
 test "the periods are just the unbroken spells in which each pair loses traffic" (
   seed: u64,
@@ -10,30 +10,29 @@ test "the periods are just the unbroken spells in which each pair loses traffic"
   each_trial(seed, whole => {
     var trial = copy whole
     if not repairs_all { trial.faults.truncate(trial.faults.size / 2) }
-    rack_count = trial.wiring.rack_count
     var log = OutageLog.new(), expected = List<Spell>()
     trial.each_instant((model, network, losses) => {
       for source, lost in losses { log.record(network.now, source, lost) }
-      for source in 0..rack_count {
-        for rack in 0..rack_count {
-          loss = loss_between(model, network, source, rack)
-          if expected.find_where(spell => spell.0 == source and spell.1 == rack and spell.4 is none)
-              is some(open) {
-            if loss == expected[open].2 { continue }
-            expected[open].4 = network.now
-          }
-
-          if loss is some(cause) { expected.push((source, rack, cause, network.now, none)) }
+      for (source, rack) in model.all_pairs() {
+        pair = (source, rack)
+        loss = loss_between(model, network, source, rack)
+        if edit expected.first_where(spell => spell.pair == pair and spell.end is none)
+            is some(open) {
+          if loss == open.cause { continue }
+          open.end = network.now
         }
+
+        if loss is some(cause) { expected.push(Spell { pair, cause, start: network.now }) }
       }
     })
 
     var found = List<Spell>()
     for period in log.periods() {
+      Period { cause, start, end, .. } = period
       for flows in period.flows {
         for source in flows.sources {
           for rack in flows.destinations.filter(rack => rack != source) {
-            found.push((source, rack, period.cause, period.start, period.end))
+            found.push(Spell { pair: (source, rack), cause, start, end })
           }
         }
       }

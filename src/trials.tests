@@ -52,6 +52,13 @@ pub fn Trial.each_instant(self, check: fn(Model, Network, [Losses])) -> ignorabl
   network
 }
 
+// Calls `check` each time that news settles.
+pub fn Trial.each_settling(self, check: fn(Model, Network)) {
+  @each_instant((model, network, _) => {
+    if network.is_quiet() { check(model, network) }
+  })
+}
+
 // Follows one packet along every path that the tables allow.
 fn always_arrives(model: Model, network: Network, at: Size, rack: Size, heading: Heading) -> Bool {
   match forwarding.step(network.switches[at], rack, heading) {

@@ -18,7 +18,7 @@ expect_text() {
   grep -qF -- "$2" "$1" || { echo "expected '$2' in $1, but got: $(cat "$1")"; exit 1; }
 }
 
-printf 'level 0 a b\nlevel 1 t u\ncable a t u\ncable b t u\n' > wiring
+cp "$(dirname "$0")/../examples/small.wiring" wiring
 expect_exit 0 wiring
 expect_text out '2 racks, 4 switches in 2 levels, 4 cables'
 
