@@ -17,25 +17,6 @@ import ./settled { is_settled }
 import ./switch { Switch }
 import ./wiring { Id, Wiring }
 
-// The parts that are drained, each with the number of its latest drain.
-pub type DrainLog { latest: Map<Part, Int> = Map(), count: Int = 0 }
-
-pub fn DrainLog.new() -> DrainLog { DrainLog {} }
-
-pub fn DrainLog.record(edit self, fault: Fault) {
-  match fault.action {
-    :drain => {
-      @count += 1
-      @latest[fault.part] = @count
-    }
-    :undrain => @latest.swap_remove(fault.part)
-    :failure | :repair => {}
-  }
-}
-
-// Returns the drained parts, in the order of their latest drains.
-pub fn DrainLog.parts(self) -> List<Part> { @latest.keys().sorted_by(part => @latest[part]) }
-
 // A part, as a packet meets it.
 pub type Place = switch(Id) | cable(lower: Id, upper: Id)
 

@@ -1,7 +1,7 @@
 // Takes a network through its faults, and reports as it goes.
 import bitset { BitSet }
 import ./drained {
-  DrainLog, Place, carried, is_layered, keeps_to_choices, loads_of, place_of, settled_is_layered,
+  Place, carried, is_layered, keeps_to_choices, loads_of, place_of, settled_is_layered,
 }
 import ./faults { Fault, Part }
 import ./guarantees { working_paths_keep_to_choices }
@@ -12,6 +12,7 @@ import ./settled
 import ./stranded { stranded_racks }
 import ./traffic { Survey }
 import ./wiring { Id, Wiring }
+import ./drain_log
 
 // What to report beyond the usual.
 pub data Detail { tables: Bool, trace: Bool }
@@ -30,7 +31,10 @@ pub fn run<E>(
   print("\nAt the start\n")
   print_settled(network, survey, [], wiring, detail, print)
 
-  var coming = faults, messages_before = 0, drains = DrainLog.new(), outages = OutageLog.new()
+  var coming = faults
+  var messages_before = 0
+  var drains = drain_log.DrainLog.new()
+  var outages = OutageLog.new()
   while network.next_time(coming) is some(at) {
     due = coming[..coming.partition_point(fault => fault.at <= at)]
     coming = coming[due.size..]
