@@ -1,12 +1,13 @@
 // Keeps track of which parts are drained, and in what order.
-import ./faults
+import ./faults { Fault }
+import ./wiring { Part }
 
 // The parts that are drained, each with the number of its latest drain.
-pub type DrainLog { latest: Map<faults.Part, Int> = Map(), count: Int = 0 }
+pub type DrainLog { latest: Map<Part, Int> = Map(), count: Int = 0 }
 
 pub fn DrainLog.new() -> DrainLog { DrainLog {} }
 
-pub fn DrainLog.record(edit self, fault: faults.Fault) {
+pub fn DrainLog.record(edit self, fault: Fault) {
   match fault.action {
     :drain => {
       @count += 1
@@ -18,4 +19,4 @@ pub fn DrainLog.record(edit self, fault: faults.Fault) {
 }
 
 // Returns the drained parts, in the order of their latest drains.
-pub fn DrainLog.parts(self) -> List<faults.Part> { @latest.keys().sorted_by(part => @latest[part]) }
+pub fn DrainLog.parts(self) -> List<Part> { @latest.keys().sorted_by(part => @latest[part]) }

@@ -6,7 +6,6 @@
 part proofs/drained
 
 import bitset { BitSet }
-import ./faults { Fault, Part }
 import ./flows { Fan }
 import ./forwarding {
   Heading, has_choice_up, racks_sent_up, sent_down, sent_up, uses_child, uses_parent,
@@ -15,46 +14,21 @@ import ./network { Network }
 import ./route_sets { default_route }
 import ./settled { is_settled }
 import ./switch { Switch }
-import ./wiring { Id, Wiring }
-
-// A part, as a packet meets it.
-pub type Place = switch(Id) | cable(lower: Id, upper: Id)
-
-pub fn place_of(part: Part, wiring: Wiring) -> Place {
-  match part {
-    :switch(id) => :switch(id)
-    :cable(number) => :cable(wiring.cables[number].lower, wiring.cables[number].upper)
-  }
-}
-
-// Returns true if a packet that goes from one switch to the next crosses the part. No packet starts
-// at a drained switch, since a rack switch can't be drained.
-pub fn Place.is_crossed(self, from: Id, to: Id) -> Bool {
-  match self {
-    :switch(id) => to == id
-    :cable(lower, upper) => (from == lower and to == upper) or (from == upper and to == lower)
-  }
-}
+import ./wiring { Id, Part }
 
 // Some packet for the rack may go on from the switch to cross the part.
-pub spec fn may_cross(
-  switches: [Switch],
-  place: Place,
-  id: Int,
-  rack: Id,
-  heading: Heading,
-) -> Bool {
+pub spec fn may_cross(switches: [Switch], part: Part, id: Int, rack: Id, heading: Heading) -> Bool {
   decreases if heading is :up { 2 * switches.size - id } else { id }
 
   if not 0 <= id < switches.size { return false }
   match forwarding.step(switches[id], rack, heading) {
     :deliver | :drop => false
     :down(chosen) => any child in chosen {
-      child < id and (place.is_crossed(id, child) or may_cross(switches, place, child, rack, :down))
+      child < id and (part.is_crossed(id, child) or may_cross(switches, part, child, rack, :down))
     }
     :up(chosen) => any parent in chosen {
       id < parent < switches.size
-        and (place.is_crossed(id, parent) or may_cross(switches, place, parent, rack, :up))
+        and (part.is_crossed(id, parent) or may_cross(switches, part, parent, rack, :up))
     }
   }
 }
@@ -139,10 +113,10 @@ fn pass_down(edit loads: [BitSet], id: Id, switch: Switch) {
 }
 
 // Returns true if the part carries some pair.
-fn is_in_use(switches: [Switch], loads: [BitSet], place: Place) -> Bool {
-  claim result or every rack: Int { not is_loaded(loads, switches, place, rack) }
+fn is_in_use(switches: [Switch], loads: [BitSet], part: Part) -> Bool {
+  claim result or every rack: Int { not is_loaded(loads, switches, part, rack) }
 
-  match place {
+  match part {
     :switch(id) => not loads[id].is_empty()
     :cable(lower, upper) => sends_any(switches[lower], upper, loads[lower])
       or sends_any(switches[upper], lower, loads[upper])
@@ -163,20 +137,20 @@ fn sends_any(switch: Switch, neighbor: Id, racks: BitSet) -> Bool {
 }
 
 // Returns the pairs that the part carries, in order of their sources.
-pub fn carried(switches: [Switch], paths: [BitSet], loads: [BitSet], place: Place) -> List<Fan> {
+pub fn carried(switches: [Switch], paths: [BitSet], loads: [BitSet], part: Part) -> List<Fan> {
   proved require is_layered(switches) and paths.size <= switches.size
   proved require keeps_to_choices(switches, paths) and has_all_loads(loads, switches, paths)
   claim every source, racks in paths {
     every rack in 0..paths.size {
       (any fan in result { fan.source == source and fan.destinations.has(rack) })
-        == (racks.has(rack) and may_cross(switches, place, source, rack, :up))
+        == (racks.has(rack) and may_cross(switches, part, source, rack, :up))
     }
   }
 
   // A drained plane has thousands of parts, and this spares each a search of the whole network.
-  if not is_in_use(switches, loads, place) { return [] }
+  if not is_in_use(switches, loads, part) { return [] }
 
-  sets = crossing(switches, place, paths.size)
+  sets = crossing(switches, part, paths.size)
   var fans = List<Fan>()
   for source, racks in paths {
     invariant every other in 0..paths.size {
@@ -195,35 +169,35 @@ pub fn carried(switches: [Switch], paths: [BitSet], loads: [BitSet], place: Plac
 }
 
 // Returns, for each switch, the racks for which a packet from below may go on to cross the part.
-fn crossing(switches: [Switch], place: Place, rack_count: Size) -> List<BitSet> {
+fn crossing(switches: [Switch], part: Part, rack_count: Size) -> List<BitSet> {
   proved require is_layered(switches) and choices_lead_to_choices(switches)
   claim result.size == switches.size
   claim every id in 0..switches.size {
-    is_crossing_set(result[id], switches, place, id, :up, rack_count)
+    is_crossing_set(result[id], switches, part, id, :up, rack_count)
   }
 
   // The first pass makes each set right for packets from above, and the second for those from
   // below.
   var sets = List.filled(switches.size, BitSet.new())
   for id, switch in switches {
-    racks = crossing_below(id, switch, place, sets)
-    proof one_hop_down(racks, sets, switches, place, id, rack_count)
+    racks = crossing_below(id, switch, part, sets)
+    proof one_hop_down(racks, sets, switches, part, id, rack_count)
     sets[id] = racks
   }
 
   for id, switch in reverse switches {
-    var racks = crossing_above(id, switch, place, sets, rack_count)
+    var racks = crossing_above(id, switch, part, sets, rack_count)
     racks.add_all(sets[id])
-    proof one_hop_up(racks, sets, switches, place, id, rack_count)
+    proof one_hop_up(racks, sets, switches, part, id, rack_count)
     sets[id] = racks
   }
 
   sets
 }
 
-fn crossing_below(id: Id, switch: Switch, place: Place, sets: [BitSet]) -> BitSet {
+fn crossing_below(id: Id, switch: Switch, part: Part, sets: [BitSet]) -> BitSet {
   claim every rack: Int {
-    result.has(rack) == crosses_below(sets, place, id, switch, rack)
+    result.has(rack) == crosses_below(sets, part, id, switch, rack)
   }
 
   var racks = BitSet.new()
@@ -232,11 +206,11 @@ fn crossing_below(id: Id, switch: Switch, place: Place, sets: [BitSet]) -> BitSe
       racks.has(rack) == any done, _ in switch.heard.children {
         not _rest.has(done)
           and uses_child(switch, done, rack)
-          and leads_across(sets, place, id, done, rack)
+          and leads_across(sets, part, id, done, rack)
       }
     }
 
-    if place.is_crossed(id, child) {
+    if part.is_crossed(id, child) {
       racks.add_all(sent_down(switch, child, report))
     } else if not sets[child].is_empty() {
       var sent = sent_down(switch, child, report)
@@ -248,15 +222,9 @@ fn crossing_below(id: Id, switch: Switch, place: Place, sets: [BitSet]) -> BitSe
   racks
 }
 
-fn crossing_above(
-  id: Id,
-  switch: Switch,
-  place: Place,
-  sets: [BitSet],
-  rack_count: Size,
-) -> BitSet {
+fn crossing_above(id: Id, switch: Switch, part: Part, sets: [BitSet], rack_count: Size) -> BitSet {
   claim every rack in 0..rack_count {
-    result.has(rack) == crosses_above(sets, place, id, switch, rack)
+    result.has(rack) == crosses_above(sets, part, id, switch, rack)
   }
 
   var racks = BitSet.new()
@@ -265,11 +233,11 @@ fn crossing_above(
       racks.has(rack) == any done, _ in switch.heard.parents {
         not _rest.has(done)
           and uses_parent(switch, done, rack)
-          and leads_across(sets, place, id, done, rack)
+          and leads_across(sets, part, id, done, rack)
       }
     }
 
-    if place.is_crossed(id, parent) {
+    if part.is_crossed(id, parent) {
       racks.add_all(racks_sent_up(switch, parent, offer, rack_count))
     } else if not sets[parent].is_empty() {
       racks.add_all(sent_up(switch, parent, offer).among(sets[parent]))

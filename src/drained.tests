@@ -6,6 +6,7 @@ import ./network { Network }
 import ./simulation { Detail }
 import ./traffic { Survey }
 import ./trials { Settled, Trial, each_trial, loss_between }
+import ./faults
 
 type Pair = (Id, Id)
 
@@ -67,8 +68,7 @@ fn check_idle_parts(trial: Trial) -> ignorable Int {
     survey = Survey.new(network, trial.wiring.rack_count)
     loads = loads_of(network.switches, survey.paths())
     for part in model.drained {
-      is_idle =
-        carried(network.switches, survey.paths(), loads, place_of(part, trial.wiring)).is_empty()
+      is_idle = carried(network.switches, survey.paths(), loads, part).is_empty()
       if model.broken.has(part) {
         expect is_idle
       } else if is_idle and check_failure(model, network, part) {
@@ -134,14 +134,14 @@ test "with no warning, failing any or all of the parts reported idle loses no tr
 
 test "only a part that carries traffic costs a search of the network" (seed: u64) {
   each_trial(seed, trial => {
-    var places: List<Place> = trial.model.cables.map(((lower, upper)) => :cable(lower, upper))
-    for id in trial.model.rack_count()..trial.model.levels.size { places.push(:switch(id)) }
+    var parts: List<Part> = trial.model.cables.map(((lower, upper)) => :cable(lower, upper))
+    for id in trial.model.rack_count()..trial.model.levels.size { parts.push(:switch(id)) }
     trial.each_settling((_, network) => {
       survey = Survey.new(network, trial.wiring.rack_count)
       loads = loads_of(network.switches, survey.paths())
-      for place in places {
-        fans = carried(network.switches, survey.paths(), loads, place)
-        expect is_in_use(network.switches, loads, place) == not fans.is_empty()
+      for part in parts {
+        fans = carried(network.switches, survey.paths(), loads, part)
+        expect is_in_use(network.switches, loads, part) == not fans.is_empty()
       }
     })
   })

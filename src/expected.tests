@@ -1,9 +1,9 @@
 // The report that a run should print, worked out from the plain simulation alone.
 import time { format_duration }
-import ./faults { Part }
 import ./model { Model }
 import ./reference { Racks, Reference, Says }
 import ./trials { Trial }
+import ./wiring { Part }
 
 // A period of lost traffic, with its heading as printed, and each source and destination in order.
 pub data Lost { heading: Text, pairs: List<(Size, Size)> }
@@ -85,7 +85,7 @@ fn periods(spells: [Spell]) -> List<Lost> {
 }
 
 fn part_name(part: Part, model: Model) -> Text {
-  "{if part is :cable(_) { "cable" } else { "switch" }} {model.part_names(part).join(" ")}"
+  "{if part is :cable(_, _) { "cable" } else { "switch" }} {model.part_names(part).join(" ")}"
 }
 
 fn drained_parts(reference: Reference) -> Text {

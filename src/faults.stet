@@ -4,10 +4,7 @@
 //     2s repair s2       the switch s2 starts again
 //     3s drain s1        traffic keeps off the switch s1 where it can
 import ./lines { Line, Time }
-import ./wiring { Id, Wiring }
-
-// A cable is named by its position in the wiring's list.
-pub type Part = cable(Size) | switch(Id)
+import ./wiring { Id, Part, Wiring }
 
 pub table Action | word: Str | verb: Str {
   failure        | "fail"    | "fails"
@@ -42,10 +39,7 @@ pub fn parse(text: Str, wiring: Wiring) -> List<Fault> {
 pub fn part_name(part: Part, wiring: Wiring) -> Text {
   match part {
     :switch(id) => "switch {wiring.name(id)}"
-    :cable(number) => {
-      cable = wiring.cables[number]
-      "cable {wiring.name(cable.lower)} {wiring.name(cable.upper)}"
-    }
+    :cable(lower, upper) => "cable {wiring.name(lower)} {wiring.name(upper)}"
   }
 }
 
@@ -56,10 +50,8 @@ fn parse_fault(line: Line, wiring: Wiring) -> Fault {
   action = Action.all.first_where(action => action.word == word) else fail line.mistake(usage)
   part: Part = match line.words[2..] {
     [name] => :switch(wiring.id(name, line))
-    [a, b] => {
-      number = wiring.cable_between(wiring.id(a, line), wiring.id(b, line))
-      :cable(number else fail line.mistake("there's no cable between {a} and {b}"))
-    }
+    [a, b] => wiring.cable_between(wiring.id(a, line), wiring.id(b, line))
+      else fail line.mistake("there's no cable between {a} and {b}")
     else => fail line.mistake(usage)
   }
 

@@ -5,9 +5,9 @@ fn small() -> Wiring { wirings.parse("level 0 a b\nlevel 1 t\ncable t a b") }
 test "faults are put in order of time, and ties keep the file's order" {
   expect parse("2s repair b t\n2s fail t b\n1.5ms fail t b\n0s fail a", small()) == [
     Fault { at: 0s, action: :failure, part: :switch(0) },
-    Fault { at: 1500us, action: :failure, part: :cable(1) },
-    Fault { at: 2s, action: :repair, part: :cable(1) },
-    Fault { at: 2s, action: :failure, part: :cable(1) },
+    Fault { at: 1500us, action: :failure, part: :cable(1, 2) },
+    Fault { at: 2s, action: :repair, part: :cable(1, 2) },
+    Fault { at: 2s, action: :failure, part: :cable(1, 2) },
   ]
 }
 

@@ -5,10 +5,9 @@
 part proofs/guarantees
 
 import ./drained {
-  Place, choices_lead_to_choices, is_layered, keeps_to_choices, may_cross, settled_is_layered,
+  choices_lead_to_choices, is_layered, keeps_to_choices, may_cross, settled_is_layered,
   takes_default,
 }
-import ./faults { Part }
 import ./forwarding {
   Heading, has_choice_up, leads_down, leads_up, sends_up, uses_child, uses_parent,
 }
@@ -18,7 +17,7 @@ import ./route_sets { default_route }
 import ./settled { has_crossed, is_active_top, is_settled, is_up_to_date }
 import ./switch { Switch, is_listed_by_parent }
 import ./traffic { Survey }
-import ./wiring { Id, is_wired_down }
+import ./wiring { Id, Part, is_wired_down }
 
 // No switch sends traffic to a parent that can't deliver it while another can.
 pub proof fn no_parent_is_wrongly_trusted(
@@ -370,8 +369,8 @@ pub spec fn has_clear_path(switches: [Switch], id: Int, rack: Id, heading: Headi
   }
 }
 
-pub spec fn is_drained(switches: [Switch], place: Place) -> Bool {
-  match place {
+pub spec fn is_drained(switches: [Switch], part: Part) -> Bool {
+  match part {
     :switch(id) => id < switches.size and switches[id].drains.on_switch
     :cable(lower, upper) => lower < upper < switches.size
       and switches[lower].drains.on_cables.has(upper)
@@ -385,13 +384,13 @@ pub proof fn clear_paths_are_taken(
   parents: [List<Id>],
   source: Id,
   rack: Id,
-  place: Place,
+  part: Part,
 ) {
   require network.has_working_parents(parents), is_settled(network.switches, parents)
-  require has_clear_path(network.switches, source, rack, :up), is_drained(network.switches, place)
-  claim not may_cross(network.switches, place, source, rack, :up)
+  require has_clear_path(network.switches, source, rack, :up), is_drained(network.switches, part)
+  claim not may_cross(network.switches, part, source, rack, :up)
 
   settled_is_layered(network, parents)
   clear_route_is_preferred(network.switches, parents, source, rack, :up)
-  preferred_route_is_clear(network.switches, parents, place, source, rack, :up)
+  preferred_route_is_clear(network.switches, parents, part, source, rack, :up)
 }

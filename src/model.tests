@@ -1,7 +1,8 @@
 // A slow, plain picture of a network and what's broken or drained in it, written from the spec's
 // words. It shares no logic with the program. It also makes up networks and faults for the tests.
 import random { Rng }
-import ./faults { Action, Fault, Part }
+import ./faults { Action, Fault }
+import ./wiring { Part }
 
 pub data Model {
   levels: List<Int> = [],
@@ -27,8 +28,8 @@ pub fn Model.is_top(self, id: Size) -> Bool { @levels[id] == @levels.last() }
 pub fn Model.is_running(self, id: Size) -> Bool { not @broken.has(:switch(id)) }
 
 pub fn Model.works(self, lower: Size, upper: Size) -> Bool {
-  number = @cables.find((lower, upper)) else return false
-  not @broken.has(:cable(number)) and @is_running(lower) and @is_running(upper)
+  if not @cables.has((lower, upper)) { return false }
+  not @broken.has(:cable(lower, upper)) and @is_running(lower) and @is_running(upper)
 }
 
 pub fn Model.parents(self, id: Size) -> List<Size> {
@@ -94,14 +95,14 @@ pub fn Model.apply(edit self, fault: Fault) {
 
 // Returns true if the cable between two switches, which may come in either order, is drained.
 pub fn Model.is_drained(self, a: Size, b: Size) -> Bool {
-  @drained.any(part => part is :cable(number) and @cables[number] == (min(a, b), max(a, b)))
+  @drained.has(:cable(min(a, b), max(a, b)))
 }
 
 // Returns the switches at which a part is drained or undrained.
 pub fn Model.ends(self, part: Part) -> List<Size> {
   match part {
     :switch(id) => [id]
-    :cable(number) => [@cables[number].0, @cables[number].1]
+    :cable(lower, upper) => [lower, upper]
   }
 }
 
@@ -222,7 +223,9 @@ pub fn Model.with_random_drains(self, faults: [Fault], edit rng: Rng) -> List<Fa
     times.push(near + if rng.chance(0.4) { (1 + rng.below(3)) * 200ms } else { rng.below(8) * 1ms })
   }
 
-  var all = copy faults, drained = List<Part>(), last = faults.last().map(fault => fault.at) else 0s
+  var all = copy faults
+  var drained = List<Part>()
+  var last = faults.last().map(fault => fault.at) else 0s
   for at in times.sorted() {
     part: Part = if rng.chance(0.15) and rng.choice(drained) is some(again) {
       again
@@ -255,9 +258,6 @@ fn Model.random_part(self, edit rng: Rng) -> Part {
   ids = List.filled_by(@levels.size, id => Size(id)).filter(id => @levels[id] == level)
   id = pick(edit rng, ids)
   cable = rng.choice(@cables.filter(((lower, upper)) => lower == id or upper == id))
-  if rng.chance(0.8) and cable is some(ends) and @cables.find(ends) is some(number) {
-    return :cable(number)
-  }
-
+  if rng.chance(0.8) and cable is some((lower, upper)) { return :cable(lower, upper) }
   :switch(id)
 }

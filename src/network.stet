@@ -4,11 +4,11 @@
 // notice each change to a link after the detection time, and when it's back they start afresh.
 // News for a repaired top switch stays on its way until its peers' is due.
 import sorted { SortedMap }
-import ./faults { Fault, Part }
+import ./faults { Fault }
 import ./lines { Delay }
 import ./news { News, Report }
 import ./switch { Changes, Input, Role, Switch, has_same_routes }
-import ./wiring { Id, Wiring }
+import ./wiring { Id, Part, Wiring }
 
 pub data Timing {
   delay: Delay,      // How long news takes on a link that has no delay of its own.
@@ -117,7 +117,9 @@ spec fn Link.is_refreshed(self, is_running: [Bool]) -> Bool {
 
 pub spec fn Network.is_broken(self, part: Part) -> Bool {
   match part {
-    :cable(number) => number < @links.size and @links[number].is_cut
+    :cable(lower, upper) => any link in @links {
+      link.is_cable_between(lower, upper) and link.is_cut
+    }
     :switch(id) => id < @is_running.size and not @is_running[id]
   }
 }
@@ -133,9 +135,8 @@ pub spec fn is_broken_after(was_broken: Bool, faults: [Fault], part: Part) -> Bo
 pub spec fn Network.has_working_cable(self, lower: Id, upper: Id) -> Bool {
   not @is_broken(:switch(lower))
     and not @is_broken(:switch(upper))
-    and any number, cable in @wiring.cables {
-      cable.lower == lower and cable.upper == upper and not @is_broken(:cable(number))
-    }
+    and not @is_broken(:cable(lower, upper))
+    and any cable in @wiring.cables { cable.lower == lower and cable.upper == upper }
 }
 
 pub spec fn Network.has_working_parents(self, parents: [List<Id>]) -> Bool {
@@ -318,6 +319,10 @@ fn Network.is_lost(self, event: Event) -> Bool {
   }
 }
 
+fn Link.is_cable_between(self, lower: Id, upper: Id) -> Bool {
+  @is_cable and @lower == lower and @upper == upper
+}
+
 fn Link.other_end(self, id: Id) -> Id {
   if id == @lower { @upper } else { @lower }
 }
@@ -373,10 +378,9 @@ fn Network.post_broadcast(self, broadcast: Broadcast, edit inboxes: Inboxes) {
 fn Network.post_drain(self, part: Part, is_set: Bool, edit inboxes: Inboxes) {
   match part {
     :switch(id) => inboxes.get_or_insert(id, []).push(:switch_drain(is_set))
-    :cable(number) => {
-      link = @links[number]
-      inboxes.get_or_insert(link.lower, []).push(:cable_drain(link.upper, is_set))
-      inboxes.get_or_insert(link.upper, []).push(:cable_drain(link.lower, is_set))
+    :cable(lower, upper) => {
+      inboxes.get_or_insert(lower, []).push(:cable_drain(upper, is_set))
+      inboxes.get_or_insert(upper, []).push(:cable_drain(lower, is_set))
     }
   }
 }
@@ -391,7 +395,9 @@ fn Network.apply(edit self, fault: Fault) {
 
   noticed_at = @now + @timing.detect
   match fault.part {
-    :cable(number) => {
+    :cable(lower, upper) => {
+      number = @links_of[lower].first_where(at => @links[at].is_cable_between(lower, upper))
+        else panic("a fault's cable is one of the wiring's")
       @links[number].is_cut = fault.action is :failure
       @links[number].refresh(number, @is_running, noticed_at, edit @events)
     }

@@ -58,7 +58,7 @@ test "after full repair and settling, no exceptions remain" (seed: u64) {
   })
 }
 
-fn check_repair(take settled: Settled, parts: [Part]) {
+fn check_repair(take settled: Settled, parts: [wirings.Part]) {
   if settled.model.stranded_racks().is_empty() { expect settled.change(:repair, parts).is_empty() }
 }
 

@@ -1,8 +1,9 @@
 // A slow, plain simulation of the switches and their news, written from README.md and NOTES.md. It
 // keeps its own clock and its own tables, and has to stay free of the program's logic.
-import ./faults { Fault, Part }
+import ./faults { Fault }
 import ./model { Model }
 import ./network { Timing }
+import ./wiring { Part }
 
 // A set of racks, with an item for each rack.
 pub type Racks = List<Bool>

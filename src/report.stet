@@ -2,13 +2,13 @@
 import bitset { BitSet }
 import time
 import unicode
-import ./faults { Fault, Part }
+import ./faults { Fault }
 import ./flows { Fan, Flows, merge_sources, pair_count }
 import ./forwarding
 import ./network { Network }
 import ./news { Offer }
 import ./outages { Period }
-import ./wiring { Id, Wiring }
+import ./wiring { Id, Part, Wiring }
 
 pub fn summary(wiring: Wiring) -> Text {
   racks = wiring.rack_count.with_noun("rack", "racks")

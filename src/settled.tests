@@ -15,7 +15,7 @@ test "whenever the network is quiet, news has settled" (seed: u64) {
 test "news hasn't settled while any is on its way" {
   wiring = wirings.parse(two_racks)
   var network = Network.new(wiring, Timing { delay: 1ms, detect: 10ms })
-  network.advance(0s, [Fault { at: 0s, action: :failure, part: :cable(0) }])
+  network.advance(0s, [Fault { at: 0s, action: :failure, part: :cable(0, 2) }])
   while network.next_time([]) is some(at) {
     expect not check_settled(network.switches, network.working_parents())
     network.advance(at, [])

@@ -1,9 +1,7 @@
 // Takes a network through its faults, and reports as it goes.
 import bitset { BitSet }
-import ./drained {
-  Place, carried, is_layered, keeps_to_choices, loads_of, place_of, settled_is_layered,
-}
-import ./faults { Fault, Part }
+import ./drained { carried, is_layered, keeps_to_choices, loads_of, settled_is_layered }
+import ./faults { Fault }
 import ./guarantees { working_paths_keep_to_choices }
 import ./network { Network, Timing }
 import ./outages { OutageLog }
@@ -11,7 +9,7 @@ import ./report
 import ./settled
 import ./stranded { stranded_racks }
 import ./traffic { Survey }
-import ./wiring { Id, Wiring }
+import ./wiring { Id, Part, Wiring }
 import ./drain_log
 
 // What to report beyond the usual.
@@ -114,12 +112,11 @@ fn print_drained<E>(
 
   print("  drained:\n")
   loads = loads_of(network.switches, paths)
-  var idle = Set<Place>()
+  var idle = Set<Part>()
   for part in parts {
-    place = place_of(part, wiring)
-    fans = carried(network.switches, paths, loads, place)
+    fans = carried(network.switches, paths, loads, part)
     print(report.drained(part, fans, wiring))
-    if fans.is_empty() { idle.add(place) }
+    if fans.is_empty() { idle.add(part) }
   }
 
   if idle.is_empty() { return }

@@ -2,16 +2,15 @@
 // would forget such a rack, at least briefly, and then default routes would draw its traffic.
 //
 // Everywhere here, `parents` lists each switch's parents along the cables that really work.
-import ./drained { Place }
 import ./network { Network }
 import ./switch { Switch }
-import ./wiring { Id }
+import ./wiring { Id, Part }
 
 // There's a working path up from the switch to the top level that has none of the pulled parts.
 pub spec fn leads_to_top(
   switches: [Switch],
   parents: [List<Id>],
-  pulled: Set<Place>,
+  pulled: Set<Part>,
   id: Id,
 ) -> Bool {
   decreases switches.size - id
@@ -26,7 +25,7 @@ pub spec fn leads_to_top(
 }
 
 // Returns the running racks that would have no path to the top, even if they have none already.
-pub fn stranded_racks(network: Network, parents: [List<Id>], pulled: Set<Place>) -> List<Id> {
+pub fn stranded_racks(network: Network, parents: [List<Id>], pulled: Set<Part>) -> List<Id> {
   proved require network.has_working_parents(parents)
   claim every rack: Id {
     result.has(rack)

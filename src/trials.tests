@@ -1,11 +1,11 @@
 // Made-up runs, in which the network and the model go through the same faults.
 import random { Rng }
-import ./faults { Action, Fault, Part }
+import ./faults { Action, Fault }
 import ./forwarding { Heading }
 import ./model { Model, random_model }
 import ./network { Network, Timing }
 import ./traffic { Cause, Losses, Survey }
-import ./wiring { Wiring, parse }
+import ./wiring { Part, Wiring, parse }
 
 pub data Trial { model: Model, wiring: Wiring, timing: Timing, faults: List<Fault> }
 

@@ -14,25 +14,46 @@ pub type Id = Size
 pub data Node { name: Text, level: Int }
 pub data Cable { lower: Id, upper: Id, delay: Delay? }
 
+// Something that can fail or be drained. A cable is named by the switches at its ends.
+pub type Part = switch(Id) | cable(lower: Id, upper: Id)
+
+// Returns true if a packet that goes from one switch to the next crosses the part. No packet starts
+// at a drained switch, since a rack switch can't be drained.
+pub fn Part.is_crossed(self, from: Id, to: Id) -> Bool {
+  match self {
+    :switch(id) => to == id
+    :cable(lower, upper) => (from == lower and to == upper) or (from == upper and to == lower)
+  }
+}
+
 pub type Wiring {
   pub readonly nodes: List<Node>,
   pub readonly cables: List<Cable>,
   pub readonly rack_count: Size,
   pub readonly top_level: Int,
   ids: Map<Text, Id>,
-  cable_numbers: Map<(Id, Id), Size>,
+  cable_ends: Set<(Id, Id)>,
 }
   claim 0 < @rack_count < @nodes.size and @top_level > 0
   claim every id, node in @nodes {
     (id < @rack_count) == (node.level == 0) and node.level <= @top_level
   }
   claim is_layered(@nodes, @cables)
+  claim have_distinct_ends(@cables)
   claim is_complete(@nodes, @cables, @rack_count, @top_level)
 
 pub spec fn is_layered(nodes: [Node], cables: [Cable]) -> Bool {
   every cable in cables {
     cable.lower < cable.upper < nodes.size
       and nodes[cable.upper].level == nodes[cable.lower].level + 1
+  }
+}
+
+pub spec fn have_distinct_ends(cables: [Cable]) -> Bool {
+  every i, cable in cables {
+    every j in 0..i {
+      cables[j].lower != cable.lower or cables[j].upper != cable.upper
+    }
   }
 }
 
@@ -77,9 +98,11 @@ fn look_up(ids: Map<Text, Id>, name: Str, line: Line) -> Id {
   ids.get(name) else fail line.mistake("there's no switch named {name}")
 }
 
-// Returns the position in `cables` of the cable between two switches, given in either order.
-pub fn Wiring.cable_between(self, a: Id, b: Id) -> Size? {
-  @cable_numbers.get((min(a, b), max(a, b)))
+// Returns the cable between two switches, given in either order.
+pub fn Wiring.cable_between(self, a: Id, b: Id) -> Part? {
+  lower = min(a, b)
+  upper = max(a, b)
+  if @cable_ends.has((lower, upper)) { :cable(lower, upper) } else { none }
 }
 
 pub fn parse(text: Str) -> Wiring {
@@ -103,14 +126,7 @@ pub fn parse(text: Str) -> Wiring {
 
   top_level = nodes[nodes.size - 1].level
   check_complete(nodes, cabling.cables, rack_count, top_level)
-  Wiring {
-    nodes,
-    cables: cabling.cables,
-    rack_count,
-    top_level,
-    ids,
-    cable_numbers: cabling.numbers,
-  }
+  Wiring { nodes, cables: cabling.cables, rack_count, top_level, ids, cable_ends: cabling.ends }
 }
 
 const name_chars = ascii_set_where(c => c.is_letter() or c.is_digit() or "-_./:".has(c))
@@ -140,8 +156,10 @@ fn parse_nodes(level_lines: [Line]) -> List<Node> {
   nodes.sorted_by(node => node.level)
 }
 
-// The cables that have been read so far, and their positions by their ends.
-data Cabling { cables: List<Cable> = [], numbers: Map<(Id, Id), Size> = Map() }
+// The cables that have been read so far.
+type Cabling { cables: List<Cable> = [], ends: Set<(Id, Id)> = Set() }
+  claim have_distinct_ends(@cables)
+  claim every cable in @cables { @ends.has((cable.lower, cable.upper)) }
 
 fn Cabling.add(edit self, line: Line, nodes: [Node], ids: Map<Text, Id>) {
   claim if is_layered(nodes, old @cables) { is_layered(nodes, @cables) }
@@ -165,11 +183,10 @@ fn Cabling.add(edit self, line: Line, nodes: [Node], ids: Map<Text, Id>) {
       fail line.mistake("{names[0]} and {name} aren't one level apart")
     }
 
-    if @numbers.has((lower, upper)) {
+    if not @ends.add((lower, upper)) {
       fail line.mistake("there's already a cable between {names[0]} and {name}")
     }
 
-    @numbers[(lower, upper)] = @cables.size
     @cables.push(Cable { lower, upper, delay })
   }
 }

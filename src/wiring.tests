@@ -7,7 +7,7 @@ test "switches are numbered from the racks up, whatever the order of the lines" 
   expect wiring.rack_count == 2 and wiring.tops() == [2, 3]
   expect wiring.cables[1] == Cable { lower: 1, upper: 2, delay: 2ms }
   expect wiring.cables[3] == Cable { lower: 1, upper: 3, delay: none }
-  expect wiring.cable_between(3, 0) == 2 and wiring.cable_between(0, 1) is none
+  expect wiring.cable_between(3, 0) == :cable(0, 3) and wiring.cable_between(0, 1) is none
 }
 
 // Returns what's wrong with a small, correct wiring of three lines once this is added to it.

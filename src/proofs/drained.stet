@@ -42,33 +42,33 @@ pub spec fn keeps_to_choices(switches: [Switch], paths: [BitSet]) -> Bool {
     }
 }
 
-spec fn leads_across(sets: [BitSet], place: Place, id: Id, next: Id, rack: Int) -> Bool {
-  place.is_crossed(id, next) or (next < sets.size and sets[next].has(rack))
+spec fn leads_across(sets: [BitSet], part: Part, id: Id, next: Id, rack: Int) -> Bool {
+  part.is_crossed(id, next) or (next < sets.size and sets[next].has(rack))
 }
 
-spec fn crosses_below(sets: [BitSet], place: Place, id: Id, switch: Switch, rack: Int) -> Bool {
+spec fn crosses_below(sets: [BitSet], part: Part, id: Id, switch: Switch, rack: Int) -> Bool {
   any child, _ in switch.heard.children {
-    uses_child(switch, child, rack) and leads_across(sets, place, id, child, rack)
+    uses_child(switch, child, rack) and leads_across(sets, part, id, child, rack)
   }
 }
 
-spec fn crosses_above(sets: [BitSet], place: Place, id: Id, switch: Switch, rack: Int) -> Bool {
+spec fn crosses_above(sets: [BitSet], part: Part, id: Id, switch: Switch, rack: Int) -> Bool {
   not switch.report.reach.has(rack) and any parent, _ in switch.heard.parents {
-    uses_parent(switch, parent, rack) and leads_across(sets, place, id, parent, rack)
+    uses_parent(switch, parent, rack) and leads_across(sets, part, id, parent, rack)
   }
 }
 
 spec fn is_crossing_set(
   racks: BitSet,
   switches: [Switch],
-  place: Place,
+  part: Part,
   id: Int,
   heading: Heading,
   rack_count: Size,
 ) -> Bool {
   every rack in 0..rack_count {
     if heading is :down or (0 <= id < switches.size and not takes_default(switches[id], rack)) {
-      racks.has(rack) == may_cross(switches, place, id, rack, heading)
+      racks.has(rack) == may_cross(switches, part, id, rack, heading)
     }
   }
 }
@@ -77,25 +77,25 @@ proof fn one_hop_down(
   racks: BitSet,
   sets: [BitSet],
   switches: [Switch],
-  place: Place,
+  part: Part,
   id: Id,
   rack_count: Size,
 ) {
   require is_layered(switches), id < switches.size, sets.size == switches.size
   require every child in 0..id {
-    is_crossing_set(sets[child], switches, place, child, :down, rack_count)
+    is_crossing_set(sets[child], switches, part, child, :down, rack_count)
   }
 
   require every rack: Int {
-    racks.has(rack) == crosses_below(sets, place, id, switches[id], rack)
+    racks.has(rack) == crosses_below(sets, part, id, switches[id], rack)
   }
 
-  claim is_crossing_set(racks, switches, place, id, :down, rack_count)
+  claim is_crossing_set(racks, switches, part, id, :down, rack_count)
 
   prove every rack in 0..rack_count {
     every child in 0..id {
       if uses_child(switches[id], child, rack)
-          and (place.is_crossed(id, child) or may_cross(switches, place, child, rack, :down)) {
+          and (part.is_crossed(id, child) or may_cross(switches, part, child, rack, :down)) {
         racks.has(rack)
       }
     }
@@ -106,26 +106,26 @@ proof fn one_hop_up(
   racks: BitSet,
   sets: [BitSet],
   switches: [Switch],
-  place: Place,
+  part: Part,
   id: Id,
   rack_count: Size,
 ) {
   require is_layered(switches), id < switches.size, sets.size == switches.size
   require choices_lead_to_choices(switches)
-  require is_crossing_set(sets[id], switches, place, id, :down, rack_count)
+  require is_crossing_set(sets[id], switches, part, id, :down, rack_count)
   require every parent in id + 1..switches.size {
-    is_crossing_set(sets[parent], switches, place, parent, :up, rack_count)
+    is_crossing_set(sets[parent], switches, part, parent, :up, rack_count)
   }
 
   require every rack in 0..rack_count {
-    racks.has(rack) == (sets[id].has(rack) or crosses_above(sets, place, id, switches[id], rack))
+    racks.has(rack) == (sets[id].has(rack) or crosses_above(sets, part, id, switches[id], rack))
   }
 
-  claim is_crossing_set(racks, switches, place, id, :up, rack_count)
+  claim is_crossing_set(racks, switches, part, id, :up, rack_count)
 }
 
-spec fn has_all(sets: [BitSet], parts: [BitSet]) -> Bool {
-  parts.size <= sets.size and every id, racks in parts {
+spec fn has_all(sets: [BitSet], subsets: [BitSet]) -> Bool {
+  subsets.size <= sets.size and every id, racks in subsets {
     every rack: Int {
       if racks.has(rack) { sets[id].has(rack) }
     }
@@ -166,7 +166,7 @@ proof fn crossing_needs_load(
   rising: [BitSet],
   loads: [BitSet],
   switches: [Switch],
-  place: Place,
+  part: Part,
   id: Id,
   rack: Id,
   heading: Heading,
@@ -175,28 +175,28 @@ proof fn crossing_needs_load(
   require if heading is :up { rising[id].has(rack) } else { loads[id].has(rack) }
   require choices_lead_to_choices(switches),
     heading is :down or not takes_default(switches[id], rack)
-  require may_cross(switches, place, id, rack, heading)
-  claim is_loaded(loads, switches, place, rack)
+  require may_cross(switches, part, id, rack, heading)
+  claim is_loaded(loads, switches, part, rack)
   decreases if heading is :up { 2 * switches.size - id } else { id }
 
   prove passes_up(rising, switches, id) and passes_down(loads, switches, id)
   prove every child in 0..id {
-    if uses_child(switches[id], child, rack) and may_cross(switches, place, child, rack, :down) {
-      is_loaded(loads, switches, place, rack)
+    if uses_child(switches[id], child, rack) and may_cross(switches, part, child, rack, :down) {
+      is_loaded(loads, switches, part, rack)
     }
   } by {
-    crossing_needs_load(rising, loads, switches, place, child, rack, :down)
+    crossing_needs_load(rising, loads, switches, part, child, rack, :down)
   }
 
   prove every parent in id + 1..switches.size {
     if heading is :up
         and not switches[id].report.reach.has(rack)
         and uses_parent(switches[id], parent, rack)
-        and may_cross(switches, place, parent, rack, :up) {
-      is_loaded(loads, switches, place, rack)
+        and may_cross(switches, part, parent, rack, :up) {
+      is_loaded(loads, switches, part, rack)
     }
   } by {
-    crossing_needs_load(rising, loads, switches, place, parent, rack, :up)
+    crossing_needs_load(rising, loads, switches, part, parent, rack, :up)
   }
 }
 
@@ -212,8 +212,8 @@ spec fn hands_on(loads: [BitSet], switches: [Switch], from: Id, to: Id, rack: In
     and sends_to(switches[from], to, rack)
 }
 
-spec fn is_loaded(loads: [BitSet], switches: [Switch], place: Place, rack: Int) -> Bool {
-  match place {
+spec fn is_loaded(loads: [BitSet], switches: [Switch], part: Part, rack: Int) -> Bool {
+  match part {
     :switch(id) => id < loads.size and loads[id].has(rack)
     :cable(lower, upper) =>
       hands_on(loads, switches, lower, upper, rack) or hands_on(loads, switches, upper, lower, rack)
@@ -224,9 +224,9 @@ spec fn is_loaded(loads: [BitSet], switches: [Switch], place: Place, rack: Int) 
 // of that cable which sends them over it.
 pub spec fn has_all_loads(loads: [BitSet], switches: [Switch], paths: [BitSet]) -> Bool {
   every source, racks in paths {
-    every place: Place, rack: Id {
-      if racks.has(rack) and may_cross(switches, place, source, rack, :up) {
-        is_loaded(loads, switches, place, rack)
+    every part: Part, rack: Id {
+      if racks.has(rack) and may_cross(switches, part, source, rack, :up) {
+        is_loaded(loads, switches, part, rack)
       }
     }
   }
@@ -244,12 +244,12 @@ proof fn closed_loads_are_all(
   claim has_all_loads(loads, switches, paths)
 
   prove every source, racks in paths {
-    every place: Place, rack: Id {
-      if racks.has(rack) and may_cross(switches, place, source, rack, :up) {
-        is_loaded(loads, switches, place, rack)
+    every part: Part, rack: Id {
+      if racks.has(rack) and may_cross(switches, part, source, rack, :up) {
+        is_loaded(loads, switches, part, rack)
       }
     }
   } by {
-    crossing_needs_load(rising, loads, switches, place, source, rack, :up)
+    crossing_needs_load(rising, loads, switches, part, source, rack, :up)
   }
 }

@@ -391,33 +391,33 @@ spec fn prefers(switch: Switch, rack: Id) -> Bool {
 proof fn preferred_route_is_clear(
   switches: [Switch],
   parents: [List<Id>],
-  place: Place,
+  part: Part,
   id: Id,
   rack: Id,
   heading: Heading,
 ) {
-  require is_settled(switches, parents), is_drained(switches, place), id < switches.size
+  require is_settled(switches, parents), is_drained(switches, part), id < switches.size
   require prefers(switches[id], rack)
-  claim not may_cross(switches, place, id, rack, heading)
+  claim not may_cross(switches, part, id, rack, heading)
   decreases if heading is :up { 2 * switches.size - id } else { id }
 
   prove is_up_to_date(switches, parents, id) and not switches[id].fallbacks.has(rack)
   prove not takes_default(switches[id], rack)
   prove every child in 0..id {
     if uses_child(switches[id], child, rack) {
-      not place.is_crossed(id, child) and not may_cross(switches, place, child, rack, :down)
+      not part.is_crossed(id, child) and not may_cross(switches, part, child, rack, :down)
     }
   } by {
     prove has_crossed(switches, child, id)
-    preferred_route_is_clear(switches, parents, place, child, rack, :down)
+    preferred_route_is_clear(switches, parents, part, child, rack, :down)
   }
 
   prove every parent in id + 1..switches.size {
     if heading is :up and uses_parent(switches[id], parent, rack) {
-      not place.is_crossed(id, parent) and not may_cross(switches, place, parent, rack, :up)
+      not part.is_crossed(id, parent) and not may_cross(switches, part, parent, rack, :up)
     }
   } by {
     prove has_crossed(switches, id, parent)
-    preferred_route_is_clear(switches, parents, place, parent, rack, :up)
+    preferred_route_is_clear(switches, parents, part, parent, rack, :up)
   }
 }
