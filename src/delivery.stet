@@ -1,7 +1,9 @@
-// What it means for a rack to be within reach, and for its packets to arrive.
+// What it means for a rack to be within reach, for its packets to arrive, and for them to need no
+// default route on the way.
 //
 // Everywhere here, `parents` lists each switch's parents along the cables that really work.
-import ./forwarding { Heading }
+import bitset { BitSet }
+import ./forwarding { Heading, takes_default, uses_parent }
 import ./switch { Switch }
 import ./wiring { Id }
 
@@ -50,4 +52,26 @@ pub spec fn always_arrives(
         and always_arrives(switches, parents, parent, rack, :up)
     }
   }
+}
+
+// A packet that's sent up by a choice doesn't take the default route at the next switch.
+pub spec fn choices_lead_to_choices(switches: [Switch]) -> Bool {
+  every id in 0..switches.size {
+    every parent in 0..switches.size {
+      every rack: Id {
+        if uses_parent(switches[id], parent, rack) { not takes_default(switches[parent], rack) }
+      }
+    }
+  }
+}
+
+// No packet for one of these paths takes a default route, at its first switch or any later one.
+pub spec fn keeps_to_choices(switches: [Switch], paths: [BitSet]) -> Bool {
+  choices_lead_to_choices(switches)
+    and paths.size <= switches.size
+    and every source, racks in paths {
+      every rack: Id {
+        if racks.has(rack) { not takes_default(switches[source], rack) }
+      }
+    }
 }

@@ -6,13 +6,12 @@
 part proofs/drained
 
 import bitset { BitSet }
+import ./delivery { choices_lead_to_choices, keeps_to_choices }
 import ./flows { Fan }
 import ./forwarding {
-  Heading, has_choice_up, racks_sent_up, sent_down, sent_up, uses_child, uses_parent,
+  Heading, racks_sent_up, sent_down, sent_up, takes_default, uses_child, uses_parent,
 }
-import ./network { Network }
-import ./route_sets { default_route }
-import ./settled { is_settled }
+import ./settled { have_ordered_neighbors }
 import ./switch { Switch }
 import ./wiring { Id, Part }
 
@@ -36,7 +35,7 @@ pub spec fn may_cross(switches: [Switch], part: Part, id: Int, rack: Id, heading
 // Returns, for each switch, the racks whose packets may pass through it. `paths` has, for each
 // rack, the racks to which it has a working path.
 pub fn loads_of(switches: [Switch], paths: [BitSet]) -> List<BitSet> {
-  proved require is_layered(switches) and paths.size <= switches.size
+  proved require have_ordered_neighbors(switches) and paths.size <= switches.size
   proved require keeps_to_choices(switches, paths)
   claim has_all_loads(result, switches, paths)
 
@@ -138,7 +137,7 @@ fn sends_any(switch: Switch, neighbor: Id, racks: BitSet) -> Bool {
 
 // Returns the pairs that the part carries, in order of their sources.
 pub fn carried(switches: [Switch], paths: [BitSet], loads: [BitSet], part: Part) -> List<Fan> {
-  proved require is_layered(switches) and paths.size <= switches.size
+  proved require have_ordered_neighbors(switches) and paths.size <= switches.size
   proved require keeps_to_choices(switches, paths) and has_all_loads(loads, switches, paths)
   claim every source, racks in paths {
     every rack in 0..paths.size {
@@ -170,7 +169,7 @@ pub fn carried(switches: [Switch], paths: [BitSet], loads: [BitSet], part: Part)
 
 // Returns, for each switch, the racks for which a packet from below may go on to cross the part.
 fn crossing(switches: [Switch], part: Part, rack_count: Size) -> List<BitSet> {
-  proved require is_layered(switches) and choices_lead_to_choices(switches)
+  proved require have_ordered_neighbors(switches) and choices_lead_to_choices(switches)
   claim result.size == switches.size
   claim every id in 0..switches.size {
     is_crossing_set(result[id], switches, part, id, :up, rack_count)

@@ -49,6 +49,13 @@ pub spec fn sends_up(switch: Switch, parent: Id, rack: Int) -> Bool {
     or (not has_choice_up(switch, rack) and uses_parent(switch, parent, default_route))
 }
 
+// A packet from below takes the default route, since the switch has no choices for its rack.
+pub spec fn takes_default(switch: Switch, rack: Int) -> Bool {
+  not switch.report.reach.has(rack)
+    and not has_choice_up(switch, rack)
+    and has_choice_up(switch, default_route)
+}
+
 pub fn step(switch: Switch, rack: Id, heading: Heading) -> Step {
   claim never panics
 

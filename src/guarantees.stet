@@ -4,17 +4,19 @@
 // Everywhere here, `parents` lists each switch's parents along the cables that really work.
 part proofs/guarantees
 
-import ./drained {
-  choices_lead_to_choices, is_layered, keeps_to_choices, may_cross, settled_is_layered,
-  takes_default,
+import ./delivery {
+  always_arrives, can_deliver, choices_lead_to_choices, keeps_to_choices, reaches,
 }
+import ./drained { may_cross }
 import ./forwarding {
-  Heading, has_choice_up, leads_down, leads_up, sends_up, uses_child, uses_parent,
+  Heading, has_choice_up, leads_down, leads_up, sends_up, takes_default, uses_child, uses_parent,
 }
 import ./network { Network }
-import ./delivery { always_arrives, can_deliver, reaches }
 import ./route_sets { default_route }
-import ./settled { has_crossed, is_active_top, is_settled, is_up_to_date }
+import ./settled {
+  has_crossed, have_ordered_neighbors, is_active_top, is_settled, is_up_to_date,
+  settling_orders_neighbors,
+}
 import ./switch { Switch, is_listed_by_parent }
 import ./traffic { Survey }
 import ./wiring { Id, Part, is_wired_down }
@@ -390,7 +392,7 @@ pub proof fn clear_paths_are_taken(
   require has_clear_path(network.switches, source, rack, :up), is_drained(network.switches, part)
   claim not may_cross(network.switches, part, source, rack, :up)
 
-  settled_is_layered(network, parents)
+  settling_orders_neighbors(network, parents)
   clear_route_is_preferred(network.switches, parents, source, rack, :up)
   preferred_route_is_clear(network.switches, parents, part, source, rack, :up)
 }

@@ -1,6 +1,7 @@
 // What it means for news to have settled, and a check of that for the simulation to run.
 //
 // Everywhere here, `parents` lists each switch's parents along the cables that really work.
+import ./network { Network }
 import ./news { is_same_offer, is_same_report }
 import ./switch { Switch }
 import ./wiring { Id }
@@ -84,4 +85,17 @@ fn check_crossed(switches: [Switch], child: Id, parent: Id) -> Bool {
   offer = switches[child].heard.parents.get(parent) else return false
   report = switches[parent].heard.children.get(child) else return false
   offer.says_same(switches[parent].offer) and report.says_same(switches[child].report)
+}
+
+// Each switch's children come before it, and its parents after. A rack switch has no children.
+pub spec fn have_ordered_neighbors(switches: [Switch]) -> Bool {
+  every id, switch in switches {
+    (every child, _ in switch.heard.children { child < id and switch.role is not :rack(_) })
+      and every parent, _ in switch.heard.parents { id < parent < switches.size }
+  }
+}
+
+pub proof fn settling_orders_neighbors(network: Network, parents: [List<Id>]) {
+  require network.has_working_parents(parents), is_settled(network.switches, parents)
+  claim have_ordered_neighbors(network.switches)
 }

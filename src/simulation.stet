@@ -1,12 +1,13 @@
 // Takes a network through its faults, and reports as it goes.
 import bitset { BitSet }
-import ./drained { carried, is_layered, keeps_to_choices, loads_of, settled_is_layered }
+import ./delivery { keeps_to_choices }
+import ./drained { carried, loads_of }
 import ./faults { Fault }
 import ./guarantees { working_paths_keep_to_choices }
 import ./network { Network, Timing }
 import ./outages { OutageLog }
 import ./report
-import ./settled
+import ./settled { have_ordered_neighbors, settling_orders_neighbors }
 import ./stranded { stranded_racks }
 import ./traffic { Survey }
 import ./wiring { Id, Part, Wiring }
@@ -85,7 +86,7 @@ fn print_settled<E>(
     panic("the network is quiet, but a switch's news is out of date")
   }
 
-  proof settled_is_layered(network, parents)
+  proof settling_orders_neighbors(network, parents)
   proof working_paths_keep_to_choices(survey, parents)
   if not drained.is_empty() {
     print_drained(drained, network, parents, survey.paths(), wiring, print)
@@ -107,7 +108,7 @@ fn print_drained<E>(
   wiring: Wiring,
   print: fn(Str) fails E,
 ) {
-  proved require is_layered(network.switches) and paths.size <= network.switches.size
+  proved require have_ordered_neighbors(network.switches) and paths.size <= network.switches.size
   proved require keeps_to_choices(network.switches, paths) and network.has_working_parents(parents)
 
   print("  drained:\n")

@@ -1,47 +1,6 @@
 // Why the sets are right. Each switch's set follows from its neighbors' by one hop.
 part of drained
 
-// Each switch's children come before it, and its parents after. A rack switch has no children.
-pub spec fn is_layered(switches: [Switch]) -> Bool {
-  every id, switch in switches {
-    (every child, _ in switch.heard.children { child < id and switch.role is not :rack(_) })
-      and every parent, _ in switch.heard.parents { id < parent < switches.size }
-  }
-}
-
-pub proof fn settled_is_layered(network: Network, parents: [List<Id>]) {
-  require network.has_working_parents(parents), is_settled(network.switches, parents)
-  claim is_layered(network.switches)
-}
-
-// A packet from below takes the default route, since the switch has no choices for its rack.
-pub spec fn takes_default(switch: Switch, rack: Int) -> Bool {
-  not switch.report.reach.has(rack)
-    and not has_choice_up(switch, rack)
-    and has_choice_up(switch, default_route)
-}
-
-pub spec fn choices_lead_to_choices(switches: [Switch]) -> Bool {
-  every id in 0..switches.size {
-    every parent in 0..switches.size {
-      every rack: Id {
-        if uses_parent(switches[id], parent, rack) { not takes_default(switches[parent], rack) }
-      }
-    }
-  }
-}
-
-// No packet for one of these paths takes a default route, at its first switch or any later one.
-pub spec fn keeps_to_choices(switches: [Switch], paths: [BitSet]) -> Bool {
-  choices_lead_to_choices(switches)
-    and paths.size <= switches.size
-    and every source, racks in paths {
-      every rack: Id {
-        if racks.has(rack) { not takes_default(switches[source], rack) }
-      }
-    }
-}
-
 spec fn leads_across(sets: [BitSet], part: Part, id: Id, next: Id, rack: Int) -> Bool {
   part.is_crossed(id, next) or (next < sets.size and sets[next].has(rack))
 }
@@ -81,7 +40,7 @@ proof fn one_hop_down(
   id: Id,
   rack_count: Size,
 ) {
-  require is_layered(switches), id < switches.size, sets.size == switches.size
+  require have_ordered_neighbors(switches), id < switches.size, sets.size == switches.size
   require every child in 0..id {
     is_crossing_set(sets[child], switches, part, child, :down, rack_count)
   }
@@ -110,7 +69,7 @@ proof fn one_hop_up(
   id: Id,
   rack_count: Size,
 ) {
-  require is_layered(switches), id < switches.size, sets.size == switches.size
+  require have_ordered_neighbors(switches), id < switches.size, sets.size == switches.size
   require choices_lead_to_choices(switches)
   require is_crossing_set(sets[id], switches, part, id, :down, rack_count)
   require every parent in id + 1..switches.size {

@@ -348,7 +348,7 @@ proof fn clear_route_is_preferred(
   heading: Heading,
 ) {
   require is_settled(switches, parents),
-    is_layered(switches),
+    have_ordered_neighbors(switches),
     has_clear_path(switches, id, rack, heading)
   claim prefers(switches[id], rack)
   decreases if heading is :up { 2 * switches.size - id } else { id }
