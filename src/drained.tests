@@ -1,12 +1,12 @@
 // What staff rely on when they drain a part.
 import random
+import ./faults
 import ./forwarding
 import ./model { Model }
 import ./network { Network }
 import ./simulation { Detail }
 import ./traffic { Survey }
 import ./trials { Settled, Trial, each_trial, loss_between }
-import ./faults
 
 type Pair = (Id, Id)
 

@@ -41,7 +41,17 @@ pub spec fn has_crossed(switches: [Switch], child: Int, parent: Int) -> Bool {
 // A top switch that has failed, or reaches no rack, takes no part in the comparison.
 pub fn is_active_top(switch: Switch) -> Bool { switch.role is :top and switch.offer.has_default() }
 
-pub fn check_settled(switches: [Switch], parents: [List<Id>]) -> Bool {
+// Carrying the news isn't proved, so a run calls this whenever the network is quiet, to check what
+// the proofs about settled news assume.
+pub fn assert_settled(switches: [Switch], parents: [List<Id>]) {
+  claim is_settled(switches, parents)
+
+  if not check_settled(switches, parents) {
+    panic("the network is quiet, but a switch's news is out of date")
+  }
+}
+
+fn check_settled(switches: [Switch], parents: [List<Id>]) -> Bool {
   claim if result { is_settled(switches, parents) }
 
   if parents.size != switches.size { return false }

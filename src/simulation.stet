@@ -1,17 +1,15 @@
 // Takes a network through its faults, and reports as it goes.
-import bitset { BitSet }
-import ./delivery { keeps_to_choices }
+import ./drain_log { DrainLog }
 import ./drained { carried, loads_of }
 import ./faults { Fault }
 import ./guarantees { working_paths_keep_to_choices }
 import ./network { Network, Timing }
 import ./outages { OutageLog }
 import ./report
-import ./settled { have_ordered_neighbors, settling_orders_neighbors }
-import ./stranded { stranded_racks }
+import ./settled { assert_settled, is_settled, settling_orders_neighbors }
+import ./stranded { racks_to_warn_of }
 import ./traffic { Survey }
 import ./wiring { Id, Part, Wiring }
-import ./drain_log
 
 // What to report beyond the usual.
 pub data Detail { tables: Bool, trace: Bool }
@@ -26,13 +24,14 @@ pub fn run<E>(
 ) {
   var network = Network.new(wiring, timing)
   var survey = Survey.new(network, wiring.rack_count)
+  assert_settled(network.switches, survey.parents())
   print(report.summary(wiring))
   print("\nAt the start\n")
   print_settled(network, survey, [], wiring, detail, print)
 
   var coming = faults
   var messages_before = 0
-  var drains = drain_log.DrainLog.new()
+  var drains = DrainLog.new()
   var outages = OutageLog.new()
   while network.next_time(coming) is some(at) {
     due = coming[..coming.partition_point(fault => fault.at <= at)]
@@ -52,6 +51,7 @@ pub fn run<E>(
     sources = survey.update(network, activity)
     log_losses(edit outages, sources, survey, network)
     if network.is_quiet() {
+      assert_settled(network.switches, survey.parents())
       print(report.settled(at, network.message_count - messages_before))
       print_settled(network, survey, drains.parts(), wiring, detail, print)
       messages_before = network.message_count
@@ -79,19 +79,9 @@ fn print_settled<E>(
   print: fn(Str) fails E,
 ) {
   proved require identical(survey.network, network)
+    and is_settled(network.switches, survey.parents())
 
-  // Carrying the news isn't proved, so this checks what the proofs about settled news assume.
-  parents = network.working_parents()
-  if not settled.check_settled(network.switches, parents) {
-    panic("the network is quiet, but a switch's news is out of date")
-  }
-
-  proof settling_orders_neighbors(network, parents)
-  proof working_paths_keep_to_choices(survey, parents)
-  if not drained.is_empty() {
-    print_drained(drained, network, parents, survey.paths(), wiring, print)
-  }
-
+  if not drained.is_empty() { print_drained(drained, network, survey, wiring, print) }
   print(report.exceptions(network, wiring))
   print(report.table_sizes(network, wiring))
   if not detail.tables { return }
@@ -103,24 +93,25 @@ fn print_settled<E>(
 fn print_drained<E>(
   parts: [Part],
   network: Network,
-  parents: [List<Id>],
-  paths: [BitSet],
+  survey: Survey,
   wiring: Wiring,
   print: fn(Str) fails E,
 ) {
-  proved require have_ordered_neighbors(network.switches) and paths.size <= network.switches.size
-  proved require keeps_to_choices(network.switches, paths) and network.has_working_parents(parents)
+  proved require identical(survey.network, network)
+    and is_settled(network.switches, survey.parents())
 
+  proof settling_orders_neighbors(network, survey.parents())
+  proof working_paths_keep_to_choices(survey, survey.parents())
   print("  drained:\n")
-  loads = loads_of(network.switches, paths)
+  loads = loads_of(network.switches, survey.paths())
   var idle = Set<Part>()
   for part in parts {
-    fans = carried(network.switches, paths, loads, part)
+    fans = carried(network.switches, survey.paths(), loads, part)
     print(report.drained(part, fans, wiring))
     if fans.is_empty() { idle.add(part) }
   }
 
-  if idle.is_empty() { return }
-  racks = stranded_racks(network, parents, idle)
-  if not racks.is_empty() { print(report.warning(racks, wiring)) }
+  if racks_to_warn_of(network, survey.parents(), idle) is some(racks) {
+    print(report.warning(racks, wiring))
+  }
 }

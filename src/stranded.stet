@@ -1,5 +1,5 @@
-// Finds the racks that pulling some parts would leave with no path to the top level. The top level
-// would forget such a rack, at least briefly, and then default routes would draw its traffic.
+// Warns of the racks that pulling the idle parts would leave with no path to the top level. The top
+// level would forget such a rack, at least briefly, and then default routes would draw its traffic.
 //
 // Everywhere here, `parents` lists each switch's parents along the cables that really work.
 import ./network { Network }
@@ -24,14 +24,36 @@ pub spec fn leads_to_top(
   }
 }
 
-// Returns the running racks that would have no path to the top, even if they have none already.
-pub fn stranded_racks(network: Network, parents: [List<Id>], pulled: Set<Part>) -> List<Id> {
+// The rack is running and would have no path to the top, even if it has none already.
+pub spec fn is_stranded(
+  network: Network,
+  parents: [List<Id>],
+  pulled: Set<Part>,
+  rack: Id,
+) -> Bool {
+  rack < network.wiring.rack_count
+    and not network.is_broken(:switch(rack))
+    and not leads_to_top(network.switches, parents, pulled, rack)
+}
+
+// Returns the racks that the warning names, or none if there's to be no warning.
+pub fn racks_to_warn_of(network: Network, parents: [List<Id>], idle: Set<Part>) -> List<Id>? {
+  proved require network.has_working_parents(parents)
+  claim (result is not none)
+    == (not idle.is_empty() and any rack: Id { is_stranded(network, parents, idle, rack) })
+  claim if result is some(racks) {
+    every rack: Id { racks.has(rack) == is_stranded(network, parents, idle, rack) }
+  }
+
+  if idle.is_empty() { return none }
+  racks = stranded_racks(network, parents, idle)
+  if racks.is_empty() { none } else { racks }
+}
+
+fn stranded_racks(network: Network, parents: [List<Id>], pulled: Set<Part>) -> List<Id> {
   proved require network.has_working_parents(parents)
   claim every rack: Id {
-    result.has(rack)
-      == (rack < network.wiring.rack_count
-        and not network.is_broken(:switch(rack))
-        and not leads_to_top(network.switches, parents, pulled, rack))
+    result.has(rack) == is_stranded(network, parents, pulled, rack)
   }
 
   var has_path = List.filled(parents.size, false), stranded = List<Id>()

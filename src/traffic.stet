@@ -63,7 +63,8 @@ data Routes {
   going_up: List<BitSet>,    // The racks to which it delivers every packet from below.
 }
 
-pub spec fn Survey.parents(self) -> [List<Id>] { @routes.parents }
+// Returns each switch's parents along the cables that work.
+pub fn Survey.parents(self) -> [List<Id>] { @routes.parents }
 
 pub fn Survey.new(network: Network, rack_count: Size) -> Survey {
   proved require rack_count == network.wiring.rack_count
