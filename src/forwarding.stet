@@ -180,7 +180,10 @@ pub fn table_of(switch: Switch) -> Table {
   }
 
   exceptions.remove_all(switch.report.reach)
-  if not exceptions.is_empty() { exceptions = offered_from_above(switch).among(exceptions) }
+  if not exceptions.is_empty() {
+    exceptions = switch.heard.offered_from_above().among(exceptions)
+  }
+
   Table {
     below: switch.report.reach,
     exceptions,
@@ -199,14 +202,6 @@ pub proof fn packets_follow_the_table(switch: Switch, rack: Id) {
       :deliver | :down(_) => false
     }
   }
-}
-
-fn offered_from_above(switch: Switch) -> RouteSet {
-  claim every route: Int { result.has(route) == has_choice_up(switch, route) }
-
-  var routes = RouteSet.new()
-  for _, offer in switch.heard.parents { routes = routes.union(offer.routes) }
-  routes
 }
 
 pub fn Table.entry_count(self) -> Int {

@@ -119,22 +119,16 @@ fn Drains.fallbacks_down(self, heard: Heard) -> BitSet {
 fn Drains.fallbacks_up(self, heard: Heard) -> RouteSet {
   claim every route: Int { result.has(route) == @shuns_all_parents(heard, route) }
 
-  var chosen = RouteSet.new(), preferred = RouteSet.new()
+  var preferred = RouteSet.new()
   for parent, offer in heard.parents {
-    invariant every route: Int {
-      chosen.has(route)
-        == any id, done in heard.parents { not _rest.has(id) and done.covers(route) }
-    }
-
     invariant every route: Int {
       preferred.has(route) == any id, done in heard.parents {
         not _rest.has(id) and done.covers(route) and not @shuns_parent(id, done, route)
       }
     }
 
-    chosen = chosen.union(offer.routes)
     preferred = preferred.union(@preferred_up(parent, offer))
   }
 
-  chosen.without(preferred)
+  heard.offered_from_above().without(preferred)
 }

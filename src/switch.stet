@@ -269,6 +269,24 @@ fn is_known_to_peers(racks: BitSet, heard: Heard) -> Bool {
   unknown.is_empty()
 }
 
+// Returns the routes that the parents offer between them.
+pub fn Heard.offered_from_above(self) -> RouteSet {
+  claim every route: Int {
+    result.has(route) == any _, offer in @parents { offer.covers(route) }
+  }
+
+  var routes = RouteSet.new()
+  for _, offer in @parents {
+    invariant every route: Int {
+      routes.has(route) == any id, done in @parents { not _rest.has(id) and done.covers(route) }
+    }
+
+    routes = routes.union(offer.routes)
+  }
+
+  routes
+}
+
 fn Heard.record(edit self, input: Input) {
   match input {
     :heard(child, :from_child(report)) => @children[child] = report
@@ -363,39 +381,5 @@ fn compare_reach(own: Report, heard: Heard) -> RouteSet {
 fn pass_on(reach: BitSet, heard: Heard) -> RouteSet {
   claim is_right_below_top(result, reach, heard)
 
-  var listed = offered_without_default(heard)
-  listed.add_all(reach)
-  var missing = shared_exceptions(heard) else return :only(listed)
-  missing.remove_all(listed)
-  :all_but(missing)
-}
-
-// Returns the exceptions that all the parents' default routes share, or none if there are no such
-// routes.
-fn shared_exceptions(heard: Heard) -> BitSet? {
-  claim (result is not none) == any _, offer in heard.parents { offer.has_default() }
-  claim if result is some(racks) {
-    every rack: Int {
-      racks.has(rack)
-        == every _, offer in heard.parents { not (offer.has_default() and offer.covers(rack)) }
-    }
-  }
-
-  var common = BitSet.new(), has_default = false
-  for _, offer in heard.parents {
-    invariant has_default
-      == any id, done in heard.parents { not _rest.has(id) and done.has_default() }
-    invariant every rack: Int {
-      common.has(rack)
-        == (has_default and every id, done in heard.parents {
-          _rest.has(id) or not (done.has_default() and done.covers(rack))
-        })
-    }
-
-    if not offer.has_default() { continue }
-    if has_default { common.retain_all(offer.racks()) } else { common.add_all(offer.racks()) }
-    has_default = true
-  }
-
-  if has_default { common } else { none }
+  heard.offered_from_above().union(:only(reach))
 }
