@@ -25,13 +25,13 @@ pub spec fn leads_up(switch: Switch, parent: Id, route: Int) -> Bool {
 pub spec fn uses_child(switch: Switch, child: Id, rack: Int) -> Bool {
   switch.heard.children.get(child) is some(report)
     and report.reach.has(rack)
-    and (not switch.drains.shuns_child(child, report, rack) or switch.fallbacks.has(rack))
+    and (not switch.drains.shuns_child(child, report, rack) or switch.fully_shunned.has(rack))
 }
 
 pub spec fn uses_parent(switch: Switch, parent: Id, route: Int) -> Bool {
   switch.heard.parents.get(parent) is some(offer)
     and offer.covers(route)
-    and (not switch.drains.shuns_parent(parent, offer, route) or switch.fallbacks.has(route))
+    and (not switch.drains.shuns_parent(parent, offer, route) or switch.fully_shunned.has(route))
 }
 
 pub spec fn has_choice_up(switch: Switch, route: Int) -> Bool {
@@ -85,10 +85,10 @@ pub fn step(switch: Switch, rack: Id, heading: Heading) -> Step {
 }
 
 fn children_for(switch: Switch, rack: Id) -> List<Id> {
-  is_fallback = switch.fallbacks.has(rack)
+  shuns_all = switch.fully_shunned.has(rack)
   switch.heard.children.filter_map((id, report) => {
     is_shunned = switch.drains.on_cables.has(id) or report.last_resorts.has(rack)
-    if report.reach.has(rack) and (not is_shunned or is_fallback) { id } else { none }
+    if report.reach.has(rack) and (not is_shunned or shuns_all) { id } else { none }
   })
 }
 
@@ -97,10 +97,10 @@ pub fn parents_for(switch: Switch, route: Int) -> List<Id> {
   claim every id: Id { result.has(id) == uses_parent(switch, id, route) }
   claim switch.report.reach.has(route) or result.is_empty() == not has_choice_up(switch, route)
 
-  is_fallback = switch.fallbacks.has(route)
+  shuns_all = switch.fully_shunned.has(route)
   switch.heard.parents.filter_map((id, offer) => {
     is_shunned = switch.drains.on_cables.has(id) or offer.last_resorts.has(route)
-    if offer.covers(route) and (not is_shunned or is_fallback) { id } else { none }
+    if offer.covers(route) and (not is_shunned or shuns_all) { id } else { none }
   })
 }
 
@@ -109,11 +109,11 @@ pub fn sent_down(switch: Switch, child: Id, report: Report) -> BitSet {
   claim every rack: Int {
     result.has(rack)
       == (report.reach.has(rack)
-        and (not switch.drains.shuns_child(child, report, rack) or switch.fallbacks.has(rack)))
+        and (not switch.drains.shuns_child(child, report, rack) or switch.fully_shunned.has(rack)))
   }
 
   var racks = switch.drains.preferred_down(child, report)
-  if not switch.fallbacks.is_empty() { racks.add_all(switch.fallbacks.among(report.reach)) }
+  if not switch.fully_shunned.is_empty() { racks.add_all(switch.fully_shunned.among(report.reach)) }
   racks
 }
 
@@ -122,12 +122,13 @@ pub fn sent_up(switch: Switch, parent: Id, offer: Offer) -> RouteSet {
   claim every route: Int {
     result.has(route)
       == (offer.covers(route)
-        and (not switch.drains.shuns_parent(parent, offer, route) or switch.fallbacks.has(route)))
+        and (not switch.drains.shuns_parent(parent, offer, route)
+          or switch.fully_shunned.has(route)))
   }
 
   preferred = switch.drains.preferred_up(parent, offer)
-  if switch.fallbacks.is_empty() { return preferred }
-  preferred.union(offer.routes.intersection(switch.fallbacks))
+  if switch.fully_shunned.is_empty() { return preferred }
+  preferred.union(offer.routes.intersection(switch.fully_shunned))
 }
 
 // Returns the racks for which the switch uses a parent, in a network that has so many.
@@ -135,11 +136,13 @@ pub fn racks_sent_up(switch: Switch, parent: Id, offer: Offer, rack_count: Size)
   claim every rack in 0..rack_count {
     result.has(rack)
       == (offer.covers(rack)
-        and (not switch.drains.shuns_parent(parent, offer, rack) or switch.fallbacks.has(rack)))
+        and (not switch.drains.shuns_parent(parent, offer, rack) or switch.fully_shunned.has(rack)))
   }
 
-  is_shunned = switch.drains.on_cables.has(parent) or not offer.last_resorts.is_empty()
-  if not is_shunned { return offer.routes.members(rack_count) }
+  // A parent that's shunned for nothing is used for all that it offers. That's the usual case, and
+  // the survey asks about every cable, so this spares it building a set that equals the offer.
+  may_shun = switch.drains.on_cables.has(parent) or not offer.last_resorts.is_empty()
+  if not may_shun { return offer.routes.members(rack_count) }
   sent_up(switch, parent, offer).members(rack_count)
 }
 

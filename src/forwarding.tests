@@ -25,9 +25,9 @@ test step_from_middle {
 }
 
 test "a table lists the racks below, the exceptions and one default route" {
-  routes = table_of(middle())
-  expect routes.below.list() == [0, 1] and routes.exceptions.list() == [2, 4]
-  expect routes.default_parents == [20, 21] and routes.entry_count() == 5
+  table = table_of(middle())
+  expect table.below.list() == [0, 1] and table.exceptions.list() == [2, 4]
+  expect table.default_parents == [20, 21] and table.entry_count() == 5
 }
 
 test "a rack switch with no parents delivers only its own traffic" {
@@ -63,8 +63,8 @@ test step_with_shunning {
 }
 
 test "a table shows the choices in use" {
-  routes = table_of(shunning_middle())
-  expect routes.exceptions.list() == [2, 3, 4] and routes.default_parents == [21, 22]
+  table = table_of(shunning_middle())
+  expect table.exceptions.list() == [2, 3, 4] and table.default_parents == [21, 22]
 }
 
 test "a packet with no choices goes to the parents in use for the default route" {

@@ -41,8 +41,8 @@ test "once news settles, every rack that has an entry can be reached by it" (see
   each_trial(seed, trial => {
     trial.each_settling((model, network) => {
       for id, switch in network.switches {
-        routes = forwarding.table_of(switch)
-        for rack in routes.below.list() + routes.exceptions.list() {
+        table = forwarding.table_of(switch)
+        for rack in table.below.list() + table.exceptions.list() {
           expect loss_between(model, network, id, rack) is none
         }
       }

@@ -81,13 +81,13 @@ pub fn table_sizes(network: Network, wiring: Wiring) -> Text {
   for level in 0..=wiring.top_level {
     running = wiring.at_level(level).filter(id => network.is_running[id])
     tables = running.map(id => forwarding.table_of(network.switches[id]))
-    sizes = tables.map(routes => routes.entry_count())
+    sizes = tables.map(table => table.entry_count())
     rows.push([
       "{level}",
       "{running.size}",
       sizes.min().map(size => "{size}") else "-",
       sizes.max().map(size => "{size}") else "-",
-      "{tables.sum(routes => routes.exceptions.count())}",
+      "{tables.sum(table => table.exceptions.count())}",
     ])
   }
 
@@ -98,9 +98,9 @@ pub fn table_sizes(network: Network, wiring: Wiring) -> Text {
 // Lists a switch's routing table, with one line for each entry.
 pub fn routing_table(id: Id, network: Network, wiring: Wiring) -> Text {
   switch = network.switches[id]
-  routes = forwarding.table_of(switch)
+  table = forwarding.table_of(switch)
   var text = "  table of {wiring.name(id)}:\n"
-  for rack in routes.below.list() + routes.exceptions.list() {
+  for rack in table.below.list() + table.exceptions.list() {
     route = match forwarding.step(switch, rack, :up) {
       :deliver => "deliver"
       :down(children) => "down to {names(children, wiring)}"
@@ -111,8 +111,8 @@ pub fn routing_table(id: Id, network: Network, wiring: Wiring) -> Text {
     text.add("    {wiring.name(rack)}: {route}\n")
   }
 
-  if not routes.default_parents.is_empty() {
-    text.add("    (default): up to {names(routes.default_parents, wiring)}\n")
+  if not table.default_parents.is_empty() {
+    text.add("    (default): up to {names(table.default_parents, wiring)}\n")
   }
 
   text

@@ -77,7 +77,7 @@ pub fn Drains.preferred_up(self, parent: Id, offer: Offer) -> RouteSet {
 }
 
 // Returns the routes for which the switch has choices, and shuns them all.
-pub fn Drains.fallbacks(self, heard: Heard, reach: BitSet) -> RouteSet {
+pub fn Drains.fully_shunned(self, heard: Heard, reach: BitSet) -> RouteSet {
   claim every route: Int { result.has(route) == @shuns_all(heard, reach, route) }
 
   // Most switches shun nothing, which is much quicker to find out.
@@ -87,12 +87,12 @@ pub fn Drains.fallbacks(self, heard: Heard, reach: BitSet) -> RouteSet {
     return RouteSet.new()
   }
 
-  var below = @fallbacks_down(heard)
+  var below = @fully_shunned_down(heard)
   below.retain_all(reach)
-  @fallbacks_up(heard).without(:only(reach)).union(:only(below))
+  @fully_shunned_up(heard).without(:only(reach)).union(:only(below))
 }
 
-fn Drains.fallbacks_down(self, heard: Heard) -> BitSet {
+fn Drains.fully_shunned_down(self, heard: Heard) -> BitSet {
   claim every rack: Int { result.has(rack) == @shuns_all_children(heard, rack) }
 
   var chosen = BitSet.new(), preferred = BitSet.new()
@@ -116,7 +116,7 @@ fn Drains.fallbacks_down(self, heard: Heard) -> BitSet {
   chosen
 }
 
-fn Drains.fallbacks_up(self, heard: Heard) -> RouteSet {
+fn Drains.fully_shunned_up(self, heard: Heard) -> RouteSet {
   claim every route: Int { result.has(route) == @shuns_all_parents(heard, route) }
 
   var preferred = RouteSet.new()

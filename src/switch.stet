@@ -30,7 +30,7 @@ pub type Switch {
   pub readonly role: Role,
   pub readonly drains: Drains,
   pub readonly heard: Heard,
-  pub readonly fallbacks: RouteSet,  // The routes for which it has choices, and shuns them all.
+  pub readonly fully_shunned: RouteSet,  // The routes for which it has choices, and shuns them all.
   pub readonly report: Frozen<Report>,
   pub readonly offer: Frozen<Offer>,
 }
@@ -41,9 +41,9 @@ pub type Switch {
     is_right_below_top(@offer.routes, @report.reach, @heard)
   }
   claim every route: Int {
-    @fallbacks.has(route) == @drains.shuns_all(@heard, @report.reach, route)
+    @fully_shunned.has(route) == @drains.shuns_all(@heard, @report.reach, route)
   }
-  claim has_right_last_resorts(@report, @offer, @role, @drains, @fallbacks)
+  claim has_right_last_resorts(@report, @offer, @role, @drains, @fully_shunned)
 
 pub spec fn is_listed_by_parent(heard: Heard, rack: Int) -> Bool {
   any _, offer in heard.parents { not offer.has_default() and offer.covers(rack) }
@@ -87,11 +87,11 @@ pub spec fn has_right_last_resorts(
   offer: Offer,
   role: Role,
   drains: Drains,
-  fallbacks: RouteSet,
+  fully_shunned: RouteSet,
 ) -> Bool {
   every route: Int {
     offer.last_resorts.has(route)
-        == (if drains.on_switch { offer.covers(route) } else { fallbacks.has(route) })
+        == (if drains.on_switch { offer.covers(route) } else { fully_shunned.has(route) })
       and report.last_resorts.has(route)
         == (role is not :top and report.reach.has(route) and offer.last_resorts.has(route))
   }
@@ -140,7 +140,7 @@ pub spec fn latest_drain(before: Drains, inputs: [Input], neighbor: Id?) -> Bool
 pub spec fn has_same_routes(a: Switch, b: Switch) -> Bool {
   a.role == b.role
     and identical(a.drains, b.drains)
-    and identical(a.fallbacks, b.fallbacks)
+    and identical(a.fully_shunned, b.fully_shunned)
     and identical(a.report, b.report)
     and identical(a.heard.children, b.heard.children)
     and identical(a.heard.parents, b.heard.parents)
@@ -152,8 +152,8 @@ pub fn Switch.new(role: Role, drains: Drains = Drains {}) -> Switch {
   claim every side: Side, neighbor: Id { result.heard.news(side, neighbor) is none }
 
   heard = Heard {}
-  (report, offer, fallbacks) = decide(role, drains, heard)
-  Switch { role, drains, heard, fallbacks, report: Frozen.of(report), offer: Frozen.of(offer) }
+  (report, offer, fully_shunned) = decide(role, drains, heard)
+  Switch { role, drains, heard, fully_shunned, report: Frozen.of(report), offer: Frozen.of(offer) }
 }
 
 // Takes in everything that arrived at one instant, in order.
@@ -195,14 +195,14 @@ pub fn Switch.receive(edit self, inputs: [Input]) -> ignorable Changes {
     return Changes { report: false, offer: false, routes: false }
   }
 
-  (report, offer, fallbacks) = decide(@role, @drains, @heard)
+  (report, offer, fully_shunned) = decide(@role, @drains, @heard)
   changes = Changes {
     report: not report.says_same(@report),
     offer: not offer.says_same(@offer),
     routes: true,
   }
 
-  @fallbacks = fallbacks
+  @fully_shunned = fully_shunned
   @report = Frozen.of(report)
   @offer = Frozen.of(offer)
   changes
@@ -301,15 +301,15 @@ fn Heard.record(edit self, input: Input) {
   }
 }
 
-// Works out what a switch says, and its fallbacks. Drains decide only which routes are last
-// resorts, and never which routes there are.
+// Works out what a switch says, and which routes are fully shunned. Drains decide only
+// which routes are last resorts, and never which routes there are.
 fn decide(role: Role, drains: Drains, heard: Heard) -> (Report, Offer, RouteSet) {
   var report = make_report(role, heard)
   routes = if role is :top { compare_reach(report, heard) } else { pass_on(report.reach, heard) }
-  fallbacks = drains.fallbacks(heard, report.reach)
-  offer = Offer { routes, last_resorts: if drains.on_switch { routes } else { fallbacks } }
+  fully_shunned = drains.fully_shunned(heard, report.reach)
+  offer = Offer { routes, last_resorts: if drains.on_switch { routes } else { fully_shunned } }
   if role is not :top { report.last_resorts = offer.last_resorts.among(report.reach) }
-  (report, offer, fallbacks)
+  (report, offer, fully_shunned)
 }
 
 fn make_report(role: Role, heard: Heard) -> Report {

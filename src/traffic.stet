@@ -46,16 +46,16 @@ pub spec fn Losses.is_right(
 pub type Survey {
   pub readonly network: ProofOnly<Network>,  // The network as it was last surveyed.
   possible: List<BitSet>,                    // The racks to which each switch has a path.
-  routes: Routes,
+  deliveries: Deliveries,
 }
-  claim @network.has_working_parents(@routes.parents)
-  claim @routes.rack_count == @network.wiring.rack_count
-  claim lists_paths(@possible, @network.switches, @routes.parents)
-  claim @routes.is_linked() and @routes.is_fresh(@network.switches)
+  claim @network.has_working_parents(@deliveries.parents)
+  claim @deliveries.rack_count == @network.wiring.rack_count
+  claim lists_paths(@possible, @network.switches, @deliveries.parents)
+  claim @deliveries.is_linked() and @deliveries.is_fresh(@network.switches)
 
 // Each list has an item for each switch. An instant's news seldom matters to many switches, so the
 // sets are kept, and worked out again only where they may have changed.
-data Routes {
+data Deliveries {
   rack_count: Size,
   parents: List<List<Id>>,   // Its parents along the cables that work.
   children: List<List<Id>>,  // Its children along the cables that work.
@@ -64,7 +64,7 @@ data Routes {
 }
 
 // Returns each switch's parents along the cables that work.
-pub fn Survey.parents(self) -> [List<Id>] { @routes.parents }
+pub fn Survey.parents(self) -> [List<Id>] { @deliveries.parents }
 
 pub fn Survey.new(network: Network, rack_count: Size) -> Survey {
   proved require rack_count == network.wiring.rack_count
@@ -72,7 +72,7 @@ pub fn Survey.new(network: Network, rack_count: Size) -> Survey {
 
   parents = network.working_parents()
   possible = deliverable(network.switches, parents)
-  var routes = Routes {
+  var deliveries = Deliveries {
     rack_count,
     children: children_by(parents),
     going_down: List.filled(parents.size, BitSet.new()),
@@ -80,8 +80,8 @@ pub fn Survey.new(network: Network, rack_count: Size) -> Survey {
     parents,
   }
 
-  routes.refresh(network.switches, List.filled(network.switches.size, true))
-  Survey { network: proof_only(network), possible, routes }
+  deliveries.refresh(network.switches, List.filled(network.switches.size, true))
+  Survey { network: proof_only(network), possible, deliveries }
 }
 
 // This has to be called after every instant. It returns the racks whose losses may have changed.
@@ -95,29 +95,29 @@ pub fn Survey.update(edit self, network: Network, activity: Activity) -> List<Id
   }
 
   if activity.has_failures_or_repairs {
-    self = Survey.new(network, @routes.rack_count)
-    return List.filled_by(@routes.rack_count, rack => rack)
+    self = Survey.new(network, @deliveries.rack_count)
+    return List.filled_by(@deliveries.rack_count, rack => rack)
   }
 
   var is_stale = List.filled(network.switches.size, false)
   mark(edit is_stale, activity.rerouted)
-  changed = @routes.refresh(network.switches, is_stale)
-  proof paths_ignore_news(@network, network, @routes.parents)
+  changed = @deliveries.refresh(network.switches, is_stale)
+  proof paths_ignore_news(@network, network, @deliveries.parents)
   @network = proof_only(network)
-  changed.filter(id => id < @routes.rack_count)
+  changed.filter(id => id < @deliveries.rack_count)
 }
 
 // Returns the racks to which one rack loses traffic.
 pub fn Survey.losses(self, source: Id) -> Losses {
-  require source < @routes.rack_count
+  require source < @deliveries.rack_count
   claim @network.has_working_parents(@parents())
     and result.is_right(@network.switches, @parents(), source, @network.wiring.rack_count)
 
-  proof every_set_is_true(@routes, @network.switches)
-  proof only_racks_have_paths(@network, @routes.parents)
+  proof every_set_is_true(@deliveries, @network.switches)
+  proof only_racks_have_paths(@network, @deliveries.parents)
   var misrouted = copy @possible[source]
-  misrouted.remove_all(@routes.going_up[source])
-  Losses { misrouted, cut_off: @possible[source].complement(@routes.rack_count) }
+  misrouted.remove_all(@deliveries.going_up[source])
+  Losses { misrouted, cut_off: @possible[source].complement(@deliveries.rack_count) }
 }
 
 // Returns, for each rack, the racks to which it has a working path.
@@ -129,7 +129,7 @@ pub fn Survey.paths(self) -> [BitSet] {
     }
   }
 
-  @possible[..@routes.rack_count]
+  @possible[..@deliveries.rack_count]
 }
 
 fn children_by(parents: [List<Id>]) -> List<List<Id>> {
@@ -145,7 +145,11 @@ fn children_by(parents: [List<Id>]) -> List<List<Id>> {
 
 // Works out the stale switches' sets, and passes any difference on, first up and then down.
 // Returns the switches whose sets in `going_up` changed.
-fn Routes.refresh(edit self, switches: [Switch], take is_stale: List<Bool>) -> ignorable List<Id> {
+fn Deliveries.refresh(
+  edit self,
+  switches: [Switch],
+  take is_stale: List<Bool>,
+) -> ignorable List<Id> {
   proved require @is_linked() and switches.size == @parents.size and is_stale.size == switches.size
   proved require every id, switch in switches {
     is_stale[id] or (@is_fresh_going_down(id, switch) and @is_fresh_going_up(id, switch))
@@ -197,7 +201,7 @@ fn mark(edit is_stale: [Bool], ids: [Id]) {
   for id in ids { is_stale[id] = true }
 }
 
-fn Routes.delivered_going_down(self, id: Id, switch: Switch) -> BitSet {
+fn Deliveries.delivered_going_down(self, id: Id, switch: Switch) -> BitSet {
   proved require @is_linked() and id < @parents.size
   claim every rack in 0..@rack_count {
     result.has(rack) == goes_down(@parents, @going_down, id, switch, rack)
@@ -223,7 +227,7 @@ fn Routes.delivered_going_down(self, id: Id, switch: Switch) -> BitSet {
   delivered
 }
 
-fn Routes.delivered_going_up(self, id: Id, switch: Switch) -> BitSet {
+fn Deliveries.delivered_going_up(self, id: Id, switch: Switch) -> BitSet {
   proved require @is_linked() and id < @parents.size
   claim every rack in 0..@rack_count {
     result.has(rack) == goes_up(@parents[id], @going_up, @going_down[id], switch, rack)
@@ -270,7 +274,7 @@ fn Routes.delivered_going_up(self, id: Id, switch: Switch) -> BitSet {
 }
 
 // Returns those of the racks to which the switch's default route delivers every packet.
-fn Routes.delivered_by_default(self, id: Id, switch: Switch, take racks: BitSet) -> BitSet {
+fn Deliveries.delivered_by_default(self, id: Id, switch: Switch, take racks: BitSet) -> BitSet {
   proved require @is_linked() and id < @parents.size
   claim every rack: Int {
     result.has(rack)

@@ -360,7 +360,7 @@ proof fn clear_route_is_preferred(
     if leads_down(switch, child, rack)
         and not switch.drains.on_cables.has(child)
         and has_clear_path(switches, child, rack, :down) {
-      not switch.fallbacks.has(rack)
+      not switch.fully_shunned.has(rack)
     }
   } by {
     prove has_crossed(switches, child, id)
@@ -373,14 +373,14 @@ proof fn clear_route_is_preferred(
         and leads_up(switch, parent, rack)
         and not switch.drains.on_cables.has(parent)
         and has_clear_path(switches, parent, rack, :up) {
-      not switch.fallbacks.has(rack)
+      not switch.fully_shunned.has(rack)
     }
   } by {
     prove has_crossed(switches, id, parent)
     clear_route_is_preferred(switches, parents, parent, rack, :up)
   }
 
-  prove not switch.fallbacks.has(rack)
+  prove not switch.fully_shunned.has(rack)
 }
 
 spec fn prefers(switch: Switch, rack: Id) -> Bool {
@@ -401,7 +401,7 @@ proof fn preferred_route_is_clear(
   claim not may_cross(switches, part, id, rack, heading)
   decreases if heading is :up { 2 * switches.size - id } else { id }
 
-  prove is_up_to_date(switches, parents, id) and not switches[id].fallbacks.has(rack)
+  prove is_up_to_date(switches, parents, id) and not switches[id].fully_shunned.has(rack)
   prove not takes_default(switches[id], rack)
   prove every child in 0..id {
     if uses_child(switches[id], child, rack) {

@@ -20,7 +20,7 @@ spec fn lists_paths(sets: [BitSet], switches: [Switch], parents: [List<Id>]) -> 
   }
 }
 
-spec fn Routes.is_linked(self) -> Bool {
+spec fn Deliveries.is_linked(self) -> Bool {
   is_upward(@parents)
     and lists_children(@children, @parents)
     and @going_down.size == @parents.size
@@ -80,13 +80,13 @@ spec fn goes_up(above: [Id], going_up: [BitSet], below: BitSet, switch: Switch, 
 }
 
 // A set is fresh if working it out again from the neighbors' sets would change nothing.
-spec fn Routes.is_fresh_going_down(self, id: Int, switch: Switch) -> Bool {
+spec fn Deliveries.is_fresh_going_down(self, id: Int, switch: Switch) -> Bool {
   0 <= id < @going_down.size and every rack in 0..@rack_count {
     @going_down[id].has(rack) == goes_down(@parents, @going_down, id, switch, rack)
   }
 }
 
-spec fn Routes.is_fresh_going_up(self, id: Int, switch: Switch) -> Bool {
+spec fn Deliveries.is_fresh_going_up(self, id: Int, switch: Switch) -> Bool {
   0 <= id < @going_up.size
     and id < @going_down.size
     and id < @parents.size
@@ -95,57 +95,60 @@ spec fn Routes.is_fresh_going_up(self, id: Int, switch: Switch) -> Bool {
     }
 }
 
-spec fn Routes.is_fresh(self, switches: [Switch]) -> Bool {
+spec fn Deliveries.is_fresh(self, switches: [Switch]) -> Bool {
   switches.size == @parents.size and every id, switch in switches {
     @is_fresh_going_down(id, switch) and @is_fresh_going_up(id, switch)
   }
 }
 
-proof fn going_down_is_true(routes: Routes, switches: [Switch], id: Id, rack: Id) {
-  require routes.is_linked(),
-    routes.is_fresh(switches),
+proof fn going_down_is_true(deliveries: Deliveries, switches: [Switch], id: Id, rack: Id) {
+  require deliveries.is_linked(),
+    deliveries.is_fresh(switches),
     id < switches.size,
-    rack < routes.rack_count
-  claim routes.going_down[id].has(rack) == always_arrives(switches, routes.parents, id, rack, :down)
+    rack < deliveries.rack_count
+  claim deliveries.going_down[id].has(rack)
+    == always_arrives(switches, deliveries.parents, id, rack, :down)
   decreases id
 
-  prove routes.is_fresh_going_down(id, switches[id])
+  prove deliveries.is_fresh_going_down(id, switches[id])
   prove every child: Id {
-    if routes.going_down[id].has(rack)
+    if deliveries.going_down[id].has(rack)
         and switches[id].role != :rack(rack)
         and uses_child(switches[id], child, rack) {
-      child < id and child_delivers(routes.parents, routes.going_down, id, child, rack)
+      child < id and child_delivers(deliveries.parents, deliveries.going_down, id, child, rack)
     }
   }
 
   prove every child in 0..id {
-    routes.going_down[child].has(rack)
-      == always_arrives(switches, routes.parents, child, rack, :down)
+    deliveries.going_down[child].has(rack)
+      == always_arrives(switches, deliveries.parents, child, rack, :down)
   } by {
-    going_down_is_true(routes, switches, child, rack)
+    going_down_is_true(deliveries, switches, child, rack)
   }
 }
 
-proof fn going_up_is_true(routes: Routes, switches: [Switch], id: Id, rack: Id) {
-  require routes.is_linked(),
-    routes.is_fresh(switches),
+proof fn going_up_is_true(deliveries: Deliveries, switches: [Switch], id: Id, rack: Id) {
+  require deliveries.is_linked(),
+    deliveries.is_fresh(switches),
     id < switches.size,
-    rack < routes.rack_count
-  claim routes.going_up[id].has(rack) == always_arrives(switches, routes.parents, id, rack, :up)
+    rack < deliveries.rack_count
+  claim deliveries.going_up[id].has(rack)
+    == always_arrives(switches, deliveries.parents, id, rack, :up)
   decreases switches.size - id
 
   goes_up_follows_step(
-    routes.parents[id],
-    routes.going_up,
-    routes.going_down[id],
+    deliveries.parents[id],
+    deliveries.going_up,
+    deliveries.going_down[id],
     switches[id],
     rack,
   )
-  going_down_is_true(routes, switches, id, rack)
+  going_down_is_true(deliveries, switches, id, rack)
   prove every parent in id + 1..switches.size {
-    routes.going_up[parent].has(rack) == always_arrives(switches, routes.parents, parent, rack, :up)
+    deliveries.going_up[parent].has(rack)
+      == always_arrives(switches, deliveries.parents, parent, rack, :up)
   } by {
-    going_up_is_true(routes, switches, parent, rack)
+    going_up_is_true(deliveries, switches, parent, rack)
   }
 }
 
@@ -168,14 +171,15 @@ proof fn goes_up_follows_step(
   }
 }
 
-proof fn every_set_is_true(routes: Routes, switches: [Switch]) {
-  require routes.is_linked(), routes.is_fresh(switches)
+proof fn every_set_is_true(deliveries: Deliveries, switches: [Switch]) {
+  require deliveries.is_linked(), deliveries.is_fresh(switches)
   claim every id in 0..switches.size {
-    every rack in 0..routes.rack_count {
-      routes.going_up[id].has(rack) == always_arrives(switches, routes.parents, id, rack, :up)
+    every rack in 0..deliveries.rack_count {
+      deliveries.going_up[id].has(rack)
+        == always_arrives(switches, deliveries.parents, id, rack, :up)
     }
   } by {
-    going_up_is_true(routes, switches, id, rack)
+    going_up_is_true(deliveries, switches, id, rack)
   }
 }
 
