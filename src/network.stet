@@ -2,11 +2,13 @@
 //
 // A working link delivers news in order. A link that breaks loses the news that's on it. Both ends
 // notice each change to a link after the detection time, and when it's back they start afresh.
-// News for a repaired top switch stays on its way until its peers' is due.
+// transit.stet decides when news arrives, and when it's lost.
+part transit
+
 import sorted { SortedMap }
 import ./faults { Fault }
 import ./lines { Delay }
-import ./news { News, Report }
+import ./news { News }
 import ./switch { Changes, Input, Role, Switch, has_same_routes }
 import ./wiring { Id, Part, Wiring }
 
@@ -22,25 +24,29 @@ data Link {
   is_cable: Bool,
   delay: Duration,
   is_cut: Bool = false,
-  is_working: Bool = false,  // It isn't cut, and both its switches are running.
-  opened_in: Int? = none,    // If it's working, the instant in which its switches noticed that.
-  session: Int = 0,          // Counts the changes to `is_working`, to tell what's out of date.
+  status: Status = :broken,
 }
 
-type Event =
-  | arrival(link: Size, session: Int, to: Id, News)
-  | broadcast(Broadcast)
-  | noticed_working(link: Size, session: Int)
-  | noticed_broken(link: Size)
+type Status =
+  | broken                         // It's cut, or one of its switches isn't running.
+  | opening(noticed_at: Duration)  // It works, but its switches haven't noticed yet.
+  | open(first_serial: Int)        // It carries the messages from this one on.
 
-// A top switch's report on its way to all its peers, whom it reaches at the same time. A restart
-// can have hundreds of millions of those messages on their way, which is too many to keep apart.
-data Broadcast { sender: Id, sent_in: Int, report: Frozen<Report> }
+fn Link.is_working(self) -> Bool { @status is not :broken }
 
-// Returns true if it was sent on this one of its sender's links, which hasn't broken since.
-fn Broadcast.is_on(self, link: Link) -> Bool {
-  not link.is_cable and link.opened_in is some(instant) and instant < @sent_in
+fn Link.is_cable_between(self, lower: Id, upper: Id) -> Bool {
+  @is_cable and @lower == lower and @upper == upper
 }
+
+fn Link.other_end(self, id: Id) -> Id {
+  if id == @lower { @upper } else { @lower }
+}
+
+// Offers go down cables. Reports go up them, and both ways between top switches.
+fn Link.is_offer_from(self, sender: Id) -> Bool { @is_cable and sender == @upper }
+
+// A change to a link, which its switches have yet to notice.
+data Notice { link: Size, is_working: Bool }
 
 // What happened in one instant.
 pub data Activity {
@@ -67,21 +73,26 @@ pub type Network {
   pub readonly now: Duration = 0s,
   pub readonly message_count: Int = 0,
   pub readonly wiring: ProofOnly<Wiring>,
-  instant: Int = 0,  // Counts the instants that have been run.
   timing: Timing,
   waits_until: List<Duration>,  // No news reaches a switch before its time here.
   links: List<Link>,            // The cables come first, in the wiring's order.
-  links_of: List<List<Size>>,
-  events: Events,
+  links_of: List<List<Size>>,   // The positions of each switch's links, in that order.
+  notices: Notices,
+  in_transit: SortedMap<Duration, List<Message>> = SortedMap.new(),
+  next_serial: Int = 0,
 }
   claim has_roles(@switches, @wiring) and @is_running.size == @switches.size
   claim has_links(@links, @wiring) and lists_links(@links_of, @links, @switches.size)
   claim every link in @links { link.is_refreshed(@is_running) }
 
-type Events = SortedMap<Duration, List<Event>>
+type Notices = SortedMap<Duration, List<Notice>>
 
 // What each switch has to take in at one instant.
 type Inboxes = Map<Id, List<Input>>
+
+fn post(edit inboxes: Inboxes, to: Id, take input: Input) {
+  inboxes.get_or_insert(to, []).push(input)
+}
 
 pub spec fn has_roles(switches: [Switch], wiring: Wiring) -> Bool {
   switches.size == wiring.nodes.size and every id, switch in switches {
@@ -112,7 +123,8 @@ spec fn lists_links(links_of: [List<Size>], links: [Link], switch_count: Int) ->
 }
 
 spec fn Link.is_refreshed(self, is_running: [Bool]) -> Bool {
-  @is_working == (not @is_cut and is_running.get(@lower) == true and is_running.get(@upper) == true)
+  @is_working()
+    == (not @is_cut and is_running.get(@lower) == true and is_running.get(@upper) == true)
 }
 
 pub spec fn Network.is_broken(self, part: Part) -> Bool {
@@ -150,9 +162,11 @@ pub fn Network.new(wiring: Wiring, timing: Timing) -> Network {
   claim identical(result.wiring, wiring)
   claim every part: Part { not result.is_broken(part) }
 
-  var links = make_links(wiring, timing.delay), events: Events = SortedMap.new()
+  var links = make_links(wiring, timing.delay), notices: Notices = SortedMap.new()
   is_running = List.filled(wiring.nodes.size, true)
-  for number, edit link in links { link.refresh(number, is_running, timing.detect, edit events) }
+  for number, edit link in links {
+    link.refresh(number, is_running, timing.detect, edit notices)
+  }
 
   var network = Network {
     switches: List.filled_by(wiring.nodes.size, id => Switch.new(role_of(id, wiring))),
@@ -162,7 +176,7 @@ pub fn Network.new(wiring: Wiring, timing: Timing) -> Network {
     waits_until: List.filled(wiring.nodes.size, 0s),
     links_of: list_links(links, wiring.nodes.size),
     links,
-    events,
+    notices,
   }
 
   while network.next_time([]) is some(at) { network.advance(at, []) }
@@ -211,13 +225,15 @@ fn list_links(links: [Link], switch_count: Size) -> List<List<Size>> {
 }
 
 // Returns true if no news is on its way, and every change has been noticed.
-pub fn Network.is_quiet(self) -> Bool { @events.is_empty() }
+pub fn Network.is_quiet(self) -> Bool { @in_transit.is_empty() and @notices.is_empty() }
 
 // Returns when something next happens, given the faults that are still to come.
 pub fn Network.next_time(self, coming: [Fault]) -> Duration? {
-  event_time = @events.first()?.key
-  fault = coming.first() else return event_time
-  if event_time is some(at) and at < fault.at { at } else { fault.at }
+  earlier(coming.first()?.at, earlier(@in_transit.first()?.key, @notices.first()?.key))
+}
+
+fn earlier(a: Duration?, b: Duration?) -> Duration? {
+  if a is some(first) and b is some(second) { min(first, second) } else { a else b }
 }
 
 // Returns each switch's parents along the cables that really work, whatever the switches believe.
@@ -230,14 +246,14 @@ pub fn Network.working_parents(self) -> List<List<Id>> {
     invariant parents.size == @switches.size and every id, above in parents {
       every parent: Id {
         above.has(parent) == any number in 0..done {
-          @links[number].is_working
+          @links[number].is_working()
             and @links[number].lower == id
             and @links[number].upper == parent
         }
       }
     }
 
-    if link.is_working { parents[link.lower].push(link.upper) }
+    if link.is_working() { parents[link.lower].push(link.upper) }
   }
 
   parents
@@ -252,7 +268,6 @@ pub fn Network.advance(edit self, at: Duration, faults: [Fault]) -> ignorable Ac
   }
 
   @now = at
-  @instant += 1
   var inboxes: Inboxes = Map(), has_failures_or_repairs = false
   for fault in faults {
     if fault.action is :drain | :undrain {
@@ -264,24 +279,17 @@ pub fn Network.advance(edit self, at: Duration, faults: [Fault]) -> ignorable Ac
   }
 
   var opened = List<Size>()
-  for event in @events.remove(at) else [] {
-    if @is_lost(event) { continue }
-    match event {
-      :arrival(number, _, to, news) => {
-        inboxes.get_or_insert(to, []).push(:heard(@links[number].other_end(to), news))
-      }
-      :broadcast(broadcast) => @post_broadcast(broadcast, edit inboxes)
-      :noticed_working(number, session) => if @links[number].session == session {
-        opened.push(number)
-      }
-      :noticed_broken(number) => {
-        link = @links[number]
-        inboxes.get_or_insert(link.lower, []).push(:lost(link.upper))
-        inboxes.get_or_insert(link.upper, []).push(:lost(link.lower))
-      }
+  for notice in @notices.remove(at) else [] {
+    if notice.is_working {
+      opened.push(notice.link)
+    } else {
+      link = @links[notice.link]
+      post(edit inboxes, link.lower, :lost(link.upper))
+      post(edit inboxes, link.upper, :lost(link.lower))
     }
   }
 
+  @deliver_news(edit inboxes)
   var rerouted = List<Id>(), new_offers = List<Id>()
   for id, inputs in inboxes {
     invariant if not has_failures_or_repairs {
@@ -296,59 +304,35 @@ pub fn Network.advance(edit self, at: Duration, faults: [Fault]) -> ignorable Ac
     if changes.report or changes.offer { @announce(id, changes) }
   }
 
-  for number in opened {
-    @links[number].opened_in = @instant
-    @send(number, @links[number].lower)
-    @send(number, @links[number].upper)
-  }
-
-  // News that was lost isn't on its way, so the network mustn't wait for it to arrive.
-  while @events.first() is some(next) and next.value.all(event => @is_lost(event)) {
-    _ = @events.pop_first()
-  }
-
+  for number in opened { @open(number) }
+  @discard_lost_news()
   Activity { has_failures_or_repairs, rerouted, new_offers: new_offers.sorted() }
 }
 
-fn Network.is_lost(self, event: Event) -> Bool {
-  match event {
-    :arrival(number, session, _, _) => @links[number].session != session
-    :broadcast(broadcast) =>
-      not @links_of[broadcast.sender].any(number => broadcast.is_on(@links[number]))
-    :noticed_working(_, _) | :noticed_broken(_) => false
-  }
-}
-
-fn Link.is_cable_between(self, lower: Id, upper: Id) -> Bool {
-  @is_cable and @lower == lower and @upper == upper
-}
-
-fn Link.other_end(self, id: Id) -> Id {
-  if id == @lower { @upper } else { @lower }
-}
-
-// Offers go down cables. Reports go up them, and both ways between top switches.
-fn Link.is_offer_from(self, sender: Id) -> Bool { @is_cable and sender == @upper }
-
-// Sends what has changed at a switch on each of its open links.
+// Sends what has changed at a switch.
 fn Network.announce(edit self, sender: Id, changes: Changes) {
-  var peer_count = 0
-  for number in copy @links_of[sender] {
-    link = @links[number]
-    has_news = if link.is_offer_from(sender) { changes.offer } else { changes.report }
-    if link.opened_in is none or not has_news { continue }
-    if link.is_cable { @send(number, sender) } else { peer_count += 1 }
+  cable_count = @links_of[sender].partition_point(number => @links[number].is_cable)
+  for number in copy @links_of[sender][..cable_count] {
+    has_news = if @links[number].is_offer_from(sender) { changes.offer } else { changes.report }
+    if has_news { @tell_neighbor(sender, number) }
   }
 
-  if peer_count == 0 { return }
-
-  // The peers have noticed their links, so by the time that this arrives, none is still waiting.
-  broadcast = Broadcast { sender, sent_in: @instant, report: @switches[sender].report }
-  @events.get_or_insert(@now + @timing.delay, []).push(:broadcast(broadcast))
-  @message_count += peer_count
+  if changes.report and @switches[sender].role is :top {
+    @send(sender, :management_links, :from_peer(@switches[sender].report))
+  }
 }
 
-fn Network.send(edit self, number: Size, sender: Id) {
+// Has both ends of a link start afresh, unless it has broken again since the repair that they're
+// noticing.
+fn Network.open(edit self, number: Size) {
+  if @links[number].status != :opening(@now) { return }
+  @links[number].status = :open(@next_serial)
+  @tell_neighbor(@links[number].lower, number)
+  @tell_neighbor(@links[number].upper, number)
+}
+
+// Sends a switch's latest news on one link.
+fn Network.tell_neighbor(edit self, sender: Id, number: Size) {
   link = @links[number]
   switch = @switches[sender]
   news: News = if link.is_offer_from(sender) {
@@ -359,28 +343,16 @@ fn Network.send(edit self, number: Size, sender: Id) {
     :from_peer(switch.report)
   }
 
-  to = link.other_end(sender)
-  due = max(@now + link.delay, @waits_until[to])
-  @events.get_or_insert(due, []).push(:arrival(number, link.session, to, news))
-  @message_count += 1
-}
-
-fn Network.post_broadcast(self, broadcast: Broadcast, edit inboxes: Inboxes) {
-  for number in @links_of[broadcast.sender] {
-    link = @links[number]
-    if not broadcast.is_on(link) { continue }
-    peer = link.other_end(broadcast.sender)
-    inboxes.get_or_insert(peer, []).push(:heard(broadcast.sender, :from_peer(broadcast.report)))
-  }
+  @send(sender, :link(number), news)
 }
 
 // A drain is a setting, so a switch knows of it at once, even if the part is broken.
 fn Network.post_drain(self, part: Part, is_set: Bool, edit inboxes: Inboxes) {
   match part {
-    :switch(id) => inboxes.get_or_insert(id, []).push(:switch_drain(is_set))
+    :switch(id) => post(edit inboxes, id, :switch_drain(is_set))
     :cable(lower, upper) => {
-      inboxes.get_or_insert(lower, []).push(:cable_drain(upper, is_set))
-      inboxes.get_or_insert(upper, []).push(:cable_drain(lower, is_set))
+      post(edit inboxes, lower, :cable_drain(upper, is_set))
+      post(edit inboxes, upper, :cable_drain(lower, is_set))
     }
   }
 }
@@ -399,41 +371,36 @@ fn Network.apply(edit self, fault: Fault) {
       number = @links_of[lower].first_where(at => @links[at].is_cable_between(lower, upper))
         else panic("a fault's cable is one of the wiring's")
       @links[number].is_cut = fault.action is :failure
-      @links[number].refresh(number, @is_running, noticed_at, edit @events)
+      @links[number].refresh(number, @is_running, noticed_at, edit @notices)
     }
     :switch(id) => {
-      @is_running[id] = fault.action is :repair
-
       // A switch that fails forgets all that it has heard, but keeps its drains.
       if fault.action is :failure {
         @switches[id] = Switch.new(@switches[id].role, @switches[id].drains)
       } else if @switches[id].role is :top {
-        // If it heard of a rack before its peers' news, its default route would lack exceptions.
-        @waits_until[id] = noticed_at + @timing.delay
+        @wait_for_peers(id)
       }
 
+      @is_running[id] = fault.action is :repair
       for number in @links_of[id] {
-        @links[number].refresh(number, @is_running, noticed_at, edit @events)
+        @links[number].refresh(number, @is_running, noticed_at, edit @notices)
       }
     }
   }
 }
 
-// Starts a new session if the link has just broken or begun to work.
+// If the link has just broken or begun to work, has its switches notice that later.
 fn Link.refresh(
   edit self,
   number: Size,
   is_running: [Bool],
   noticed_at: Duration,
-  edit events: Events,
+  edit notices: Notices,
 ) {
   claim @is_refreshed(is_running)
 
   is_working = not @is_cut and is_running[@lower] and is_running[@upper]
-  if is_working == @is_working { return }
-  @is_working = is_working
-  @opened_in = none
-  @session += 1
-  events.get_or_insert(noticed_at, [])
-    .push(if is_working { :noticed_working(number, @session) } else { :noticed_broken(number) })
+  if is_working == @is_working() { return }
+  @status = if is_working { :opening(noticed_at) } else { :broken }
+  notices.get_or_insert(noticed_at, []).push(Notice { link: number, is_working })
 }

@@ -178,7 +178,8 @@ test "an instant's news takes room for each cable and switch, and not each manag
   var rng = random.new(seed), size_before = 0
   trial = restart_of_wide_top(edit rng)
   trial.each_instant((model, network, _) => {
-    size = network.events.values().sum(events => events.size)
+    size = network.in_transit.values().sum(messages => messages.size)
+      + network.notices.values().sum(notices => notices.size)
 
     // Until the repairs are noticed, each link has its own change to tell of, just once.
     if network.now > 2s + trial.timing.detect {
