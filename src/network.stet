@@ -268,86 +268,41 @@ pub fn Network.advance(edit self, at: Duration, faults: [Fault]) -> ignorable Ac
   }
 
   @now = at
-  var inboxes: Inboxes = Map(), has_failures_or_repairs = false
+  var inboxes: Inboxes = Map()
+  has_failures_or_repairs = @apply_faults(faults, edit inboxes)
+  repaired = @notice_changes(edit inboxes)
+  @deliver_news(edit inboxes)
+  (rerouted, new_offers) = @run_switches(inboxes)
+
+  // Links open after the switches have run, so that each end sends its latest news just once.
+  for number in repaired { @open(number) }
+  @discard_lost_news()
+  Activity { has_failures_or_repairs, rerouted, new_offers }
+}
+
+// Returns true if any of the faults is a failure or a repair.
+fn Network.apply_faults(edit self, faults: [Fault], edit inboxes: Inboxes) -> Bool {
+  claim identical(@wiring, old @wiring)
+  claim result or identical(self, old self)
+  claim every part: Part {
+    @is_broken(part) == is_broken_after((old self).is_broken(part), faults, part)
+  }
+
+  var has_failures_or_repairs = false
   for fault in faults {
     if fault.action is :drain | :undrain {
-      @post_drain(fault.part, fault.action is :drain, edit inboxes)
+      post_drain(fault.part, fault.action is :drain, edit inboxes)
     } else {
       @apply(fault)
       has_failures_or_repairs = true
     }
   }
 
-  var opened = List<Size>()
-  for notice in @notices.remove(at) else [] {
-    if notice.is_working {
-      opened.push(notice.link)
-    } else {
-      link = @links[notice.link]
-      post(edit inboxes, link.lower, :lost(link.upper))
-      post(edit inboxes, link.upper, :lost(link.lower))
-    }
-  }
-
-  @deliver_news(edit inboxes)
-  var rerouted = List<Id>(), new_offers = List<Id>()
-  for id, inputs in inboxes {
-    invariant if not has_failures_or_repairs {
-      every other, switch in @switches {
-        rerouted.has(other) or has_same_routes(switch, (old @switches)[other])
-      }
-    }
-
-    changes = @switches[id].receive(inputs)
-    if changes.routes { rerouted.push(id) }
-    if changes.offer { new_offers.push(id) }
-    if changes.report or changes.offer { @announce(id, changes) }
-  }
-
-  for number in opened { @open(number) }
-  @discard_lost_news()
-  Activity { has_failures_or_repairs, rerouted, new_offers: new_offers.sorted() }
-}
-
-// Sends what has changed at a switch.
-fn Network.announce(edit self, sender: Id, changes: Changes) {
-  cable_count = @links_of[sender].partition_point(number => @links[number].is_cable)
-  for number in copy @links_of[sender][..cable_count] {
-    has_news = if @links[number].is_offer_from(sender) { changes.offer } else { changes.report }
-    if has_news { @tell_neighbor(sender, number) }
-  }
-
-  if changes.report and @switches[sender].role is :top {
-    @send(sender, :management_links, :from_peer(@switches[sender].report))
-  }
-}
-
-// Has both ends of a link start afresh, unless it has broken again since the repair that they're
-// noticing.
-fn Network.open(edit self, number: Size) {
-  if @links[number].status != :opening(@now) { return }
-  @links[number].status = :open(@next_serial)
-  @tell_neighbor(@links[number].lower, number)
-  @tell_neighbor(@links[number].upper, number)
-}
-
-// Sends a switch's latest news on one link.
-fn Network.tell_neighbor(edit self, sender: Id, number: Size) {
-  link = @links[number]
-  switch = @switches[sender]
-  news: News = if link.is_offer_from(sender) {
-    :from_parent(switch.offer)
-  } else if link.is_cable {
-    :from_child(switch.report)
-  } else {
-    :from_peer(switch.report)
-  }
-
-  @send(sender, :link(number), news)
+  has_failures_or_repairs
 }
 
 // A drain is a setting, so a switch knows of it at once, even if the part is broken.
-fn Network.post_drain(self, part: Part, is_set: Bool, edit inboxes: Inboxes) {
+fn post_drain(part: Part, is_set: Bool, edit inboxes: Inboxes) {
   match part {
     :switch(id) => post(edit inboxes, id, :switch_drain(is_set))
     :cable(lower, upper) => {
@@ -403,4 +358,79 @@ fn Link.refresh(
   if is_working == @is_working() { return }
   @status = if is_working { :opening(noticed_at) } else { :broken }
   notices.get_or_insert(noticed_at, []).push(Notice { link: number, is_working })
+}
+
+// Takes the notices that are due. Tells the switches of each break, and returns the repaired links.
+fn Network.notice_changes(edit self, edit inboxes: Inboxes) -> List<Size> {
+  var repaired = List<Size>()
+  for notice in @notices.remove(@now) else [] {
+    if notice.is_working {
+      repaired.push(notice.link)
+    } else {
+      link = @links[notice.link]
+      post(edit inboxes, link.lower, :lost(link.upper))
+      post(edit inboxes, link.upper, :lost(link.lower))
+    }
+  }
+
+  repaired
+}
+
+// Has each switch take in its inbox, and send any news. Returns the switches whose routes may have
+// changed, and those whose offers did.
+fn Network.run_switches(edit self, inboxes: Inboxes) -> (List<Id>, List<Id>) {
+  claim every id, switch in @switches {
+    result.0.has(id) or has_same_routes(switch, (old @switches)[id])
+  }
+
+  var rerouted = List<Id>(), new_offers = List<Id>()
+  for id, inputs in inboxes {
+    invariant every other, switch in @switches {
+      rerouted.has(other) or has_same_routes(switch, (old @switches)[other])
+    }
+
+    changes = @switches[id].receive(inputs)
+    if changes.routes { rerouted.push(id) }
+    if changes.offer { new_offers.push(id) }
+    if changes.report or changes.offer { @announce(id, changes) }
+  }
+
+  (rerouted, new_offers.sorted())
+}
+
+// Sends what has changed at a switch.
+fn Network.announce(edit self, sender: Id, changes: Changes) {
+  cable_count = @links_of[sender].partition_point(number => @links[number].is_cable)
+  for number in copy @links_of[sender][..cable_count] {
+    has_news = if @links[number].is_offer_from(sender) { changes.offer } else { changes.report }
+    if has_news { @tell_neighbor(sender, number) }
+  }
+
+  if changes.report and @switches[sender].role is :top {
+    @send(sender, :management_links, :from_peer(@switches[sender].report))
+  }
+}
+
+// Has both ends of a link start afresh, unless it has broken again since the repair that they're
+// noticing.
+fn Network.open(edit self, number: Size) {
+  if @links[number].status != :opening(@now) { return }
+  @links[number].status = :open(@next_serial)
+  @tell_neighbor(@links[number].lower, number)
+  @tell_neighbor(@links[number].upper, number)
+}
+
+// Sends a switch's latest news on one link.
+fn Network.tell_neighbor(edit self, sender: Id, number: Size) {
+  link = @links[number]
+  switch = @switches[sender]
+  news: News = if link.is_offer_from(sender) {
+    :from_parent(switch.offer)
+  } else if link.is_cable {
+    :from_child(switch.report)
+  } else {
+    :from_peer(switch.report)
+  }
+
+  @send(sender, :link(number), news)
 }
