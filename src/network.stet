@@ -10,7 +10,7 @@ import ./faults { Fault }
 import ./lines { Delay }
 import ./news { News }
 import ./switch { Changes, Input, Role, Switch, has_same_routes }
-import ./wiring { Id, Part, Wiring }
+import ./wiring { CableNumbers, Id, Part, Wiring }
 
 pub data Timing {
   delay: Delay,      // How long news takes on a link that has no delay of its own.
@@ -34,7 +34,7 @@ type Status =
 
 fn Link.is_working(self) -> Bool { @status is not :broken }
 
-fn Link.is_cable_between(self, lower: Id, upper: Id) -> Bool {
+spec fn Link.is_cable_between(self, lower: Id, upper: Id) -> Bool {
   @is_cable and @lower == lower and @upper == upper
 }
 
@@ -77,12 +77,14 @@ pub type Network {
   waits_until: List<Duration>,  // No news reaches a switch before its time here.
   links: List<Link>,            // The cables come first, in the wiring's order.
   links_of: List<List<Size>>,   // The positions of each switch's links, in that order.
+  cable_numbers: Frozen<CableNumbers>,
   notices: Notices,
   in_transit: SortedMap<Duration, List<Message>> = SortedMap.new(),
   next_serial: Int = 0,
 }
   claim has_roles(@switches, @wiring) and @is_running.size == @switches.size
   claim has_links(@links, @wiring) and lists_links(@links_of, @links, @switches.size)
+  claim identical(@cable_numbers, @wiring.cable_numbers)
   claim every link in @links { link.is_refreshed(@is_running) }
 
 type Notices = SortedMap<Duration, List<Notice>>
@@ -176,6 +178,7 @@ pub fn Network.new(wiring: Wiring, timing: Timing) -> Network {
     waits_until: List.filled(wiring.nodes.size, 0s),
     links_of: list_links(links, wiring.nodes.size),
     links,
+    cable_numbers: wiring.cable_numbers,
     notices,
   }
 
@@ -323,8 +326,7 @@ fn Network.apply(edit self, fault: Fault) {
   noticed_at = @now + @timing.detect
   match fault.part {
     :cable(lower, upper) => {
-      number = @links_of[lower].first_where(at => @links[at].is_cable_between(lower, upper))
-        else panic("a fault's cable is one of the wiring's")
+      number = @cable_numbers[(lower, upper)]
       @links[number].is_cut = fault.action is :failure
       @links[number].refresh(number, @is_running, noticed_at, edit @notices)
     }

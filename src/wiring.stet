@@ -26,20 +26,23 @@ pub fn Part.is_crossed(self, from: Id, to: Id) -> Bool {
   }
 }
 
+// Each cable's position in the wiring's list, by its lower and upper ends.
+pub type CableNumbers = Map<(Id, Id), Size>
+
 pub type Wiring {
   pub readonly nodes: List<Node>,
   pub readonly cables: List<Cable>,
   pub readonly rack_count: Size,
   pub readonly top_level: Int,
+  pub readonly cable_numbers: Frozen<CableNumbers>,
   ids: Map<Text, Id>,
-  cable_ends: Set<(Id, Id)>,
 }
   claim 0 < @rack_count < @nodes.size and @top_level > 0
   claim every id, node in @nodes {
     (id < @rack_count) == (node.level == 0) and node.level <= @top_level
   }
   claim is_layered(@nodes, @cables)
-  claim have_distinct_ends(@cables)
+  claim lists_cables(@cable_numbers, @cables)
   claim is_complete(@nodes, @cables, @rack_count, @top_level)
 
 pub spec fn is_layered(nodes: [Node], cables: [Cable]) -> Bool {
@@ -49,12 +52,11 @@ pub spec fn is_layered(nodes: [Node], cables: [Cable]) -> Bool {
   }
 }
 
-pub spec fn have_distinct_ends(cables: [Cable]) -> Bool {
-  every i, cable in cables {
-    every j in 0..i {
-      cables[j].lower != cable.lower or cables[j].upper != cable.upper
+pub spec fn lists_cables(numbers: CableNumbers, cables: [Cable]) -> Bool {
+  (every number, cable in cables { numbers.get((cable.lower, cable.upper)) == number })
+    and every ends, number in numbers {
+      number < cables.size and ends == (cables[number].lower, cables[number].upper)
     }
-  }
 }
 
 // What the default route takes on trust: while nothing is broken, every way up leads to the top
@@ -102,7 +104,7 @@ fn look_up(ids: Map<Text, Id>, name: Str, line: Line) -> Id {
 pub fn Wiring.cable_between(self, a: Id, b: Id) -> Part? {
   lower = min(a, b)
   upper = max(a, b)
-  if @cable_ends.has((lower, upper)) { :cable(lower, upper) } else { none }
+  if @cable_numbers.has((lower, upper)) { :cable(lower, upper) } else { none }
 }
 
 pub fn parse(text: Str) -> Wiring {
@@ -126,7 +128,14 @@ pub fn parse(text: Str) -> Wiring {
 
   top_level = nodes[nodes.size - 1].level
   check_complete(nodes, cabling.cables, rack_count, top_level)
-  Wiring { nodes, cables: cabling.cables, rack_count, top_level, ids, cable_ends: cabling.ends }
+  Wiring {
+    nodes,
+    cables: cabling.cables,
+    rack_count,
+    top_level,
+    ids,
+    cable_numbers: Frozen.of(cabling.numbers),
+  }
 }
 
 const name_chars = ascii_set_where(c => c.is_letter() or c.is_digit() or "-_./:".has(c))
@@ -157,9 +166,8 @@ fn parse_nodes(level_lines: [Line]) -> List<Node> {
 }
 
 // The cables that have been read so far.
-type Cabling { cables: List<Cable> = [], ends: Set<(Id, Id)> = Set() }
-  claim have_distinct_ends(@cables)
-  claim every cable in @cables { @ends.has((cable.lower, cable.upper)) }
+type Cabling { cables: List<Cable> = [], numbers: CableNumbers = Map() }
+  claim lists_cables(@numbers, @cables)
 
 fn Cabling.add(edit self, line: Line, nodes: [Node], ids: Map<Text, Id>) {
   claim if is_layered(nodes, old @cables) { is_layered(nodes, @cables) }
@@ -183,10 +191,11 @@ fn Cabling.add(edit self, line: Line, nodes: [Node], ids: Map<Text, Id>) {
       fail line.mistake("{names[0]} and {name} aren't one level apart")
     }
 
-    if not @ends.add((lower, upper)) {
+    if @numbers.has((lower, upper)) {
       fail line.mistake("there's already a cable between {names[0]} and {name}")
     }
 
+    @numbers[(lower, upper)] = @cables.size
     @cables.push(Cable { lower, upper, delay })
   }
 }
