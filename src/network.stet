@@ -409,7 +409,7 @@ fn Network.announce(edit self, sender: Id, changes: Changes) {
   }
 
   if changes.report and @switches[sender].role is :top {
-    @send(sender, :management_links, :from_peer(@switches[sender].report))
+    @send(:management_links(sender), :from_peer(@switches[sender].report))
   }
 }
 
@@ -434,5 +434,6 @@ fn Network.tell_neighbor(edit self, sender: Id, number: Size) {
     :from_peer(switch.report)
   }
 
-  @send(sender, :link(number), news)
+  via: Via = if sender == link.lower { :from_lower_end(number) } else { :from_upper_end(number) }
+  @send(via, news)
 }

@@ -4,14 +4,14 @@ part of network
 
 data Message {
   serial: Int,  // Messages are numbered in the order that they're sent.
-  sender: Id,
   via: Via,
   news: News,
 }
 
 // One copy of a top switch's report serves all its management links. A restart can have hundreds of
-// millions of those reports on their way, which is too many to keep apart.
-type Via = link(Size) | management_links
+// millions of those reports on their way, which is too many to keep apart. It still has millions of
+// messages, so they save a word by not naming both their link and their sender.
+type Via = from_lower_end(link: Size) | from_upper_end(link: Size) | management_links(sender: Id)
 
 // News takes its link's delay, and stays on its way while the switch that it's for is waiting.
 fn Network.arrival_time(self, link: Link, sender: Id) -> Duration {
@@ -29,25 +29,29 @@ fn Link.carries(self, message: Message) -> Bool {
   @status is :open(first_serial) and first_serial <= message.serial
 }
 
-// Calls `visit` with each link that the message is on.
-fn Network.each_carrier(self, message: Message, visit: fn(Link)) {
+// Calls `visit` with each link that the message is on, and the switch that sent it.
+fn Network.each_carrier(self, message: Message, visit: fn(Link, Id)) {
   match message.via {
-    :link(number) => if @links[number].carries(message) { visit(@links[number]) }
-    :management_links => for number in @links_of[message.sender] {
+    :from_lower_end(number) | :from_upper_end(number) => {
       link = @links[number]
-      if not link.is_cable and link.carries(message) { visit(link) }
+      sender = if message.via is :from_lower_end(_) { link.lower } else { link.upper }
+      if link.carries(message) { visit(link, sender) }
+    }
+    :management_links(sender) => for number in @links_of[sender] {
+      link = @links[number]
+      if not link.is_cable and link.carries(message) { visit(link, sender) }
     }
   }
 }
 
 // Sends news on those of the links that are open.
-fn Network.send(edit self, sender: Id, via: Via, take news: News) {
-  message = Message { serial: @next_serial, sender, via, news }
+fn Network.send(edit self, via: Via, take news: News) {
+  message = Message { serial: @next_serial, via, news }
   var due: Duration? = none, link_count = 0
 
   // Management links all give the same time. They have one delay, and none opens until the
   // detection time after a repair, so news that's sent on one is never due before the wait ends.
-  @each_carrier(message, link => {
+  @each_carrier(message, (link, sender) => {
     due = @arrival_time(link, sender)
     link_count += 1
   })
@@ -60,8 +64,8 @@ fn Network.send(edit self, sender: Id, via: Via, take news: News) {
 
 fn Network.deliver_news(edit self, edit inboxes: Inboxes) {
   for message in @in_transit.remove(@now) else [] {
-    @each_carrier(message, link => {
-      post(edit inboxes, link.other_end(message.sender), :heard(message.sender, message.news))
+    @each_carrier(message, (link, sender) => {
+      post(edit inboxes, link.other_end(sender), :heard(sender, message.news))
     })
   }
 }
@@ -75,6 +79,6 @@ fn Network.discard_lost_news(edit self) {
 
 fn Network.is_lost(self, message: Message) -> Bool {
   var is_carried = false
-  @each_carrier(message, _ => { is_carried = true })
+  @each_carrier(message, (_, _) => { is_carried = true })
   not is_carried
 }
