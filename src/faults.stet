@@ -6,11 +6,12 @@
 import ./lines { Line, Time }
 import ./wiring { Id, Part, Wiring }
 
-pub table Action | word: Str | verb: Str {
-  failure        | "fail"    | "fails"
-  repair         | "repair"  | "is repaired"
-  drain          | "drain"   | "is drained"
-  undrain        | "undrain" | "is undrained"
+// An action that would change nothing is refused, with its `refusal` as the reason.
+pub table Action | word: Str | verb: Str      | refusal: Str {
+  failure        | "fail"    | "fails"        | "has already failed"
+  repair         | "repair"  | "is repaired"  | "isn't broken"
+  drain          | "drain"   | "is drained"   | "is already drained"
+  undrain        | "undrain" | "is undrained" | "isn't drained"
 }
 
 pub data Fault { at: Time, action: Action, part: Part }
@@ -20,14 +21,15 @@ pub fn parse(text: Str, wiring: Wiring) -> List<Fault> {
   entries = lines.split(text).map(line => (parse_fault(line, wiring), line))
   var faults = List<Fault>(), broken = Set<Part>(), drained = Set<Part>()
   for (fault, line) in entries.sorted_by(((fault, _)) => fault.at) {
-    name = part_name(fault.part, wiring)
-    match fault.action {
-      :failure => if not broken.add(fault.part) { fail line.mistake("{name} has already failed") }
-      :repair => if not broken.swap_remove(fault.part) { fail line.mistake("{name} isn't broken") }
-      :drain => if not drained.add(fault.part) { fail line.mistake("{name} is already drained") }
-      :undrain => if not drained.swap_remove(fault.part) {
-        fail line.mistake("{name} isn't drained")
-      }
+    is_change = match fault.action {
+      :failure => broken.add(fault.part)
+      :repair => broken.swap_remove(fault.part)
+      :drain => drained.add(fault.part)
+      :undrain => drained.swap_remove(fault.part)
+    }
+
+    if not is_change {
+      fail line.mistake("{part_name(fault.part, wiring)} {fault.action.refusal}")
     }
 
     faults.push(fault)
