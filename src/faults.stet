@@ -18,7 +18,9 @@ pub data Fault { at: Time, action: Action, part: Part }
 
 // Returns the faults in order of time. Those at the same time keep the file's order.
 pub fn parse(text: Str, wiring: Wiring) -> List<Fault> {
-  entries = lines.split(text).map(line => (parse_fault(line, wiring), line))
+  var entries = List<(Fault, Line)>()
+  for line in lines.split(text) { entries.push((parse_fault(line, wiring), line)) }
+
   var faults = List<Fault>(), broken = Set<Part>(), drained = Set<Part>()
   for (fault, line) in entries.sorted_by(((fault, _)) => fault.at) {
     is_change = match fault.action {

@@ -402,8 +402,9 @@ fn Network.run_switches(edit self, inboxes: Inboxes) -> (List<Id>, List<Id>) {
 
 // Sends what has changed at a switch.
 fn Network.announce(edit self, sender: Id, changes: Changes) {
-  cable_count = @links_of[sender].partition_point(number => @links[number].is_cable)
-  for number in copy @links_of[sender][..cable_count] {
+  for index in 0..@links_of[sender].size {
+    number = @links_of[sender][index]
+    if not @links[number].is_cable { break }
     has_news = if @links[number].is_offer_from(sender) { changes.offer } else { changes.report }
     if has_news { @tell_neighbor(sender, number) }
   }

@@ -282,6 +282,9 @@ pub fn Heard.offered_from_above(self) -> RouteSet {
     }
 
     routes = routes.union(offer.routes)
+
+    // The first parent or two usually offer every route, and then the rest can add nothing.
+    if routes is :all_but(missing) and missing.is_empty() { break }
   }
 
   routes
