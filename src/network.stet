@@ -92,7 +92,7 @@ type Notices = SortedMap<Duration, List<Notice>>
 // What each switch has to take in at one instant.
 type Inboxes = Map<Id, List<Input>>
 
-fn post(edit inboxes: Inboxes, to: Id, take input: Input) {
+inline fn post(edit inboxes: Inboxes, to: Id, take input: Input) {
   inboxes.get_or_insert(to, []).push(input)
 }
 
