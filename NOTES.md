@@ -55,7 +55,7 @@ None.
 - The list of racks from a switch that has no path to the top is reported as an exception.
 - A switch with no default route words its last resorts as `last resort for` the racks, even if all
   its routes are. One with no routes has no last resorts, even if it's drained.
-- A table lists its default route whenever a parent offers one, even if no rack can be reached by it.
+- A table lists its default route whenever a parent offers one, even if it reaches no rack.
 - A failed switch is left out of the exceptions, the table sizes and the trace. If it's a rack
   switch, traffic to and from its rack is cut off.
 - A pair whose loss changes from misrouted to cut off, or back, starts a new period.

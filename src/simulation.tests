@@ -30,6 +30,17 @@ test "each worked example in test/reports prints its whole report" with scenario
   check_transcript(transcript)
 }
 
+const readme: Str = embed "../README.md"
+
+test "the README's first run goes exactly as it's shown" with scenarios {
+  transcript = readme.split_text("```\n").get(1) else panic("there's no fenced block")
+  for (name, text) in examples {
+    if name.starts_with("small.") { expect transcript.contains("$ cat examples/{name}\n{text}$") }
+  }
+
+  check_transcript(transcript)
+}
+
 // Timing.
 
 test "a switch that starts again loses no traffic while it learns its routes" with scenarios {

@@ -1,9 +1,9 @@
 # What the scripts that run the large fat tree share. They source this file. Its functions use the
 # files `wiring` and `out` in the current folder.
 
-# Prints a fat tree of 48-port switches, which has room for 27,648 servers. Its racks are rPOD.N, its
-# middle switches are sPOD.PLANE, and its top switches are tPLANE.N. The arguments give the cables
-# delays of their own, from LEAST microseconds up to MOST:
+# Prints a fat tree of 48-port switches, which has room for 27,648 servers. Its racks are rPOD.N,
+# its middle switches are sPOD.PLANE, and its top switches are tPLANE.N. The arguments give the
+# cables delays of their own, from LEAST microseconds up to MOST:
 #
 #     fat_tree                      none has a delay of its own
 #     fat_tree random LEAST MOST    the delays are random, and the same on each run
