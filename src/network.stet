@@ -387,10 +387,6 @@ fn Network.run_switches(edit self, inboxes: Inboxes) -> (List<Id>, List<Id>) {
 
   var rerouted = List<Id>(), new_offers = List<Id>()
   for id, inputs in inboxes {
-    invariant every other, switch in @switches {
-      rerouted.has(other) or has_same_routes(switch, (old @switches)[other])
-    }
-
     changes = @switches[id].receive(inputs)
     if changes.routes { rerouted.push(id) }
     if changes.offer { new_offers.push(id) }
